@@ -1,0 +1,64 @@
+// Converts between log-odds and chances.
+//
+// The curve doesn't use `F64.exp`, which doesn't promise to keep nearby numbers in order. It's made
+// of operations that do, so that better odds never give a smaller chance, even in the last bit.
+
+part proofs/logistic
+
+pub type Chance = F64 where 0.0 <= it <= 1.0
+
+const squarings = 24
+
+// 1 / (1 + e^-log_odds), to within 1e-7.
+pub fn chance(log_odds: F64) -> Chance {
+  require not log_odds.is_nan()
+
+  if log_odds >= 0.0 { likelier(decay(log_odds)) } else { 1.0 - likelier(decay(-log_odds)) }
+}
+
+pub fn log_odds(probability: F64) -> F64 {
+  require 0.0 < probability < 1.0
+
+  (probability / (1.0 - probability)).ln()
+}
+
+// The chance of the likelier outcome, given the odds against it.
+fn likelier(odds_against: Chance) -> Chance { 1.0 / (1.0 + odds_against) }
+
+// e^-x, as (1 + x / n)^-n for a large power of two n.
+fn decay(x: F64) -> Chance {
+  require x >= 0.0
+
+  claim identical(result, squared(decay_root(x), squarings))
+
+  var power = decay_root(x)
+  for done in 0..squarings {
+    invariant identical(power, squared(decay_root(x), done))
+
+    power *= power
+  }
+
+  power
+}
+
+fn decay_root(x: F64) -> Chance {
+  require x >= 0.0
+
+  1.0 / (1.0 + x / F64(1 << squarings))
+}
+
+pub proof fn chance_rises(low: F64, high: F64) {
+  require low <= high
+
+  claim chance(low) <= chance(high)
+
+  if low >= 0.0 {
+    decay_falls(low, high)
+    likelier_falls(decay(high), decay(low))
+  } else if high < 0.0 {
+    decay_falls(-high, -low)
+    likelier_falls(decay(-low), decay(-high))
+  } else {
+    halves_meet(decay(-low), decay(high))
+  }
+}
