@@ -3,10 +3,28 @@
 //     log-odds of success = skill - the sum over the settings of (cost of a step * level)
 //
 // A level counts steps from a setting's easiest value. Settings are known here only by position.
+//
+// An extended Kalman filter fits the skill and the costs, a round at a time, and keeps no history.
+// It blames a surprise on the estimates that it's least sure of. Some doubt is added back after
+// each round, most of it to the skill, which is how the model follows a person who improves or
+// tires.
 
 part proofs/model
 
+import ./covariance { Covariance }
 import ./logistic { Chance }
+
+pub type Outcome = success | failure
+
+// Standard deviations, in log-odds: of the first guess at the skill, of the skill's change in one
+// round, and of the change in one round of a switch's cost. They were tuned on simulated people.
+const skill_spread = 1.5
+const skill_drift = 0.1
+const cost_drift = 0.013
+
+// What a setting's whole range is taken to cost at least. One that seemed free would never be worth
+// moving, so the mistake would never be found.
+const min_range_cost = 0.5
 
 // A step this costly takes certain success to certain failure, so a larger one would look the same.
 const max_step_cost = 40.0
@@ -19,7 +37,9 @@ type Skill = F64 where -1e40 <= it <= 1e40
 
 type Term { steps: Size, step_cost: StepCost } where steps >= 1
 
-pub type Model { skill: Skill, terms: List<Term> }
+// The covariance is of the skill, and then each term's cost.
+pub type Model { skill: Skill, terms: List<Term>, covariance: Covariance }
+  claim @covariance.size() == @terms.size + 1
 
 // The guess before any play, which is that the person has `log_odds` at the `start` levels. `steps`
 // has the number of steps from each setting's easiest value to its hardest.
@@ -29,7 +49,15 @@ pub fn Model.new(steps: [Size], start: [Size], log_odds: F64) -> Model {
   claim result.size() == steps.size
 
   terms = steps.map(count => Term.new(count))
-  Model { skill: log_odds + difficulty(terms, start), terms }
+  var model = Model {
+    skill: log_odds + difficulty(terms, start),
+    terms,
+    covariance: Covariance.zero(steps.size + 1),
+  }
+
+  model.doubt_skill(skill_spread)
+  for at, term in terms { model.doubt_cost(at, start[at], term.spread()) }
+  model
 }
 
 // A setting with more steps tends to have smaller ones, but to cover more ground in all. A setting
@@ -38,6 +66,12 @@ fn Term.new(steps: Size) -> Term {
   count = max(steps, 1)
   Term { steps: count, step_cost: 1.6 / F64(count).sqrt() }
 }
+
+// The standard deviation of the first guess at a step's cost.
+fn Term.spread(self) -> F64 { max(3.0, F64(@steps).sqrt()) / F64(@steps) }
+
+// The standard deviation of the change in a step's cost in one round.
+fn Term.drift(self) -> F64 { cost_drift / F64(@steps).sqrt() }
 
 // The number of settings.
 pub fn Model.size(self) -> Size { @terms.size }
@@ -53,6 +87,68 @@ pub fn Model.chance(self, levels: [Size]) -> Chance {
 
   logistic.chance(@log_odds(levels))
 }
+
+// The variance of the log-odds at these levels. The larger it is, the more a round there teaches.
+pub fn Model.doubt(self, levels: [Size]) -> F64 {
+  require levels.size == @size()
+
+  @covariance.variance_along(gradient(levels))
+}
+
+// Learns from a round that was played at these levels.
+pub fn Model.learn(edit self, levels: [Size], outcome: Outcome) {
+  require levels.size == @size()
+
+  claim @size() == (old self).size()
+
+  predicted = @chance(levels)
+  surprise = if outcome is :success { 1.0 - predicted } else { -predicted }
+  information = predicted * (1.0 - predicted)
+  damping = 1.0 + information * @doubt(levels)
+  blame = @covariance.times(gradient(levels))
+
+  @skill += blame[0] * surprise / damping
+  for at, level in levels { @change_cost(at, level, blame[at + 1] * surprise / damping) }
+  @covariance.add_outer(blame, -information / damping)
+  @drift(levels)
+}
+
+// Whatever part of the change a cost's limits rule out goes to the skill, so that the prediction at
+// `level` still changes by all of it.
+fn Model.change_cost(edit self, at: Size, level: Size, change: F64) {
+  wanted = @terms[at].step_cost + change
+  allowed = wanted.clamp(min_range_cost / F64(@terms[at].steps), max_step_cost)
+  @terms[at].step_cost = allowed
+  @skill += (allowed - wanted) * F64(level)
+}
+
+// Doubt stops growing once it's back to where it began. Otherwise a long run of foregone rounds,
+// which teach nothing, would let the next surprise wipe out all that was learned.
+fn Model.drift(edit self, levels: [Size]) {
+  if @doubt(levels) < skill_spread.powi(2) { @doubt_skill(skill_drift) }
+  for at, level in levels {
+    term = @terms[at]
+    if @covariance.variance(at + 1) < term.spread().powi(2) { @doubt_cost(at, level, term.drift()) }
+  }
+}
+
+fn Model.doubt_skill(edit self, deviation: F64) {
+  var direction = List.filled(@covariance.size(), 0.0)
+  direction[0] = 1.0
+  @covariance.add_outer(direction, deviation.powi(2))
+}
+
+// The skill varies along with the cost, so that there's no more doubt at `level` itself. A setting
+// that stays there then takes no blame for what happens.
+fn Model.doubt_cost(edit self, at: Size, level: Size, deviation: F64) {
+  var direction = List.filled(@covariance.size(), 0.0)
+  direction[0] = F64(level)
+  direction[at + 1] = 1.0
+  @covariance.add_outer(direction, deviation.powi(2))
+}
+
+// How the log-odds at these levels depend on the skill and on each cost.
+fn gradient(levels: [Size]) -> List<F64> { [1.0] + levels.map(level => -F64(level)) }
 
 fn difficulty(terms: [Term], levels: [Size]) -> F64 {
   require levels.size == terms.size

@@ -1,0 +1,8 @@
+test "errors that go together cancel in a difference" {
+  var covariance = Covariance.zero(2)
+  covariance.add_outer([1.0, 2.0], 3.0)
+  expect covariance.variance(0) == 3.0 and covariance.variance(1) == 12.0
+  expect covariance.times([1.0, 0.0]) == [3.0, 6.0]
+  expect covariance.variance_along([1.0, 1.0]) == 27.0
+  expect covariance.variance_along([2.0, -1.0]) == 0.0
+}
