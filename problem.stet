@@ -1,0 +1,21 @@
+// Why a call was refused. A refused call changes nothing. Each Text is a setting's name.
+pub type Problem =
+  | repeated_name(Text)
+  | repeated_value(Text)
+  | level_out_of_range(Text)
+  | unknown_setting(Text)
+  | unknown_value(Text, Int)
+  | target_out_of_range
+
+pub Problem is Shown {
+  fn text(self) -> Text {
+    match self {
+      :repeated_name(name) => "two settings are named \"{name}\""
+      :repeated_value(name) => "the setting \"{name}\" lists a value twice"
+      :level_out_of_range(name) => "the setting \"{name}\" has no value at its starting level"
+      :unknown_setting(name) => "no setting is named \"{name}\""
+      :unknown_value(name, value) => "the setting \"{name}\" doesn't have the value {value}"
+      :target_out_of_range => "the target must be above 0 and below 1"
+    }
+  }
+}

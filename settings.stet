@@ -1,0 +1,58 @@
+import ./problem { Problem }
+
+// Something that makes a round easier or harder, such as its speed.
+pub data Setting {
+  name: Text,
+  // From the easiest to the hardest, as in [20, 25, 30] or [60, 45, 20]. A step is from one value
+  // to its neighbor.
+  values: List<Int>,
+  // The position in `values` of the one in use, so 0 is the easiest.
+  level: Size = 0,
+}
+
+pub fn Setting.value(self) -> Int {
+  require @level < @values.size
+
+  @values[@level]
+}
+
+// The level of the value that `chosen` has for this setting, or else its present level.
+fn Setting.level_in(self, chosen: Map<Text, Int>) -> Size fails Problem {
+  value = chosen.get(@name) else return @level
+  @values.find(value) else fail :unknown_value(@name, value)
+}
+
+pub fn levels_in(settings: [Setting], chosen: Map<Text, Int>) -> List<Size> fails Problem {
+  claim if succeeds { result.size == settings.size }
+  claim if succeeds {
+    every at, setting in settings { result[at] == chosen_level(setting, chosen) }
+  }
+
+  for name, _ in chosen { _ = position(settings, name) }
+  settings.map(setting => setting.level_in(chosen))
+}
+
+pub fn position(settings: [Setting], name: Str) -> Size fails Problem {
+  settings.find_where(setting => setting.name == name) else fail :unknown_setting(name)
+}
+
+pub fn check(settings: [Setting]) fails Problem {
+  claim succeeds == are_valid(settings)
+
+  for at, setting in settings {
+    if settings[..at].any(other => other.name == setting.name) { fail :repeated_name(setting.name) }
+    if setting.level >= setting.values.size { fail :level_out_of_range(setting.name) }
+    if Set.of(setting.values).size < setting.values.size { fail :repeated_value(setting.name) }
+  }
+}
+
+pub spec fn are_valid(settings: [Setting]) -> Bool {
+  settings.all_distinct(setting => setting.name) and every setting in settings {
+    setting.level < setting.values.size and setting.values.all_distinct(value => value)
+  }
+}
+
+// The level that a question about `chosen` means for this setting, if it has that value.
+pub spec fn chosen_level(setting: Setting, chosen: Map<Text, Int>) -> Int? {
+  if chosen.get(setting.name) is some(value) { setting.values.find(value) } else { setting.level }
+}
