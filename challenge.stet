@@ -24,8 +24,7 @@ pub fn Keeper.new(take declared: List<Setting>, take pace: Pace = Pace {}) -> Ke
   settings.check(declared)
   pacing.check(pace)
   steps = declared.map(setting => Size(setting.values.size - 1))
-  start = declared.map(setting => setting.level)
-  first_guess = Model.new(steps, start, logistic.log_odds(pace.target))
+  first_guess = Model.new(steps, settings.levels(declared), logistic.log_odds(pace.target))
   Keeper { settings: declared, pace, model: first_guess }
 }
 

@@ -88,6 +88,13 @@ pub fn Model.chance(self, levels: [Size]) -> Chance {
   logistic.chance(@log_odds(levels))
 }
 
+// The log-odds that each setting takes away at its level.
+pub fn Model.burdens(self, levels: [Size]) -> List<F64> {
+  require levels.size == @size()
+
+  List.filled_by(levels.size, at => @terms[at].step_cost * F64(levels[at]))
+}
+
 // The variance of the log-odds at these levels. The larger it is, the more a round there teaches.
 pub fn Model.doubt(self, levels: [Size]) -> F64 {
   require levels.size == @size()

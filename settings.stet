@@ -10,11 +10,22 @@ pub data Setting {
   level: Size = 0,
 }
 
+pub table Direction | step: Int {
+  easier            | -1
+  harder            | 1
+}
+
 pub fn Setting.value(self) -> Int {
   require @level < @values.size
 
   @values[@level]
 }
+
+pub fn can_move(setting: Setting, direction: Direction) -> Bool {
+  0 <= setting.level + direction.step < setting.values.size
+}
+
+pub fn levels(settings: [Setting]) -> List<Size> { settings.map(setting => setting.level) }
 
 // The level of the value that `chosen` has for this setting, or else its present level.
 fn Setting.level_in(self, chosen: Map<Text, Int>) -> Size fails Problem {

@@ -1,0 +1,73 @@
+// Chooses which setting to move between two rounds, if any.
+//
+// A move is scored by how far it would leave the round from its aim, in squared log-odds. By that
+// alone, the setting with the smallest steps would do all the moving, and nothing would be learned
+// about the others. So a move also gains by evening out the settings' burdens, which eases the
+// setting that's hurting most or raises one that's hurting least, and by trying something
+// uncertain.
+
+import ./model { Model, Outcome }
+import ./settings { Direction, Setting }
+
+// These were tuned on simulated people.
+const imbalance_weight = 0.5
+const doubt_weight = 2.0
+
+// However much balance and doubt favor a move, they can't make up for a larger miss than this.
+const max_preference = 2.0
+
+pub data Move { at: Size, direction: Direction }
+
+// `aim` is the log-odds of success that the next round should have.
+pub fn choose(model: Model, current: [Setting], aim: F64, last: Outcome) -> Move? {
+  claim if result is some(move) {
+    move.at < current.size and settings.can_move(current[move.at], move.direction)
+  }
+
+  claim if result is some(move) and last is :failure { move.direction is :easier }
+
+  levels = settings.levels(current)
+  direction: Direction = if model.log_odds(levels) > aim { :harder } else { :easier }
+  if direction is :harder and last is :failure { return none }
+
+  var candidates = List<Candidate>()
+  for at, setting in current {
+    if settings.can_move(setting, direction) {
+      candidates.push(weigh(model, levels, aim, Move { at, direction }))
+    }
+  }
+
+  // Preferences choose among the moves, but never keep the round from getting closer to its aim.
+  best = try candidates.min_by(candidate => candidate.score)
+  staying = miss(model, levels, aim)
+  if best.score < staying or candidates.any(candidate => candidate.miss < staying) {
+    best.move
+  } else {
+    none
+  }
+}
+
+// A lower score is better.
+type Candidate { move: Move, miss: F64, score: F64 }
+
+fn weigh(model: Model, before: [Size], aim: F64, move: Move) -> Candidate {
+  claim result.move == move
+
+  var after = copy before
+  after[move.at] += move.direction.step
+  gain = appeal(model, after) - appeal(model, before)
+  preference = gain / (1.0 + gain.abs() / max_preference)
+  remaining = miss(model, after, aim)
+  Candidate { move, miss: remaining, score: remaining - preference }
+}
+
+fn miss(model: Model, levels: [Size], aim: F64) -> F64 { (model.log_odds(levels) - aim).powi(2) }
+
+fn appeal(model: Model, levels: [Size]) -> F64 {
+  doubt_weight * model.doubt(levels) - imbalance_weight * imbalance(model.burdens(levels))
+}
+
+fn imbalance(burdens: [F64]) -> F64 {
+  mean = burdens.sum() / F64(burdens.size)
+  burdens.sum(burden => (burden - mean).powi(2))
+}

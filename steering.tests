@@ -1,0 +1,31 @@
+// The move for two like settings, whose steps each cost 0.8, from levels where the odds are even.
+fn move_from(levels: [Size; 2], aim: F64, last: Outcome) -> Move? {
+  current = levels.map(level => Setting { name: "", values: [1, 2, 3, 4, 5], level })
+  choose(Model.new([4, 4], levels, 0.0), current, aim, last)
+}
+
+test "the heaviest burden is eased, and the lightest is raised" {
+  expect move_from([3, 1], 1.0, each(Outcome.all)) == Move { at: 0, direction: :easier }
+  expect move_from([3, 1], -1.0, :success) == Move { at: 1, direction: :harder }
+}
+
+test "nothing is raised after a failure, however easy the round looks" {
+  expect move_from([2, 2], -5.0, :failure) is none
+}
+
+test "nothing moves past its last value" {
+  expect move_from([0, 0], 5.0, :failure) is none
+  expect move_from([4, 4], -5.0, :success) is none
+}
+
+test "a well-known round that's on its aim is left alone" {
+  var known = Model.new([2], [1], 0.0)
+  for round in 0..300 {
+    known.learn([0], if round % 4 == 0 { :failure } else { :success })
+    known.learn([1], if round % 2 == 0 { :failure } else { :success })
+    known.learn([2], if round % 4 == 0 { :success } else { :failure })
+  }
+
+  current = [Setting { name: "", values: [1, 2, 3], level: 1 }]
+  expect choose(known, current, known.log_odds([1]) + each(-0.2, 0.2), :success) is none
+}
