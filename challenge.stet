@@ -4,29 +4,80 @@ pub module
 
 import ./logistic
 import ./model { Model }
-import ./pacing
+import ./pacing { Pacer }
 import ./problem
 import ./settings
+import ./steering
 
+pub type Outcome = model.Outcome
 pub type Pace = pacing.Pace
 pub type Problem = problem.Problem
 pub type Setting = settings.Setting
 
-// Keeps the level of challenge for one person.
-pub type Keeper { pub readonly settings: List<Setting>, pub readonly pace: Pace, model: Model }
+// What to play.
+pub data Round {
+  // Each setting's value, by its name.
+  values: Map<Text, Int>,
+  // The person's predicted chance of success, from 0 to 1.
+  chance: F64,
+}
+
+pub type Stage = not_started | playing | reported(Outcome)
+
+// Keeps the level of challenge for one person. Call `next_round` and `report` in turn.
+pub type Keeper {
+  pub readonly settings: List<Setting>,
+  pub readonly stage: Stage,
+  pacer: Pacer,
+  model: Model,
+}
   claim settings.are_valid(@settings)
   claim @model.size() == @settings.size
+  // Settings only move as a round begins.
+  claim every method except [next_round] { settings.none_moved(old @settings, @settings) }
 
 // Until it learns better, a keeper supposes that the settings' starting levels are about right.
 pub fn Keeper.new(take declared: List<Setting>, take pace: Pace = Pace {}) -> Keeper fails Problem {
   claim if succeeds { result.settings == old declared }
 
   settings.check(declared)
-  pacing.check(pace)
+  pacer = Pacer.new(pace)
   steps = declared.map(setting => Size(setting.values.size - 1))
   first_guess = Model.new(steps, settings.levels(declared), logistic.log_odds(pace.target))
-  Keeper { settings: declared, pace, model: first_guess }
+  Keeper { settings: declared, stage: :not_started, pacer, model: first_guess }
 }
+
+// Begins a round. Until that round is reported, asking again returns the same one.
+pub fn Keeper.next_round(edit self) -> Round {
+  claim settings.has_values_of(result.values, @settings) and @stage is :playing
+  claim settings.at_most_one_step(old @settings, @settings)
+  claim if old @stage is not :reported(_) { settings.none_moved(old @settings, @settings) }
+  claim if old @stage is :reported(:failure) {
+    every at, setting in old @settings { @settings[at].level <= setting.level }
+  }
+
+  if @stage is :reported(outcome)
+      and steering.choose(@model, @settings, @pacer.aim(), outcome) is some(move) {
+    @settings[move.at].level += move.direction.step
+  }
+
+  @stage = :playing
+  Round { values: settings.values(@settings), chance: @model.chance(settings.levels(@settings)) }
+}
+
+// Ends the round, and learns from it. A second report is refused, since it would count twice, and
+// could hide a failure.
+pub fn Keeper.report(edit self, outcome: Outcome) fails Problem {
+  claim succeeds == (old @stage is :playing)
+  claim if succeeds { @stage == :reported(outcome) } else { identical(self, old self) }
+
+  if @stage is not :playing { fail :no_round_in_play }
+  @model.learn(settings.levels(@settings), outcome)
+  @pacer.record(outcome, @model.largest_step())
+  @stage = :reported(outcome)
+}
+
+pub fn Keeper.pace(self) -> Pace { @pacer.pace }
 
 // The person's chance of success, from 0 to 1, if the named settings had these values and the
 // others stayed as they are.

@@ -28,3 +28,40 @@ test "there's no chance for a name or a value that wasn't declared" {
 }
 
 expect "{Problem.unknown_value("speed", 21)}" == `the setting "speed" doesn't have the value 21`
+
+fn Keeper.play(edit self, outcome: Outcome, rounds: Int) {
+  for _ in 0..rounds {
+    _ = @next_round()
+    @report(outcome)
+  }
+}
+
+test "the first round is at the starting levels" {
+  var keeper = Keeper.new([speed, seconds])
+  expect keeper.next_round().values == Map.of_pairs([("speed", 30), ("seconds", 60)])
+}
+
+test "a round stays the same until it's reported, which happens once" {
+  var keeper = Keeper.new([speed, seconds])
+  expect keeper.report(:success) fails :no_round_in_play
+  for _ in 0..10 {
+    round = keeper.next_round()
+    expect keeper.next_round() == round and round.chance == keeper.chance_at(round.values)
+    keeper.report(:success)
+    expect keeper.report(:success) fails :no_round_in_play
+  }
+}
+
+test "streaks lead to the hardest settings and back to the easiest" {
+  var keeper = Keeper.new([speed, seconds])
+  keeper.play(:success, each(20, 5000))
+  expect keeper.next_round().values == Map.of_pairs([("speed", 50), ("seconds", 20)])
+  keeper.play(:failure, 20)
+  expect keeper.next_round().values == Map.of_pairs([("speed", 20), ("seconds", 60)])
+}
+
+test "a keeper with nothing to move still learns the chance" {
+  var keeper = Keeper.new(each([], [Setting { name: "lives", values: [3] }]))
+  keeper.play(:failure, 20)
+  expect keeper.next_round().chance < 0.2
+}

@@ -27,6 +27,12 @@ pub fn can_move(setting: Setting, direction: Direction) -> Bool {
 
 pub fn levels(settings: [Setting]) -> List<Size> { settings.map(setting => setting.level) }
 
+pub fn values(settings: [Setting]) -> Map<Text, Int> {
+  claim if are_valid(settings) { has_values_of(result, settings) }
+
+  Map.of(settings, setting => (setting.name, setting.value()))
+}
+
 // The level of the value that `chosen` has for this setting, or else its present level.
 fn Setting.level_in(self, chosen: Map<Text, Int>) -> Size fails Problem {
   value = chosen.get(@name) else return @level
@@ -66,4 +72,28 @@ pub spec fn are_valid(settings: [Setting]) -> Bool {
 // The level that a question about `chosen` means for this setting, if it has that value.
 pub spec fn chosen_level(setting: Setting, chosen: Map<Text, Int>) -> Int? {
   if chosen.get(setting.name) is some(value) { setting.values.find(value) } else { setting.level }
+}
+
+// The map has each setting's present value under its name, and nothing else.
+pub spec fn has_values_of(map: Map<Text, Int>, settings: [Setting]) -> Bool {
+  map.size == settings.size
+    and every setting in settings { map.get(setting.name) == setting.values.get(setting.level) }
+}
+
+// The same settings, each at the same value.
+pub spec fn none_moved(before: [Setting], after: [Setting]) -> Bool {
+  at_most_one_step(before, after)
+    and every at, setting in before { after[at].level == setting.level }
+}
+
+// The same settings, of which at most one is at another value, which is a neighbor of its last.
+pub spec fn at_most_one_step(before: [Setting], after: [Setting]) -> Bool {
+  after.size == before.size and every at, setting in before {
+    after[at].name == setting.name
+      and after[at].values == setting.values
+      and (after[at].level - setting.level).abs() <= 1
+      and every other in 0..at {
+        after[at].level == setting.level or after[other].level == before[other].level
+      }
+  }
 }

@@ -1,0 +1,96 @@
+// Plays whole sessions as simulated people, who share no code with the model.
+
+import challenge { Keeper, Pace, Round, Setting }
+import random
+
+// `costs` has the log-odds that each setting takes away at its hardest.
+data Person {
+  skill: F64,
+  costs: List<F64>,
+  gain_per_round: F64 = 0.0,
+  // The share of rounds that are lost however easy they are.
+  slips: F64 = 0.0,
+  // Above 1, a setting's later steps cost more than its first, which the model can't express.
+  curve: F64 = 1.0,
+}
+
+fn Person.chance(self, settings: [Setting]) -> F64 {
+  var log_odds = @skill
+  for at, setting in settings {
+    log_odds -= @costs[at] * (F64(setting.level) / F64(setting.values.size - 1)).pow(@curve)
+  }
+
+  (1.0 - @slips) / (1.0 + (-log_odds).exp())
+}
+
+data Played { round: Round, true_chance: F64, is_won: Bool }
+data Session { keeper: Keeper, person: Person, rng: random.Rng }
+
+// The settings are named "0", "1" and so on, and each one's values count its steps.
+fn Session.new(steps: [Int], take person: Person, seed: Int, pace: Pace = Pace {}) -> Session {
+  settings = List.filled_by(steps.size, at => {
+    Setting { name: "{at}", values: List.filled_by(steps[at] + 1, level => level) }
+  })
+
+  Session { keeper: Keeper.new(settings, pace), person, rng: random.new(seed) }
+}
+
+fn Session.play(edit self, rounds: Int) -> List<Played> {
+  var played = List<Played>()
+  for _ in 0..rounds {
+    round = @keeper.next_round()
+    true_chance = @person.chance(@keeper.settings)
+    is_won = @rng.chance(true_chance)
+    @keeper.report(if is_won { :success } else { :failure })
+    @person.skill += @person.gain_per_round
+    played.push(Played { round, true_chance, is_won })
+  }
+
+  played
+}
+
+fn success_rate(played: [Played]) -> F64 {
+  F64(played.count(each => each.is_won)) / F64(played.size)
+}
+
+// Swinging between hopeless rounds and certain ones could give the right rate too, so this measures
+// how far single rounds are from the target.
+fn mean_miss(played: [Played], target: F64) -> F64 {
+  played.sum(each => (each.true_chance - target).abs()) / F64(played.size)
+}
+
+test "the success rate is held near the target" {
+  target = each(0.3, 0.5, 0.75, 0.9)
+  person = Person { skill: 6.0, costs: each([9.0, 2.0, 2.0], [2.0, 9.0, 2.0], [4.0, 4.0, 4.0]) }
+  var session = Session.new([12, 9, 4], person, each(0..10), Pace { target })
+  played = session.play(400)
+  expect success_rate(played[100..]).is_near(target, 0.03)
+  expect mean_miss(played[100..], target) < 0.14
+}
+
+test "a person who keeps improving is kept near the target by harder settings" {
+  person = Person { skill: 3.0, costs: [6.0, 9.0, 3.0], gain_per_round: 0.02 }
+  var session = Session.new([12, 9, 4], person, each(0..20))
+  played = session.play(400)
+  expect success_rate(played[100..]).is_near(0.75, 0.05)
+  expect session.keeper.chance_at(played[100].round.values) > 0.95
+}
+
+test "a person whom the model doesn't fit is still held near the target" {
+  person = Person { skill: 5.0, costs: [10.0, 4.0], slips: each(0.0, 0.1), curve: each(0.5, 3.0) }
+  var session = Session.new([9, 9], person, each(0..10))
+  expect success_rate(session.play(400)[100..]).is_near(0.75, 0.03)
+}
+
+test "a target between two coarse steps is met by mixing them" {
+  // The nearest levels have chances of 94% and 43%.
+  var session = Session.new([3], Person { skill: 5.7, costs: [9.0] }, each(0..20))
+  expect success_rate(session.play(400)[100..]).is_near(0.75, 0.04)
+}
+
+test "a sudden slump is met within twenty rounds" {
+  var session = Session.new([9, 9], Person { skill: 9.0, costs: [9.0, 3.0] }, each(0..20))
+  _ = session.play(200)
+  session.person.skill -= 4.0
+  expect success_rate(session.play(60)[20..]) >= 0.6
+}
