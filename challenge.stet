@@ -35,6 +35,9 @@ pub type Keeper {
   claim @model.size() == @settings.size
   // Settings only move as a round begins.
   claim every method except [next_round] { settings.none_moved(old @settings, @settings) }
+  // Nothing else forgets an outcome or a lock.
+  claim every method except [next_round, report] { @stage == old @stage }
+  claim every method except [lock, unlock] { settings.same_locks(old @settings, @settings) }
 
 // Until it learns better, a keeper supposes that the settings' starting levels are about right.
 pub fn Keeper.new(take declared: List<Setting>, take pace: Pace = Pace {}) -> Keeper fails Problem {
@@ -52,6 +55,10 @@ pub fn Keeper.next_round(edit self) -> Round {
   claim settings.has_values_of(result.values, @settings) and @stage is :playing
   claim settings.at_most_one_step(old @settings, @settings)
   claim if old @stage is not :reported(_) { settings.none_moved(old @settings, @settings) }
+  claim every at, setting in old @settings {
+    if setting.is_locked { @settings[at].level == setting.level }
+  }
+
   claim if old @stage is :reported(:failure) {
     every at, setting in old @settings { @settings[at].level <= setting.level }
   }
@@ -75,6 +82,21 @@ pub fn Keeper.report(edit self, outcome: Outcome) fails Problem {
   @model.learn(settings.levels(@settings), outcome)
   @pacer.record(outcome, @model.largest_step())
   @stage = :reported(outcome)
+}
+
+// Holds a setting at the value that it had in the latest round, even if that has been reported.
+pub fn Keeper.lock(edit self, name: Str) fails Problem {
+  claim succeeds == (old @settings).any(setting => setting.name == name)
+  claim settings.lock_was_set(old @settings, @settings, name, true)
+
+  settings.set_lock(edit @settings, name, true)
+}
+
+pub fn Keeper.unlock(edit self, name: Str) fails Problem {
+  claim succeeds == (old @settings).any(setting => setting.name == name)
+  claim settings.lock_was_set(old @settings, @settings, name, false)
+
+  settings.set_lock(edit @settings, name, false)
 }
 
 pub fn Keeper.pace(self) -> Pace { @pacer.pace }

@@ -65,3 +65,29 @@ test "a keeper with nothing to move still learns the chance" {
   keeper.play(:failure, 20)
   expect keeper.next_round().chance < 0.2
 }
+
+test "a locked setting stays while the others move, until it's unlocked" {
+  var keeper = Keeper.new([Setting { ..speed, is_locked: true }, seconds])
+  keeper.play(:success, 30)
+  expect keeper.next_round().values == Map.of_pairs([("speed", 30), ("seconds", 20)])
+  keeper.play(:failure, 30)
+  expect keeper.next_round().values == Map.of_pairs([("speed", 30), ("seconds", 60)])
+  keeper.unlock("speed")
+  keeper.report(:failure)
+  expect keeper.next_round().values["speed"] == 25
+}
+
+test "a lock between two rounds stops the move that was coming" {
+  var free = Keeper.new([speed])
+  free.play(:failure, 1)
+  var locked = copy free
+  locked.lock("speed")
+  expect free.next_round().values["speed"] == 25
+  expect locked.next_round().values["speed"] == 30
+}
+
+test "a misspelled lock is refused" {
+  var keeper = Keeper.new([speed])
+  expect keeper.lock("sped") fails :unknown_setting("sped")
+  expect keeper.unlock("sped") fails :unknown_setting("sped")
+}

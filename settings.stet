@@ -8,6 +8,8 @@ pub data Setting {
   values: List<Int>,
   // The position in `values` of the one in use, so 0 is the easiest.
   level: Size = 0,
+  // A locked setting stays at its level.
+  is_locked: Bool = false,
 }
 
 pub table Direction | step: Int {
@@ -22,7 +24,7 @@ pub fn Setting.value(self) -> Int {
 }
 
 pub fn can_move(setting: Setting, direction: Direction) -> Bool {
-  0 <= setting.level + direction.step < setting.values.size
+  not setting.is_locked and 0 <= setting.level + direction.step < setting.values.size
 }
 
 pub fn levels(settings: [Setting]) -> List<Size> { settings.map(setting => setting.level) }
@@ -49,8 +51,13 @@ pub fn levels_in(settings: [Setting], chosen: Map<Text, Int>) -> List<Size> fail
   settings.map(setting => setting.level_in(chosen))
 }
 
-pub fn position(settings: [Setting], name: Str) -> Size fails Problem {
+fn position(settings: [Setting], name: Str) -> Size fails Problem {
   settings.find_where(setting => setting.name == name) else fail :unknown_setting(name)
+}
+
+pub fn set_lock(edit settings: List<Setting>, name: Str, is_locked: Bool) fails Problem {
+  at = position(settings, name)
+  settings[at].is_locked = is_locked
 }
 
 pub fn check(settings: [Setting]) fails Problem {
@@ -95,5 +102,17 @@ pub spec fn at_most_one_step(before: [Setting], after: [Setting]) -> Bool {
       and every other in 0..at {
         after[at].level == setting.level or after[other].level == before[other].level
       }
+  }
+}
+
+pub spec fn same_locks(before: [Setting], after: [Setting]) -> Bool {
+  after.size == before.size
+    and every at, setting in before { after[at].is_locked == setting.is_locked }
+}
+
+// The named setting's lock is as given, and the others' are as they were.
+pub spec fn lock_was_set(before: [Setting], after: [Setting], name: Str, is_locked: Bool) -> Bool {
+  after.size == before.size and every at, setting in before {
+    after[at].is_locked == if setting.name == name { is_locked } else { setting.is_locked }
   }
 }

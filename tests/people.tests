@@ -94,3 +94,11 @@ test "a sudden slump is met within twenty rounds" {
   session.person.skill -= 4.0
   expect success_rate(session.play(60)[20..]) >= 0.6
 }
+
+test "the other settings make up for one that's locked" {
+  person = Person { skill: 6.0, costs: [9.0, 9.0], gain_per_round: 0.01 }
+  var session = Session.new([9, 9], person, each(0..20))
+  _ = session.play(100)
+  session.keeper.lock("0")
+  expect success_rate(session.play(300)).is_near(0.75, 0.04)
+}
