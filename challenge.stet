@@ -9,6 +9,7 @@ import ./problem
 import ./settings
 import ./steering
 
+pub type Beat = pacing.Beat
 pub type Outcome = model.Outcome
 pub type Pace = pacing.Pace
 pub type Problem = problem.Problem
@@ -20,6 +21,8 @@ pub data Round {
   values: Map<Text, Int>,
   // The person's predicted chance of success, from 0 to 1.
   chance: F64,
+  // What the rhythm asked for, which one step may not have reached.
+  beat: Beat,
 }
 
 pub type Stage = not_started | playing | reported(Outcome)
@@ -63,13 +66,18 @@ pub fn Keeper.next_round(edit self) -> Round {
     every at, setting in old @settings { @settings[at].level <= setting.level }
   }
 
+  if @stage is not :playing { @pacer.begin_round() }
   if @stage is :reported(outcome)
       and steering.choose(@model, @settings, @pacer.aim(), outcome) is some(move) {
     @settings[move.at].level += move.direction.step
   }
 
   @stage = :playing
-  Round { values: settings.values(@settings), chance: @model.chance(settings.levels(@settings)) }
+  Round {
+    values: settings.values(@settings),
+    chance: @model.chance(settings.levels(@settings)),
+    beat: @pacer.beat,
+  }
 }
 
 // Ends the round, and learns from it. A second report is refused, since it would count twice, and
@@ -100,6 +108,9 @@ pub fn Keeper.unlock(edit self, name: Str) fails Problem {
 }
 
 pub fn Keeper.pace(self) -> Pace { @pacer.pace }
+
+// Keeps what has been learned. The next round to begin is the new rhythm's first.
+pub fn Keeper.set_pace(edit self, take pace: Pace) fails Problem { @pacer.restart(pace) }
 
 // The person's chance of success, from 0 to 1, if the named settings had these values and the
 // others stayed as they are.

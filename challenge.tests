@@ -91,3 +91,31 @@ test "a misspelled lock is refused" {
   expect keeper.lock("sped") fails :unknown_setting("sped")
   expect keeper.unlock("sped") fails :unknown_setting("sped")
 }
+
+test "the rhythm moves on by one beat a round, whatever the outcome" {
+  rhythm: List<Beat> = [:easy, :hard, :normal]
+  var keeper = Keeper.new([speed], Pace { rhythm })
+  outcome = each(Outcome.all)
+  for beat in rhythm + rhythm {
+    expect keeper.next_round().beat == beat
+    keeper.play(outcome, 1)
+  }
+}
+
+test "a hard beat raises a setting after a success, but not after a failure" {
+  (outcome, expected) = each((Outcome.success, 40), (Outcome.failure, 30))
+  var keeper = Keeper.new([speed], Pace { target: 0.5, rhythm: [:easy, :hard], swing: 0.49 })
+  keeper.play(outcome, 1)
+  expect keeper.next_round().values["speed"] == expected
+}
+
+test "a new pace starts with the next round, and a bad one changes nothing" {
+  var keeper = Keeper.new([speed], Pace { rhythm: [:easy, :normal] })
+  round = keeper.next_round()
+  pace = Pace { target: 0.6, rhythm: [:hard, :easy] }
+  keeper.set_pace(pace)
+  expect keeper.set_pace(Pace { rhythm: [] }) fails :empty_rhythm
+  expect keeper.pace() == pace and keeper.next_round() == round
+  keeper.report(:success)
+  expect keeper.next_round().beat == :hard
+}

@@ -10,24 +10,65 @@ const correction_gain = 0.05
 // How far the correction can go beyond half of the largest step, in log-odds.
 const correction_slack = 0.2
 
-// How often the person should succeed.
+// A round's part in the rhythm. `ease` is how many swings it adds to the chance of success.
+pub table Beat | ease: Int {
+  easy         | 1
+  normal       | 0
+  hard         | -1
+}
+
+// How often the person should succeed, and when.
 pub data Pace {
   // The share of all rounds that should succeed. It's above 0 and below 1.
   target: F64 = 0.75,
+  // A beat for each round, which repeats.
+  rhythm: List<Beat> = [:normal],
+  // How much higher the chance is on an easy beat than on a normal one, and lower on a hard one.
+  swing: F64 = 0.1,
+}
+
+// The beats' chances average out to the target, even in a rhythm that's mostly hard or mostly easy.
+fn Pace.chance_on(self, beat: Beat) -> F64 {
+  mean_ease = @rhythm.sum(each => F64(each.ease)) / F64(@rhythm.size)
+  @target + @swing * (F64(beat.ease) - mean_ease)
+}
+
+fn Pace.problem(self) -> Problem? {
+  if not (0.0 < @target < 1.0) { return :target_out_of_range }
+  if @rhythm.is_empty() { return :empty_rhythm }
+  beats_fit = Beat.all.all(beat => not @rhythm.has(beat) or 0.0 < @chance_on(beat) < 1.0)
+  if @swing >= 0.0 and beats_fit { none } else { :swing_out_of_range }
 }
 
 // The model alone can miss the target for good: it lags behind a person who keeps improving, and
 // the target may fall between two coarse steps. So the aim is corrected by the outcomes themselves.
-pub type Pacer { pub readonly pace: Pace, correction: F64 }
-  claim 0.0 < @pace.target < 1.0
+pub type Pacer {
+  pub readonly pace: Pace,
+  // The latest round's beat, and the position of the next one in the rhythm.
+  pub readonly beat: Beat,
+  next_beat: Size,
+  correction: F64,
+}
+  claim @pace.problem() is none
+  claim @next_beat < @pace.rhythm.size
 
 pub fn Pacer.new(take pace: Pace) -> Pacer fails Problem {
-  if not (0.0 < pace.target < 1.0) { fail :target_out_of_range }
-  Pacer { pace, correction: 0.0 }
+  if pace.problem() is some(found) { fail found }
+  Pacer { pace, beat: :normal, next_beat: 0, correction: 0.0 }
+}
+
+// Starts afresh from the next round. A round that's in play keeps its beat.
+pub fn Pacer.restart(edit self, take pace: Pace) fails Problem {
+  self = Pacer { ..Pacer.new(pace), beat: @beat }
+}
+
+pub fn Pacer.begin_round(edit self) {
+  @beat = @pace.rhythm[@next_beat]
+  @next_beat = (@next_beat + 1) % @pace.rhythm.size
 }
 
 // The log-odds of success that the round should have.
-pub fn Pacer.aim(self) -> F64 { logistic.log_odds(@pace.target) + @correction }
+pub fn Pacer.aim(self) -> F64 { logistic.log_odds(@pace.chance_on(@beat)) + @correction }
 
 // The correction only grows enough to tip the choice between two levels that are `largest_step`
 // apart. With no limit, a long streak at the hardest settings would be paid back in failures.

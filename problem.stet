@@ -6,6 +6,8 @@ pub type Problem =
   | unknown_setting(Text)
   | unknown_value(Text, Int)
   | target_out_of_range
+  | empty_rhythm
+  | swing_out_of_range
   | no_round_in_play
 
 pub Problem is Shown {
@@ -17,6 +19,8 @@ pub Problem is Shown {
       :unknown_setting(name) => "no setting is named \"{name}\""
       :unknown_value(name, value) => "the setting \"{name}\" doesn't have the value {value}"
       :target_out_of_range => "the target must be above 0 and below 1"
+      :empty_rhythm => "the rhythm needs at least one beat"
+      :swing_out_of_range => "the swing must be 0 or more, and keep each chance between 0 and 1"
       :no_round_in_play => "there's no round to report, since none has begun or it was reported"
     }
   }

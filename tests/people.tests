@@ -1,6 +1,6 @@
 // Plays whole sessions as simulated people, who share no code with the model.
 
-import challenge { Keeper, Pace, Round, Setting }
+import challenge { Beat, Keeper, Pace, Round, Setting }
 import random
 
 // `costs` has the log-odds that each setting takes away at its hardest.
@@ -101,4 +101,22 @@ test "the other settings make up for one that's locked" {
   _ = session.play(100)
   session.keeper.lock("0")
   expect success_rate(session.play(300)).is_near(0.75, 0.04)
+}
+
+test "easy beats are won more often than hard ones, and the whole stays near the target" {
+  rhythm: List<Beat> = each([:easy, :hard], [:easy, :easy, :easy, :normal, :hard, :normal])
+  person = Person { skill: 6.0, costs: [9.0, 3.0] }
+  var session = Session.new([9, 9], person, each(0..10), Pace { rhythm })
+  played = session.play(1100)[100..]
+  easy = success_rate(played.filter(each => each.round.beat is :easy))
+  hard = success_rate(played.filter(each => each.round.beat is :hard))
+  expect (easy - hard).is_near(0.2, 0.1)
+  expect success_rate(played).is_near(0.75, 0.02)
+}
+
+test "a new target is followed" {
+  var session = Session.new([9, 9], Person { skill: 6.0, costs: [9.0, 3.0] }, each(0..10))
+  _ = session.play(100)
+  session.keeper.set_pace(Pace { target: 0.5 })
+  expect success_rate(session.play(200)).is_near(0.5, 0.04)
 }
