@@ -120,6 +120,10 @@ pub fn Keeper.chance_at(self, values: Map<Text, Int>) -> F64 fails Problem {
   @model.chance(settings.levels_in(@settings, values))
 }
 
+// The name of the setting that this person finds hardest, comparing each one's whole range. It's
+// none until the rounds have shown that one stands out.
+pub fn Keeper.trouble(self) -> Text? { @settings[try @model.trouble()].name }
+
 // Harder settings are never given a better chance, whatever has been reported.
 pub proof fn harder_is_never_likelier(
   keeper: Keeper,

@@ -119,3 +119,13 @@ test "a new pace starts with the next round, and a bad one changes nothing" {
   keeper.report(:success)
   expect keeper.next_round().beat == :hard
 }
+
+test "no setting is called the trouble without evidence" {
+  fine = Setting { name: "fine", values: List.filled_by(1000, at => at) }
+  fixed = Setting { name: "lives", values: [3] }
+  var keeper = Keeper.new(each([], [fixed], [fine], [fixed, fine], [speed, seconds]))
+  expect keeper.trouble() is none
+  for setting in copy keeper.settings { keeper.lock(setting.name) }
+  keeper.play(:failure, 100)
+  expect keeper.trouble() is none
+}

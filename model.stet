@@ -20,11 +20,14 @@ pub type Outcome = success | failure
 // round, and of the change in one round of a switch's cost. They were tuned on simulated people.
 const skill_spread = 1.5
 const skill_drift = 0.1
-const cost_drift = 0.013
+const cost_drift = 0.02
 
 // What a setting's whole range is taken to cost at least. One that seemed free would never be worth
 // moving, so the mistake would never be found.
 const min_range_cost = 0.5
+
+// How many standard deviations a setting has to stand out by before it's called the trouble.
+const trouble_evidence = 1.7
 
 // A step this costly takes certain success to certain failure, so a larger one would look the same.
 const max_step_cost = 40.0
@@ -67,6 +70,9 @@ fn Term.new(steps: Size) -> Term {
   Term { steps: count, step_cost: 1.6 / F64(count).sqrt() }
 }
 
+// The log-odds that are lost from the easiest value to the hardest.
+fn Term.range_cost(self) -> F64 { @step_cost * F64(@steps) }
+
 // The standard deviation of the first guess at a step's cost.
 fn Term.spread(self) -> F64 { max(3.0, F64(@steps).sqrt()) / F64(@steps) }
 
@@ -103,6 +109,25 @@ pub fn Model.doubt(self, levels: [Size]) -> F64 {
   require levels.size == @size()
 
   @covariance.variance_along(gradient(levels))
+}
+
+// The setting whose range costs the most, if that's clearly more than the mean of the others'.
+pub fn Model.trouble(self) -> Size? {
+  suspect = try @terms.find_max_by(term => term.range_cost())
+
+  // This direction stands for the suspect's lead over that mean. The skill has no part in it.
+  var direction: List<F64> = [0.0], lead = 0.0
+  for at, term in @terms {
+    share = if at == suspect { 1.0 } else { -1.0 / F64(@terms.size - 1) }
+    direction.push(share * F64(term.steps))
+    lead += share * term.range_cost()
+  }
+
+  if lead > trouble_evidence * @covariance.variance_along(direction).sqrt() {
+    suspect
+  } else {
+    none
+  }
 }
 
 // Learns from a round that was played at these levels.

@@ -11,7 +11,7 @@ import ./settings { Direction, Setting }
 
 // These were tuned on simulated people.
 const imbalance_weight = 0.5
-const doubt_weight = 2.0
+const doubt_weight = 8.0
 
 // However much balance and doubt favor a move, they can't make up for a larger miss than this.
 const max_preference = 2.0

@@ -14,11 +14,11 @@ data Person {
   curve: F64 = 1.0,
 }
 
+fn share_of_range(setting: Setting) -> F64 { F64(setting.level) / F64(setting.values.size - 1) }
+
 fn Person.chance(self, settings: [Setting]) -> F64 {
   var log_odds = @skill
-  for at, setting in settings {
-    log_odds -= @costs[at] * (F64(setting.level) / F64(setting.values.size - 1)).pow(@curve)
-  }
+  for at, setting in settings { log_odds -= @costs[at] * share_of_range(setting).pow(@curve) }
 
   (1.0 - @slips) / (1.0 + (-log_odds).exp())
 }
@@ -119,4 +119,38 @@ test "a new target is followed" {
   _ = session.play(100)
   session.keeper.set_pace(Pace { target: 0.5 })
   expect success_rate(session.play(200)).is_near(0.5, 0.04)
+}
+
+// The keepers of a hundred people alike, after 300 rounds each.
+fn hundred_keepers(steps: [Int], person: Person) -> List<Keeper> {
+  List.filled_by(100, seed => {
+    var session = Session.new(steps, person, seed)
+    _ = session.play(300)
+    session.keeper
+  })
+}
+
+test "the setting that causes the trouble is found, and is held below the others" {
+  culprit = each(0..3)
+  costs = List.filled_by(3, at => if at == culprit { 9.0 } else { 2.0 })
+  person = Person { skill: 4.0, costs, gain_per_round: each(0.0, 0.01) }
+  keepers = hundred_keepers([12, 6, 4], person)
+  expect keepers.count(keeper => keeper.trouble() == "{culprit}") >= 70
+  expect keepers.all(keeper => keeper.trouble() is none or keeper.trouble() == "{culprit}")
+  expect keepers.count(keeper => keeper.settings.find_min_by(share_of_range) == culprit) >= 70
+}
+
+test "a person who finds all the settings alike is seldom told that one is the trouble" {
+  person = Person { skill: 7.0, costs: [4.0, 4.0, 4.0] }
+  keepers = hundred_keepers(each([9, 9, 9], [12, 6, 4]), person)
+  expect keepers.count(keeper => keeper.trouble() is not none) <= 5
+}
+
+test "the blame moves when the person's weakness does" {
+  var session = Session.new([9, 9], Person { skill: 5.0, costs: [9.0, 2.0] }, each(0..10))
+  _ = session.play(500)
+  expect session.keeper.trouble() == "0"
+  session.person.costs = [2.0, 9.0]
+  _ = session.play(1000)
+  expect session.keeper.trouble() == "1"
 }
