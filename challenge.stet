@@ -2,6 +2,7 @@
 
 pub module
 
+import json { Json }
 import ./logistic
 import ./model { Model }
 import ./pacing { Pacer }
@@ -123,6 +124,26 @@ pub fn Keeper.chance_at(self, values: Map<Text, Int>) -> F64 fails Problem {
 // The name of the setting that this person finds hardest, comparing each one's whole range. It's
 // none until the rounds have shown that one stands out.
 pub fn Keeper.trouble(self) -> Text? { @settings[try @model.trouble()].name }
+
+data SavedKeeper { settings: List<Setting>, stage: Stage, pacer: Pacer, model: Model }
+
+pub SavedKeeper is Json { is_saved = true }
+
+// A keeper can be saved as JSON, by itself or as a field of your own data. It's checked as it's
+// read.
+pub Keeper is StandIn {
+  fn stand_in(self) -> SavedKeeper {
+    SavedKeeper { settings: @settings, stage: @stage, pacer: @pacer, model: @model }
+  }
+
+  rejection = "must have valid settings, and a model of as many"
+
+  fn from_stand_in(take saved: SavedKeeper) -> Keeper? {
+    settings.check(saved.settings) catch _ { return none }
+    if saved.model.size() != saved.settings.size { return none }
+    Keeper { settings: saved.settings, stage: saved.stage, pacer: saved.pacer, model: saved.model }
+  }
+}
 
 // Harder settings are never given a better chance, whatever has been reported.
 pub proof fn harder_is_never_likelier(

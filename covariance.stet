@@ -2,13 +2,18 @@
 //
 // A direction has a weight for each estimate, and stands for their weighted sum.
 
-pub type Covariance { rows: List<List<F64>> }
+pub type Covariance { pub readonly rows: List<List<F64>> }
 
 // For estimates that are all certain.
 pub fn Covariance.zero(size: Size) -> Covariance {
   claim result.size() == size
 
   Covariance { rows: List.filled(size, List.filled(size, 0.0)) }
+}
+
+// None unless the matrix is symmetric, and gives every direction a positive variance.
+pub fn Covariance.of(take rows: List<List<F64>>) -> Covariance? {
+  if is_symmetric(rows) and is_positive_definite(rows) { Covariance { rows } } else { none }
 }
 
 pub fn Covariance.size(self) -> Size { @rows.size }
@@ -34,6 +39,30 @@ pub fn Covariance.add_outer(edit self, vector: [F64], weight: F64) {
     // The parentheses keep the matrix exactly symmetric.
     for column, second in vector { @rows[row][column] += weight * (first * second) }
   }
+}
+
+fn is_symmetric(rows: [List<F64>]) -> Bool {
+  rows.all(row => row.size == rows.size) and every at, row in rows {
+    every column, entry in row { entry == rows[column][at] }
+  }
+}
+
+// A symmetric matrix is positive definite if it has a Cholesky factor.
+fn is_positive_definite(rows: [List<F64>]) -> Bool {
+  var factor = List<List<F64>>()
+  for at, row in rows {
+    var next = List<F64>()
+    for column, earlier in factor {
+      next.push((row[column] - dot(next, earlier[..column])) / earlier[column])
+    }
+
+    pivot = row[at] - dot(next, next)
+    if not (pivot > 0.0) { return false }
+    next.push(pivot.sqrt())
+    factor.push(next)
+  }
+
+  true
 }
 
 fn dot(left: [F64], right: [F64]) -> F64 {

@@ -6,3 +6,11 @@ test "errors that go together cancel in a difference" {
   expect covariance.variance_along([1.0, 1.0]) == 27.0
   expect covariance.variance_along([2.0, -1.0]) == 0.0
 }
+
+test "only a square, symmetric and positive definite matrix is a covariance" {
+  expect Covariance.of([[2.0, -1.0], [-1.0, 1.0]]) is not none
+  expect Covariance.of([[2.0, -1.0], [-1.0]]) is none
+  expect Covariance.of([[2.0, -1.0], [1.0, 1.0]]) is none
+  expect Covariance.of([[F64.nan()]]) is none
+  expect Covariance.of([[1.0, 0.9, 0.9], [0.9, 1.0, 0.0], [0.9, 0.0, 1.0]]) is none
+}

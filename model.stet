@@ -11,6 +11,7 @@
 
 part proofs/model
 
+import json { Json }
 import ./covariance { Covariance }
 import ./logistic { Chance }
 
@@ -38,11 +39,35 @@ type StepCost = F64 where 0.0 <= it <= max_step_cost
 // This is far more than any play can reach. Proofs about floats need some range.
 type Skill = F64 where -1e40 <= it <= 1e40
 
-type Term { steps: Size, step_cost: StepCost } where steps >= 1
+data Term { steps: Size, step_cost: StepCost } where steps >= 1
 
 // The covariance is of the skill, and then each term's cost.
 pub type Model { skill: Skill, terms: List<Term>, covariance: Covariance }
   claim @covariance.size() == @terms.size + 1
+
+data SavedModel { skill: Skill, terms: List<Term>, covariance: List<List<F64>> }
+
+pub SavedModel is Json
+
+pub Model is StandIn {
+  fn stand_in(self) -> SavedModel {
+    SavedModel { skill: @skill, terms: @terms, covariance: @covariance.rows }
+  }
+
+  rejection = "must have a covariance that play could have led to"
+
+  // With a variance that's negative, or so large that rounding could make it so, the filter would
+  // diverge.
+  fn from_stand_in(take saved: SavedModel) -> Model? {
+    checked = try Covariance.of(saved.covariance)
+    if checked.size() != saved.terms.size + 1 or checked.variance(0) > 1e12 { return none }
+    for at, term in saved.terms {
+      if checked.variance(at + 1) > 2.0 * term.spread().powi(2) { return none }
+    }
+
+    Model { skill: saved.skill, terms: saved.terms, covariance: checked }
+  }
+}
 
 // The guess before any play, which is that the person has `log_odds` at the `start` levels. `steps`
 // has the number of steps from each setting's easiest value to its hardest.

@@ -1,5 +1,6 @@
 // Decides what chance of success each round should aim for.
 
+import json { Json }
 import ./logistic
 import ./model { Outcome }
 import ./problem { Problem }
@@ -40,6 +41,8 @@ fn Pace.problem(self) -> Problem? {
   if @swing >= 0.0 and beats_fit { none } else { :swing_out_of_range }
 }
 
+type Correction = F64 where it.is_finite()
+
 // The model alone can miss the target for good: it lags behind a person who keeps improving, and
 // the target may fall between two coarse steps. So the aim is corrected by the outcomes themselves.
 pub type Pacer {
@@ -47,10 +50,12 @@ pub type Pacer {
   // The latest round's beat, and the position of the next one in the rhythm.
   pub readonly beat: Beat,
   next_beat: Size,
-  correction: F64,
+  correction: Correction,
 }
   claim @pace.problem() is none
   claim @next_beat < @pace.rhythm.size
+
+pub Pacer is Json
 
 pub fn Pacer.new(take pace: Pace) -> Pacer fails Problem {
   if pace.problem() is some(found) { fail found }

@@ -1,0 +1,79 @@
+import challenge { Keeper, Outcome, Pace, Setting }
+import json { Json }
+
+fn new_keeper() -> Keeper {
+  Keeper.new(
+    [
+      Setting { name: "speed", values: [20, 25, 30, 40, 50], level: 2 },
+      Setting { name: "seconds", values: [60, 45, 30], is_locked: true },
+      Setting { name: "noise", values: [0, 1] },
+    ],
+    Pace { rhythm: [:easy, :normal, :hard] },
+  )
+}
+
+test "a keeper that's saved and restored at every turn plays the same rounds" (
+  outcomes: [Outcome],
+) {
+  var kept = new_keeper(), restored = new_keeper()
+  for outcome in outcomes {
+    restored = json.decode_saved<Keeper>(json.encode(restored))
+    expect restored.next_round() == kept.next_round()
+    restored = json.decode_saved<Keeper>(json.encode(restored))
+    restored.report(outcome)
+    kept.report(outcome)
+  }
+
+  expect json.encode(restored) == json.encode(kept)
+}
+
+test "a save can still be read after long streaks, and stays small" {
+  var keeper = new_keeper()
+  streak = each(1, 100, 20_000)
+  for round in 0..60_000 {
+    _ = keeper.next_round()
+    keeper.report(if round / streak % 2 == 0 { :success } else { :failure })
+    if round % 500 == 499 { keeper = json.decode_saved<Keeper>(json.encode(keeper)) }
+  }
+
+  expect json.encode(keeper).size < 1200
+}
+
+data Profile is Json { player: Text, keeper: Keeper }
+
+test "a keeper can be a field of the caller's own save" {
+  saved = json.encode(Profile { player: "Ada", keeper: new_keeper() })
+  expect json.decode<Profile>(saved).keeper.settings == new_keeper().settings
+}
+
+const sample = `{"settings":[{"name":"speed","values":[20,25,30],"level":1,"is_locked":false}],`
+  + `"stage":{"reported":"failure"},`
+  + `"pacer":{"pace":{"target":0.75,"rhythm":["normal"],"swing":0.1},`
+  + `"beat":"normal","next_beat":0,"correction":0.04},`
+  + `"model":{"skill":1.1,"terms":[{"steps":2,"step_cost":1.2}],"covariance":[[3.8,2.2],[2.2,2.3]]}}`
+
+test "a save in the first release's layout carries on" {
+  var keeper = json.decode_saved<Keeper>(sample)
+  expect keeper.next_round().values["speed"] == 20
+}
+
+test "a save that would break a rule is refused" {
+  (good, bad) = each(
+    (`"level":1`, `"level":3`),
+    ("20,25,30", "20,25,20"),
+    ("0.75", "1"),
+    (`["normal"]`, "[]"),
+    (`"next_beat":0`, `"next_beat":1`),
+    ("0.04", `"NaN"`),
+    (`"skill":1.1`, `"skill":1e300`),
+    (`"step_cost":1.2`, `"step_cost":-1.2`),
+    (`"steps":2`, `"steps":0`),
+    (`"settings":[`, `"settings":[{"name":"noise","values":[0,1]},`),
+    ("[[3.8,2.2],[2.2,2.3]]", "[[3.8]]"),
+    ("3.8", "0.1"),
+    ("3.8", "1e300"),
+    ("2.3", "1e300"),
+  )
+
+  expect json.decode_saved<Keeper>(sample.replace(good, bad)) fails json.Error { .. }
+}
