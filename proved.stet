@@ -1,0 +1,84 @@
+// The rules as a player sees them: in the values of one round and the next, whatever the program
+// calls in between. This file is only here for its proofs.
+
+import ./challenge { Keeper, Outcome, Pace, Round, Setting }
+import ./settings
+
+pub type Call = report(Outcome) | lock(Text) | unlock(Text) | set_pace(Pace)
+
+pub data Rounds { first: Round, second: Round }
+
+// At most one value changes, and only to one that's listed next to it.
+pub fn one_step_at_most(edit keeper: Keeper, calls: [Call]) -> Rounds {
+  claim every setting in old keeper.settings { rise(setting, result) is some(-1..=1) }
+  claim every one in old keeper.settings {
+    every other in old keeper.settings {
+      one.name == other.name or rise(one, result) == 0 or rise(other, result) == 0
+    }
+  }
+
+  first = keeper.next_round()
+  make_calls(edit keeper, calls)
+  Rounds { first, second: keeper.next_round() }
+}
+
+// A setting that's locked at any time before the next round, and not unlocked, keeps its value.
+pub fn a_lock_holds(edit keeper: Keeper, earlier: [Call], name: Text, later: [Call]) -> Rounds {
+  claim succeeds == (old keeper.settings).any(setting => setting.name == name)
+  claim if succeeds and not later.has(:unlock(name)) {
+    result.first.values.get(name) is some(value) and result.second.values.get(name) == value
+  }
+
+  first = keeper.next_round()
+  make_calls(edit keeper, earlier)
+  keeper.lock(name)
+  make_calls(edit keeper, later)
+  Rounds { first, second: keeper.next_round() }
+}
+
+// After a failure, no value is later in its list, even if a success is then reported too.
+pub fn no_harder_after_failure(edit keeper: Keeper, calls: [Call]) -> Rounds {
+  claim succeeds and every setting in old keeper.settings { rise(setting, result) is some(-1..=0) }
+
+  first = keeper.next_round()
+  keeper.report(:failure)
+  make_calls(edit keeper, calls)
+  Rounds { first, second: keeper.next_round() }
+}
+
+// Carries on after a call that's refused, as a program might.
+fn make_calls(edit keeper: Keeper, calls: [Call]) {
+  claim settings.none_moved(old keeper.settings, keeper.settings)
+  claim if old keeper.stage is :reported(_) { keeper.stage == old keeper.stage }
+  claim keeps_locks(old keeper.settings, keeper.settings, calls)
+
+  for call in calls {
+    invariant settings.none_moved(old keeper.settings, keeper.settings)
+    invariant if old keeper.stage is :reported(_) { keeper.stage == old keeper.stage }
+    invariant keeps_locks(old keeper.settings, keeper.settings, calls)
+
+    {
+      match call {
+        :report(outcome) => keeper.report(outcome)
+        :lock(name) => keeper.lock(name)
+        :unlock(name) => keeper.unlock(name)
+        :set_pace(pace) => keeper.set_pace(pace)
+      }
+    } catch _ {
+      continue
+    }
+  }
+}
+
+// How many places further on in its list the setting's value is in the second round.
+spec fn rise(setting: Setting, rounds: Rounds) -> Int? {
+  from = try setting.values.find(try rounds.first.values.get(setting.name))
+  to = try setting.values.find(try rounds.second.values.get(setting.name))
+  to - from
+}
+
+spec fn keeps_locks(before: [Setting], after: [Setting], calls: [Call]) -> Bool {
+  after.size == before.size and every at, setting in before {
+    if setting.is_locked and not calls.has(:unlock(setting.name)) { after[at].is_locked }
+  }
+}
