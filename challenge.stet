@@ -88,8 +88,13 @@ pub fn Keeper.report(edit self, outcome: Outcome) fails Problem {
   claim if succeeds { @stage == :reported(outcome) } else { identical(self, old self) }
 
   if @stage is not :playing { fail :no_round_in_play }
+  if steering.is_out_of_reach(@model, @settings, @pacer.aim()) {
+    @pacer.relax()
+  } else {
+    @pacer.record(outcome, @model.largest_step())
+  }
+
   @model.learn(settings.levels(@settings), outcome)
-  @pacer.record(outcome, @model.largest_step())
   @stage = :reported(outcome)
 }
 
@@ -116,6 +121,7 @@ pub fn Keeper.set_pace(edit self, take pace: Pace) fails Problem { @pacer.restar
 // The person's chance of success, from 0 to 1, if the named settings had these values and the
 // others stayed as they are.
 pub fn Keeper.chance_at(self, values: Map<Text, Int>) -> F64 fails Problem {
+  claim succeeds == settings.are_declared(values, @settings)
   claim if succeeds { 0.0 <= result <= 1.0 }
 
   @model.chance(settings.levels_in(@settings, values))

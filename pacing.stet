@@ -11,6 +11,9 @@ const correction_gain = 0.05
 // How far the correction can go beyond half of the largest step, in log-odds.
 const correction_slack = 0.2
 
+// The share of the correction that's left after a round whose aim was out of reach.
+const correction_decay = 0.95
+
 // A round's part in the rhythm. `ease` is how many swings it adds to the chance of success.
 pub table Beat | ease: Int {
   easy         | 1
@@ -76,9 +79,14 @@ pub fn Pacer.begin_round(edit self) {
 pub fn Pacer.aim(self) -> F64 { logistic.log_odds(@pace.chance_on(@beat)) + @correction }
 
 // The correction only grows enough to tip the choice between two levels that are `largest_step`
-// apart. With no limit, a long streak at the hardest settings would be paid back in failures.
+// apart. With no limit, the easy wins on the way up to a person's level would be paid back in
+// failures.
 pub fn Pacer.record(edit self, outcome: Outcome, largest_step: F64) {
   surplus = (if outcome is :success { 1.0 } else { 0.0 }) - @pace.target
   limit = largest_step / 2.0 + correction_slack
   @correction = (@correction - correction_gain * surplus).clamp(-limit, limit)
 }
+
+// Takes the place of `record` for a round whose aim was out of reach. No correction could have
+// helped there, and one that built up would spoil the rounds that come once there's room again.
+pub fn Pacer.relax(edit self) { @correction *= correction_decay }

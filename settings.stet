@@ -42,6 +42,7 @@ fn Setting.level_in(self, chosen: Map<Text, Int>) -> Size fails Problem {
 }
 
 pub fn levels_in(settings: [Setting], chosen: Map<Text, Int>) -> List<Size> fails Problem {
+  claim succeeds == are_declared(chosen, settings)
   claim if succeeds { result.size == settings.size }
   claim if succeeds {
     every at, setting in settings { result[at] == chosen_level(setting, chosen) }
@@ -79,6 +80,12 @@ pub spec fn are_valid(settings: [Setting]) -> Bool {
 // The level that a question about `chosen` means for this setting, if it has that value.
 pub spec fn chosen_level(setting: Setting, chosen: Map<Text, Int>) -> Int? {
   if chosen.get(setting.name) is some(value) { setting.values.find(value) } else { setting.level }
+}
+
+// Each name in `chosen` is a setting's, and has one of that setting's values.
+pub spec fn are_declared(chosen: Map<Text, Int>, settings: [Setting]) -> Bool {
+  (every name, _ in chosen { settings.any(setting => setting.name == name) })
+    and every setting in settings { chosen_level(setting, chosen) is not none }
 }
 
 // The map has each setting's present value under its name, and nothing else.

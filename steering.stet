@@ -27,7 +27,7 @@ pub fn choose(model: Model, current: [Setting], aim: F64, last: Outcome) -> Move
   claim if result is some(move) and last is :failure { move.direction is :easier }
 
   levels = settings.levels(current)
-  direction: Direction = if model.log_odds(levels) > aim { :harder } else { :easier }
+  direction = direction_of_aim(model, levels, aim)
   if direction is :harder and last is :failure { return none }
 
   var candidates = List<Candidate>()
@@ -45,6 +45,16 @@ pub fn choose(model: Model, current: [Setting], aim: F64, last: Outcome) -> Move
   } else {
     none
   }
+}
+
+// Whether every setting is locked, or has gone as far toward the aim as it can.
+pub fn is_out_of_reach(model: Model, current: [Setting], aim: F64) -> Bool {
+  direction = direction_of_aim(model, settings.levels(current), aim)
+  not current.any(setting => settings.can_move(setting, direction))
+}
+
+fn direction_of_aim(model: Model, levels: [Size], aim: F64) -> Direction {
+  if model.log_odds(levels) > aim { :harder } else { :easier }
 }
 
 // A lower score is better.

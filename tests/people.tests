@@ -130,14 +130,33 @@ fn hundred_keepers(steps: [Int], person: Person) -> List<Keeper> {
   })
 }
 
-test "the setting that causes the trouble is found, and is held below the others" {
+test "the setting that causes the trouble is found" {
   culprit = each(0..3)
   costs = List.filled_by(3, at => if at == culprit { 9.0 } else { 2.0 })
   person = Person { skill: 4.0, costs, gain_per_round: each(0.0, 0.01) }
   keepers = hundred_keepers([12, 6, 4], person)
   expect keepers.count(keeper => keeper.trouble() == "{culprit}") >= 70
   expect keepers.all(keeper => keeper.trouble() is none or keeper.trouble() == "{culprit}")
-  expect keepers.count(keeper => keeper.settings.find_min_by(share_of_range) == culprit) >= 70
+}
+
+test "the setting that causes the trouble is held lower in its range than the others" {
+  culprit = each(0..3)
+  steps = [12, 6, 4]
+  costs = List.filled_by(3, at => if at == culprit { 9.0 } else { 2.0 })
+  person = Person { skill: 4.0, costs, gain_per_round: each(0.0, 0.01) }
+  var times_lowest = 0
+  for seed in 0..100 {
+    var session = Session.new(steps, person, seed)
+    played = session.play(300)[100..]
+    shares = List.filled_by(3, at => {
+      F64(played.sum(each => each.round.values["{at}"])) / F64(steps[at])
+    })
+
+    if shares.find_min_by(share => share) == culprit { times_lowest += 1 }
+  }
+
+  // Not always: one step of a coarse culprit can use up so much skill that the others sit lower.
+  expect times_lowest >= 90
 }
 
 test "a person who finds all the settings alike is seldom told that one is the trouble" {
@@ -153,4 +172,23 @@ test "the blame moves when the person's weakness does" {
   session.person.costs = [2.0, 9.0]
   _ = session.play(1000)
   expect session.keeper.trouble() == "1"
+}
+
+test "a streak with no room to move isn't paid back once there's room" {
+  var mean_rate = 0.0
+  for seed in 0..50 {
+    var session = Session.new([12, 1], Person { skill: 5.0, costs: [8.0, 2.0] }, seed)
+    session.keeper.lock("0")
+    session.keeper.lock("1")
+    _ = session.play(300)
+    session.keeper.unlock("0")
+    mean_rate += success_rate(session.play(80)[20..]) / 50.0
+  }
+
+  expect mean_rate.is_near(0.75, 0.04)
+}
+
+test "a single switch is enough to meet a target between its two sides" {
+  var session = Session.new([1], Person { skill: 2.7, costs: [3.0] }, each(0..20))
+  expect success_rate(session.play(1100)[100..]).is_near(0.75, 0.03)
 }
