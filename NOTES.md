@@ -14,3 +14,17 @@
 4. I'm never told that harder settings give me a better chance.
 5. As long as the settings have room to move, I succeed about as often as the target says, even
    while I improve.
+
+## Other rules
+- A success may be followed by an easier round, as when the rhythm asks for one.
+- The first round is at the declared levels, and has the rhythm's first beat.
+- The beats' chances are shifted so that a whole rhythm averages out to the target. A pace is refused
+  if that would put a beat's chance at or beyond 0 or 1.
+- A new pace starts from its first beat at the next round, and keeps what has been learned.
+- A long streak at the hardest or the easiest settings isn't paid back afterward.
+- Two settings can't share a name, and a setting can't list a value twice. Its values needn't be in
+  numeric order.
+- A setting with one value is accepted, and so is a keeper with no settings.
+- The trouble is the setting whose whole range costs the most, wherever it stands now and whether or
+  not it's locked. Nothing is learned about a setting that has never moved.
+- Skill drifts by the round and not by the clock, so time between sessions changes nothing.
