@@ -56,6 +56,7 @@ pub proof fn chance_rises(low: F64, high: F64) {
     decay_falls(low, high)
     likelier_falls(decay(high), decay(low))
   } else if high < 0.0 {
+    // The lower half of the curve mirrors the upper.
     decay_falls(-high, -low)
     likelier_falls(decay(-low), decay(-high))
   } else {

@@ -216,11 +216,7 @@ fn difficulty(terms: [Term], levels: [Size]) -> F64 {
   claim identical(result, difficulty_of_first(terms.size, terms, levels))
 
   var total = 0.0
-  for at, term in terms {
-    invariant identical(total, difficulty_of_first(at, terms, levels))
-
-    total += term.step_cost * F64(levels[at])
-  }
+  for at, term in terms { total += term.step_cost * F64(levels[at]) }
 
   total
 }

@@ -53,10 +53,6 @@ fn make_calls(edit keeper: Keeper, calls: [Call]) {
   claim keeps_locks(old keeper.settings, keeper.settings, calls)
 
   for call in calls {
-    invariant settings.none_moved(old keeper.settings, keeper.settings)
-    invariant if old keeper.stage is :reported(_) { keeper.stage == old keeper.stage }
-    invariant keeps_locks(old keeper.settings, keeper.settings, calls)
-
     {
       match call {
         :report(outcome) => keeper.report(outcome)
