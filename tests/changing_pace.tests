@@ -1,0 +1,96 @@
+// Changes the pace while a round is in play.
+
+import challenge { Beat, Keeper, Outcome, Pace, Round, Setting }
+import json
+
+const relaxed = Pace { target: 0.9 }
+const four_beats: List<Beat> = [:easy, :normal, :hard, :normal]
+
+fn new_keeper(take rhythm: List<Beat>) -> Keeper {
+  speed = Setting { name: "speed", values: [20, 25, 30, 40, 50], level: 2 }
+  Keeper.new([speed], Pace { target: 0.75, rhythm })
+}
+
+fn speed_and_beat(round: Round) -> (Int, Beat) { (round.values["speed"], round.beat) }
+
+fn chance_at_30(keeper: Keeper) -> F64 { keeper.chance_at(Map.of_pairs([("speed", 30)])) }
+
+fn win_rounds(edit keeper: Keeper, count: Int) -> List<Beat> {
+  var beats = List<Beat>()
+  for _ in 0..count {
+    beats.push(keeper.next_round().beat)
+    keeper.report(:success)
+  }
+
+  beats
+}
+
+test "an easy round can be won after a change to a relaxed pace" {
+  var keeper = new_keeper(four_beats)
+  round = keeper.next_round()
+  expect speed_and_beat(round) == (30, Beat.easy)
+  keeper.set_pace(relaxed)
+  expect keeper.next_round() == round
+  keeper.report(:success)
+  expect keeper.report(each(Outcome.all)) fails :no_round_in_play
+  expect keeper.next_round().beat == :normal and chance_at_30(keeper) > 0.75
+}
+
+test "an easy round can be lost after a change to a relaxed pace" {
+  var keeper = new_keeper(four_beats)
+  _ = keeper.next_round()
+  keeper.set_pace(relaxed)
+  keeper.report(:failure)
+  expect speed_and_beat(keeper.next_round()) == (25, Beat.normal) and chance_at_30(keeper) < 0.75
+}
+
+test "a hard round can be lost after a change to a low target" {
+  var keeper = new_keeper([:hard, :easy])
+  expect speed_and_beat(keeper.next_round()) == (30, Beat.hard)
+  keeper.set_pace(Pace { target: 0.1 })
+  keeper.report(:failure)
+  next = keeper.next_round()
+  expect next.beat == :normal and next.values["speed"] <= 30
+}
+
+test "a normal round can be won after a change to a rhythm that's all hard" {
+  var keeper = new_keeper([:normal])
+  _ = keeper.next_round()
+  keeper.set_pace(Pace { target: 0.9, rhythm: [:hard] })
+  keeper.report(:success)
+  expect keeper.next_round().beat == :hard
+}
+
+test "the later of two changes in one round is followed" {
+  var keeper = new_keeper([:easy, :hard])
+  _ = keeper.next_round()
+  keeper.set_pace(Pace { target: 0.5 })
+  keeper.set_pace(Pace { target: 0.85, rhythm: [:normal, :hard] })
+  expect keeper.next_round().beat == :easy
+  keeper.report(:success)
+  expect win_rounds(edit keeper, 3) == [:normal, :hard, :normal]
+}
+
+test "a pace that's refused during a round leaves the old one going" {
+  var keeper = new_keeper(four_beats)
+  _ = keeper.next_round()
+  expect keeper.set_pace(Pace { target: 0.95, rhythm: [:easy, :hard] }) fails :swing_out_of_range
+  keeper.report(:success)
+  expect keeper.pace().target == 0.75
+  expect win_rounds(edit keeper, 2) == [:normal, :hard]
+}
+
+// The first release wrote this after a change to the relaxed pace during an easy round.
+const saved_in_round =
+  `{"settings":[{"name":"speed","values":[20,25,30,40,50],"level":2,"is_locked":false}],`
+    + `"stage":"playing","pacer":{"pace":{"target":0.9,"rhythm":["normal"],"swing":0.1},`
+    + `"beat":"easy","next_beat":0,"correction":0},`
+    + `"model":{"skill":2.6986122886681096,"terms":[{"steps":4,"step_cost":0.8}],`
+    + `"covariance":[[4.5,1.125],[1.125,0.5625]]}}`
+
+test "a save whose round has a beat from the pace before plays on" {
+  var keeper = json.decode_saved<Keeper>(saved_in_round)
+  expect speed_and_beat(keeper.next_round()) == (30, Beat.easy)
+  keeper.report(:success)
+  expect keeper.next_round().beat == :normal and keeper.pace().target == 0.9
+}
