@@ -1,13 +1,31 @@
 // The proofs only cover calls that return, so this looks for a call that doesn't.
 
-import challenge { Keeper, Outcome, Pace, Setting }
+import challenge { Beat, Keeper, Outcome, Pace, Setting }
 import json
 
 type Percent = Int where 0 <= it <= 100
 data Shape { steps: u8, start: Percent, is_locked: Bool }
 type Shapes = List<Shape> where it.size <= 6
 type Name = Int where 0 <= it < 6
-type Call = play(Outcome, u8) | lock(Name) | unlock(Name) | set_pace(Pace) | set_target(Percent)
+
+// A generated Pace is nearly always refused, so most are drawn in percents.
+type Swing = Int where 0 <= it <= 30
+type Rhythm = List<Beat> where 1 <= it.size <= 4
+data Mode { target: Percent, rhythm: Rhythm, swing: Swing }
+
+type Call =
+  | play(Outcome, u8)
+  | next_round
+  | report(Outcome)
+  | lock(Name)
+  | unlock(Name)
+  | set_pace(Pace)
+  | set_mode(Mode)
+  | reload
+
+fn Mode.pace(self) -> Pace {
+  Pace { target: F64(@target) / 100.0, rhythm: @rhythm, swing: F64(@swing) / 100.0 }
+}
 
 fn declare(shapes: Shapes) -> List<Setting> {
   List.filled_by(shapes.size, at => {
@@ -35,21 +53,65 @@ fn expect_sound(keeper: Keeper) {
   expect json.encode(json.decode_saved<Keeper>(saved)) == saved
 }
 
+// A pace is accepted if a new keeper would accept it, and otherwise changes nothing.
+fn change_pace(edit keeper: Keeper, pace: Pace) {
+  before = json.encode(keeper)
+  keeper.set_pace(pace) catch problem {
+    expect Keeper.new([], pace) fails found and found == problem
+    expect json.encode(keeper) == before
+    return
+  }
+
+  expect keeper.pace() == Keeper.new([], pace).pace()
+}
+
+fn make_call(edit keeper: Keeper, call: Call) {
+  match call {
+    :play(outcome, rounds) => play(edit keeper, outcome, rounds)
+    :next_round => _ = keeper.next_round()
+    :report(outcome) => keeper.report(outcome) catch _ { expect keeper.stage is not :playing }
+    :lock(name) => keeper.lock("{name}") catch _ { expect name >= keeper.settings.size }
+    :unlock(name) => keeper.unlock("{name}") catch _ { expect name >= keeper.settings.size }
+    :set_pace(pace) => change_pace(edit keeper, pace)
+    :set_mode(mode) => change_pace(edit keeper, mode.pace())
+    :reload => keeper = json.decode_saved<Keeper>(json.encode(keeper))
+  }
+}
+
 test "no calls lead to a panic, or to a save that can't be read" (shapes: Shapes, calls: [Call]) {
   var keeper = Keeper.new(declare(shapes))
   for call in calls {
-    match call {
-      :play(outcome, rounds) => play(edit keeper, outcome, rounds)
-      :lock(name) => keeper.lock("{name}") catch _ { expect name >= shapes.size }
-      :unlock(name) => keeper.unlock("{name}") catch _ { expect name >= shapes.size }
-      :set_pace(pace) => keeper.set_pace(pace) catch _ { expect keeper.pace() != pace }
-      :set_target(percent) => {
-        keeper.set_pace(Pace { target: F64(percent) / 100.0 }) catch _ { expect percent is 0 | 100 }
-      }
-    }
-
+    make_call(edit keeper, call)
     expect_sound(keeper)
   }
+}
+
+test "a pace is accepted for any target above 0 and below 1" (percent: Percent) {
+  var keeper = Keeper.new([])
+  keeper.set_pace(Pace { target: F64(percent) / 100.0 }) catch _ { expect percent is 0 | 100 }
+}
+
+test "a change of pace during a round is the same as one just after its report" (
+  shapes: Shapes,
+  earlier: [Call],
+  first: Mode,
+  second: Mode,
+  outcome: Outcome,
+) {
+  var during = Keeper.new(declare(shapes))
+  for call in earlier { make_call(edit during, call) }
+  change_pace(edit during, first.pace())
+  round = during.next_round()
+  var after = copy during
+
+  change_pace(edit during, second.pace())
+  make_call(edit during, :reload)
+  expect during.next_round() == round
+  during.report(outcome)
+
+  after.report(outcome)
+  change_pace(edit after, second.pace())
+  expect json.encode(during) == json.encode(after)
 }
 
 test "extreme targets and very fine settings can be played and saved" {
