@@ -2,6 +2,9 @@
 
 pub module
 
+// A panic would stop the caller's game. This covers the modules that are imported here too.
+must only panic explicitly
+
 import json { Json }
 import ./logistic
 import ./model { Model }
@@ -45,6 +48,7 @@ pub type Keeper {
 
 // Until it learns better, a keeper supposes that the settings' starting levels are about right.
 pub fn Keeper.new(take declared: List<Setting>, take pace: Pace = Pace {}) -> Keeper fails Problem {
+  claim succeeds == (settings.are_valid(old declared) and (old pace).is_playable())
   claim if succeeds { result.settings == old declared }
 
   settings.check(declared)
@@ -56,6 +60,7 @@ pub fn Keeper.new(take declared: List<Setting>, take pace: Pace = Pace {}) -> Ke
 
 // Begins a round. Until that round is reported, asking again returns the same one.
 pub fn Keeper.next_round(edit self) -> Round {
+  claim never panics
   claim settings.has_values_of(result.values, @settings) and @stage is :playing
   claim settings.at_most_one_step(old @settings, @settings)
   claim if old @stage is not :reported(_) { settings.none_moved(old @settings, @settings) }
@@ -84,6 +89,7 @@ pub fn Keeper.next_round(edit self) -> Round {
 // Ends the round, and learns from it. A second report is refused, since it would count twice, and
 // could hide a failure.
 pub fn Keeper.report(edit self, outcome: Outcome) fails Problem {
+  claim never panics except [model.diverged]
   claim succeeds == (old @stage is :playing)
   claim if succeeds { @stage == :reported(outcome) } else { identical(self, old self) }
 
@@ -100,6 +106,7 @@ pub fn Keeper.report(edit self, outcome: Outcome) fails Problem {
 
 // Holds a setting at the value that it had in the latest round, even if that has been reported.
 pub fn Keeper.lock(edit self, name: Str) fails Problem {
+  claim never panics
   claim succeeds == (old @settings).any(setting => setting.name == name)
   claim settings.lock_was_set(old @settings, @settings, name, true)
 
@@ -107,6 +114,7 @@ pub fn Keeper.lock(edit self, name: Str) fails Problem {
 }
 
 pub fn Keeper.unlock(edit self, name: Str) fails Problem {
+  claim never panics
   claim succeeds == (old @settings).any(setting => setting.name == name)
   claim settings.lock_was_set(old @settings, @settings, name, false)
 
@@ -116,11 +124,18 @@ pub fn Keeper.unlock(edit self, name: Str) fails Problem {
 pub fn Keeper.pace(self) -> Pace { @pacer.pace }
 
 // Keeps what has been learned. The next round to begin is the new rhythm's first.
-pub fn Keeper.set_pace(edit self, take pace: Pace) fails Problem { @pacer.restart(pace) }
+pub fn Keeper.set_pace(edit self, take pace: Pace) fails Problem {
+  claim never panics
+  claim succeeds == (old pace).is_playable()
+  claim if succeeds { identical(@pace(), old pace) } else { identical(self, old self) }
+
+  @pacer.restart(pace)
+}
 
 // The person's chance of success, from 0 to 1, if the named settings had these values and the
 // others stayed as they are.
 pub fn Keeper.chance_at(self, values: Map<Text, Int>) -> F64 fails Problem {
+  claim never panics
   claim succeeds == settings.are_declared(values, @settings)
   claim if succeeds { 0.0 <= result <= 1.0 }
 
@@ -129,7 +144,11 @@ pub fn Keeper.chance_at(self, values: Map<Text, Int>) -> F64 fails Problem {
 
 // The name of the setting that this person finds hardest, comparing each one's whole range. It's
 // none until the rounds have shown that one stands out.
-pub fn Keeper.trouble(self) -> Text? { @settings[try @model.trouble()].name }
+pub fn Keeper.trouble(self) -> Text? {
+  claim never panics
+
+  @settings[try @model.trouble()].name
+}
 
 data SavedKeeper { settings: List<Setting>, stage: Stage, pacer: Pacer, model: Model }
 

@@ -3,6 +3,7 @@
 // A direction has a weight for each estimate, and stands for their weighted sum.
 
 pub type Covariance { pub readonly rows: List<List<F64>> }
+  claim is_square(@rows)
 
 // For estimates that are all certain.
 pub fn Covariance.zero(size: Size) -> Covariance {
@@ -13,24 +14,35 @@ pub fn Covariance.zero(size: Size) -> Covariance {
 
 // None unless the matrix is symmetric, and gives every direction a positive variance.
 pub fn Covariance.of(take rows: List<List<F64>>) -> Covariance? {
-  if is_symmetric(rows) and is_positive_definite(rows) { Covariance { rows } } else { none }
+  is_valid = is_square(rows) and is_symmetric(rows) and is_positive_definite(rows)
+  if is_valid { Covariance { rows } } else { none }
 }
 
 pub fn Covariance.size(self) -> Size { @rows.size }
 
-pub fn Covariance.variance(self, at: Size) -> F64 { @rows[at][at] }
+pub fn Covariance.variance(self, at: Size) -> F64 {
+  require at < @size()
+
+  @rows[at][at]
+}
 
 pub fn Covariance.variance_along(self, direction: [F64]) -> F64 {
+  require direction.size == @size()
+
   dot(direction, @times(direction))
 }
 
 // Each estimate's covariance with the direction.
 pub fn Covariance.times(self, direction: [F64]) -> List<F64> {
+  require direction.size == @size()
+
   @rows.map(row => dot(row, direction))
 }
 
 // Adds `weight` times the product of the vector with its own transpose.
 pub fn Covariance.add_outer(edit self, vector: [F64], weight: F64) {
+  require vector.size == @size()
+
   claim @size() == (old self).size()
 
   for row, first in vector {
@@ -41,14 +53,20 @@ pub fn Covariance.add_outer(edit self, vector: [F64], weight: F64) {
   }
 }
 
+fn is_square(rows: [List<F64>]) -> Bool { rows.all(row => row.size == rows.size) }
+
 fn is_symmetric(rows: [List<F64>]) -> Bool {
-  rows.all(row => row.size == rows.size) and every at, row in rows {
+  proved require is_square(rows)
+
+  every at, row in rows {
     every column, entry in row { entry == rows[column][at] }
   }
 }
 
 // A symmetric matrix is positive definite if it has a Cholesky factor.
 fn is_positive_definite(rows: [List<F64>]) -> Bool {
+  proved require is_square(rows)
+
   var factor = List<List<F64>>()
   for at, row in rows {
     var next = List<F64>()

@@ -23,7 +23,10 @@ pub fn log_odds(probability: F64) -> F64 {
 }
 
 // The chance of the likelier outcome, given the odds against it.
-fn likelier(odds_against: Chance) -> Chance { 1.0 / (1.0 + odds_against) }
+fn likelier(odds_against: Chance) -> Chance {
+  proof is_chance(odds_against)
+  1.0 / (1.0 + odds_against)
+}
 
 // e^-x, as (1 + x / n)^-n for a large power of two n.
 fn decay(x: F64) -> Chance {
@@ -44,6 +47,7 @@ fn decay(x: F64) -> Chance {
 fn decay_root(x: F64) -> Chance {
   require x >= 0.0
 
+  proof is_chance(x / F64(1 << squarings))
   1.0 / (1.0 + x / F64(1 << squarings))
 }
 

@@ -34,7 +34,7 @@ const trouble_evidence = 1.7
 const max_step_cost = 40.0
 
 // The log-odds that one step takes away. It's never negative, so harder never means likelier.
-type StepCost = F64 where 0.0 <= it <= max_step_cost
+pub type StepCost = F64 where 0.0 <= it <= max_step_cost
 
 // This is far more than any play can reach. Proofs about floats need some range.
 type Skill = F64 where -1e40 <= it <= 1e40
@@ -78,7 +78,7 @@ pub fn Model.new(steps: [Size], start: [Size], log_odds: F64) -> Model {
 
   terms = steps.map(count => Term.new(count))
   var model = Model {
-    skill: log_odds + difficulty(terms, start),
+    skill: as_skill(log_odds + difficulty(terms, start)),
     terms,
     covariance: Covariance.zero(steps.size + 1),
   }
@@ -92,6 +92,9 @@ pub fn Model.new(steps: [Size], start: [Size], log_odds: F64) -> Model {
 // with one value stays at level 0, where its cost has no effect, and is treated as a switch.
 fn Term.new(steps: Size) -> Term {
   count = max(steps, 1)
+  prove 1.0 <= F64(count) <= 1e17
+  prove 0.9 <= F64(count).sqrt() <= 1e17
+  prove 0.0 <= 1.6 / F64(count).sqrt() <= max_step_cost
   Term { steps: count, step_cost: 1.6 / F64(count).sqrt() }
 }
 
@@ -127,7 +130,7 @@ pub fn Model.burdens(self, levels: [Size]) -> List<F64> {
 }
 
 // The cost of the costliest step, or 0 if there are no settings.
-pub fn Model.largest_step(self) -> F64 { @terms.map(term => term.step_cost).max() else 0.0 }
+pub fn Model.largest_step(self) -> StepCost { @terms.map(term => term.step_cost).max() else 0.0 }
 
 // The variance of the log-odds at these levels. The larger it is, the more a round there teaches.
 pub fn Model.doubt(self, levels: [Size]) -> F64 {
@@ -167,7 +170,7 @@ pub fn Model.learn(edit self, levels: [Size], outcome: Outcome) {
   damping = 1.0 + information * @doubt(levels)
   blame = @covariance.times(gradient(levels))
 
-  @skill += blame[0] * surprise / damping
+  @skill = as_skill(@skill + blame[0] * surprise / damping)
   for at, level in levels { @change_cost(at, level, blame[at + 1] * surprise / damping) }
   @covariance.add_outer(blame, -information / damping)
   @drift(levels)
@@ -176,15 +179,24 @@ pub fn Model.learn(edit self, levels: [Size], outcome: Outcome) {
 // Whatever part of the change a cost's limits rule out goes to the skill, so that the prediction at
 // `level` still changes by all of it.
 fn Model.change_cost(edit self, at: Size, level: Size, change: F64) {
+  require at < @size()
+
   wanted = @terms[at].step_cost + change
   allowed = wanted.clamp(min_range_cost / F64(@terms[at].steps), max_step_cost)
-  @terms[at].step_cost = allowed
-  @skill += (allowed - wanted) * F64(level)
+  @terms[at].step_cost = StepCost.of(allowed) else diverged()
+  @skill = as_skill(@skill + (allowed - wanted) * F64(level))
 }
+
+fn as_skill(estimate: F64) -> Skill { Skill.of(estimate) else diverged() }
+
+// That the filter stays stable despite rounding is tested, and isn't proved.
+pub fn diverged() -> never { panic("the model's estimates have diverged") }
 
 // Doubt stops growing once it's back to where it began. Otherwise a long run of foregone rounds,
 // which teach nothing, would let the next surprise wipe out all that was learned.
 fn Model.drift(edit self, levels: [Size]) {
+  require levels.size == @size()
+
   if @doubt(levels) < skill_spread.powi(2) { @doubt_skill(skill_drift) }
   for at, level in levels {
     term = @terms[at]
@@ -201,6 +213,8 @@ fn Model.doubt_skill(edit self, deviation: F64) {
 // The skill varies along with the cost, so that there's no more doubt at `level` itself. A setting
 // that stays there then takes no blame for what happens.
 fn Model.doubt_cost(edit self, at: Size, level: Size, deviation: F64) {
+  require at < @size()
+
   var direction = List.filled(@covariance.size(), 0.0)
   direction[0] = F64(level)
   direction[at + 1] = 1.0

@@ -2,7 +2,7 @@
 
 import json { Json }
 import ./logistic
-import ./model { Outcome }
+import ./model { Outcome, StepCost }
 import ./problem { Problem }
 
 // The log-odds by which each success beyond the target's share lowers the aim.
@@ -44,6 +44,8 @@ fn Pace.problem(self) -> Problem? {
   if @swing >= 0.0 and beats_fit { none } else { :swing_out_of_range }
 }
 
+pub spec fn Pace.is_playable(self) -> Bool { @problem() is none }
+
 type Correction = F64 where it.is_finite()
 
 // The model alone can miss the target for good: it lags behind a person who keeps improving, and
@@ -81,12 +83,16 @@ pub fn Pacer.aim(self) -> F64 { logistic.log_odds(@pace.chance_on(@beat)) + @cor
 // The correction only grows enough to tip the choice between two levels that are `largest_step`
 // apart. With no limit, the easy wins on the way up to a person's level would be paid back in
 // failures.
-pub fn Pacer.record(edit self, outcome: Outcome, largest_step: F64) {
+pub fn Pacer.record(edit self, outcome: Outcome, largest_step: StepCost) {
   surplus = (if outcome is :success { 1.0 } else { 0.0 }) - @pace.target
   limit = largest_step / 2.0 + correction_slack
+  prove (@correction - correction_gain * surplus).clamp(-limit, limit).is_finite()
   @correction = (@correction - correction_gain * surplus).clamp(-limit, limit)
 }
 
 // Takes the place of `record` for a round whose aim was out of reach. No correction could have
 // helped there, and one that built up would spoil the rounds that come once there's room again.
-pub fn Pacer.relax(edit self) { @correction *= correction_decay }
+pub fn Pacer.relax(edit self) {
+  prove (@correction * correction_decay).is_finite()
+  @correction *= correction_decay
+}

@@ -30,7 +30,9 @@ pub fn can_move(setting: Setting, direction: Direction) -> Bool {
 pub fn levels(settings: [Setting]) -> List<Size> { settings.map(setting => setting.level) }
 
 pub fn values(settings: [Setting]) -> Map<Text, Int> {
-  claim if are_valid(settings) { has_values_of(result, settings) }
+  proved require are_valid(settings)
+
+  claim has_values_of(result, settings)
 
   Map.of(settings, setting => (setting.name, setting.value()))
 }

@@ -20,6 +20,8 @@ pub data Move { at: Size, direction: Direction }
 
 // `aim` is the log-odds of success that the next round should have.
 pub fn choose(model: Model, current: [Setting], aim: F64, last: Outcome) -> Move? {
+  require current.size == model.size()
+
   claim if result is some(move) {
     move.at < current.size and settings.can_move(current[move.at], move.direction)
   }
@@ -49,11 +51,15 @@ pub fn choose(model: Model, current: [Setting], aim: F64, last: Outcome) -> Move
 
 // Whether every setting is locked, or has gone as far toward the aim as it can.
 pub fn is_out_of_reach(model: Model, current: [Setting], aim: F64) -> Bool {
+  require current.size == model.size()
+
   direction = direction_of_aim(model, settings.levels(current), aim)
   not current.any(setting => settings.can_move(setting, direction))
 }
 
 fn direction_of_aim(model: Model, levels: [Size], aim: F64) -> Direction {
+  require levels.size == model.size()
+
   if model.log_odds(levels) > aim { :harder } else { :easier }
 }
 
@@ -61,6 +67,9 @@ fn direction_of_aim(model: Model, levels: [Size], aim: F64) -> Direction {
 type Candidate { move: Move, miss: F64, score: F64 }
 
 fn weigh(model: Model, before: [Size], aim: F64, move: Move) -> Candidate {
+  require before.size == model.size(), move.at < before.size
+  require Size.of(before[move.at] + move.direction.step) is not none
+
   claim result.move == move
 
   var after = copy before
@@ -71,9 +80,15 @@ fn weigh(model: Model, before: [Size], aim: F64, move: Move) -> Candidate {
   Candidate { move, miss: remaining, score: remaining - preference }
 }
 
-fn miss(model: Model, levels: [Size], aim: F64) -> F64 { (model.log_odds(levels) - aim).powi(2) }
+fn miss(model: Model, levels: [Size], aim: F64) -> F64 {
+  require levels.size == model.size()
+
+  (model.log_odds(levels) - aim).powi(2)
+}
 
 fn appeal(model: Model, levels: [Size]) -> F64 {
+  require levels.size == model.size()
+
   doubt_weight * model.doubt(levels) - imbalance_weight * imbalance(model.burdens(levels))
 }
 

@@ -8,6 +8,18 @@ spec fn squared(x: F64, times: Int) -> F64 {
   root * root
 }
 
+proof fn is_chance(odds_against: F64) {
+  require odds_against >= 0.0
+
+  claim 0.0 <= 1.0 / (1.0 + odds_against) <= 1.0
+}
+
+proof fn more_odds_less_chance(low: F64, high: F64) {
+  require 0.0 <= low <= high
+
+  claim 1.0 / (1.0 + high) <= 1.0 / (1.0 + low)
+}
+
 proof fn square_rises(low: F64, high: F64) {
   require 0.0 <= low <= high <= 1.0
 
@@ -30,6 +42,7 @@ proof fn decay_falls(low: F64, high: F64) {
 
   claim decay(low) >= decay(high)
 
+  more_odds_less_chance(low / F64(1 << squarings), high / F64(1 << squarings))
   squared_rises(decay_root(high), decay_root(low), squarings)
 }
 
@@ -38,6 +51,8 @@ proof fn likelier_falls(low: Chance, high: Chance) {
 
   claim likelier(low) >= likelier(high)
   claim 1.0 - likelier(low) <= 1.0 - likelier(high)
+
+  more_odds_less_chance(low, high)
 }
 
 proof fn halves_meet(left: Chance, right: Chance) {
