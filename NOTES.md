@@ -14,6 +14,9 @@
 4. I'm never told that harder settings give me a better chance.
 5. As long as the settings have room to move, I succeed about as often as the target says, even
    while I improve.
+6. Whenever I change the pace, I can still finish the round and carry on.
+7. A keeper that was accepted, whether new or loaded, never crashes my game, whatever order I call it
+   in.
 
 ## Other rules
 - A success may be followed by an easier round, as when the rhythm asks for one.
@@ -21,6 +24,8 @@
 - The beats' chances are shifted so that a whole rhythm averages out to the target. A pace is refused
   if that would put a beat's chance at or beyond 0 or 1.
 - A new pace starts from its first beat at the next round, and keeps what has been learned.
+- A change of pace during a round is the same as one just after its report. The round keeps its
+  values and its beat, and the keeper learns from it, but it doesn't count toward the new target.
 - A long streak at the hardest or the easiest settings isn't paid back afterward.
 - Two settings can't share a name, and a setting can't list a value twice. Its values needn't be in
   numeric order.

@@ -94,10 +94,14 @@ pub fn Keeper.report(edit self, outcome: Outcome) fails Problem {
   claim if succeeds { @stage == :reported(outcome) } else { identical(self, old self) }
 
   if @stage is not :playing { fail :no_round_in_play }
-  if steering.is_out_of_reach(@model, @settings, @pacer.aim()) {
-    @pacer.relax()
-  } else {
-    @pacer.record(outcome, @model.largest_step())
+
+  // A round from an earlier pace says nothing about how well the present target is being met.
+  if @pacer.has_aim() {
+    if steering.is_out_of_reach(@model, @settings, @pacer.aim()) {
+      @pacer.relax()
+    } else {
+      @pacer.record(outcome, @model.largest_step())
+    }
   }
 
   @model.learn(settings.levels(@settings), outcome)

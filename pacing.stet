@@ -56,6 +56,8 @@ pub type Pacer {
   pub readonly beat: Beat,
   next_beat: Size,
   correction: Correction,
+  // Whether the pace has changed since the latest round began.
+  is_restarted: Bool = false,
 }
   claim @pace.problem() is none
   claim @next_beat < @pace.rhythm.size
@@ -69,16 +71,25 @@ pub fn Pacer.new(take pace: Pace) -> Pacer fails Problem {
 
 // Starts afresh from the next round. A round that's in play keeps its beat.
 pub fn Pacer.restart(edit self, take pace: Pace) fails Problem {
-  self = Pacer { ..Pacer.new(pace), beat: @beat }
+  self = Pacer { ..Pacer.new(pace), beat: @beat, is_restarted: true }
 }
 
 pub fn Pacer.begin_round(edit self) {
   @beat = @pace.rhythm[@next_beat]
   @next_beat = (@next_beat + 1) % @pace.rhythm.size
+  @is_restarted = false
 }
 
+// A round that began under an earlier pace has no aim under this one, which may not even have a
+// chance for its beat. In a save that has no `is_restarted`, only the beat can show that.
+pub fn Pacer.has_aim(self) -> Bool { not @is_restarted and @pace.rhythm.has(@beat) }
+
 // The log-odds of success that the round should have.
-pub fn Pacer.aim(self) -> F64 { logistic.log_odds(@pace.chance_on(@beat)) + @correction }
+pub fn Pacer.aim(self) -> F64 {
+  proved require @has_aim()
+
+  logistic.log_odds(@pace.chance_on(@beat)) + @correction
+}
 
 // The correction only grows enough to tip the choice between two levels that are `largest_step`
 // apart. With no limit, the easy wins on the way up to a person's level would be paid back in
