@@ -1,12 +1,5 @@
 # Notes
 
-## Open questions
-- **What if the rhythm asks for a hard round just after a failure?** The failure wins, so no setting
-  gets harder. The rhythm keeps its count and doesn't wait, so that a game's every fifth round stays
-  its fifth.
-- **Can a failure be followed by a round that's just as hard?** Yes. At a target of 75%, one round in
-  four is meant to fail, so a failure doesn't always ease a setting.
-
 ## Rules that always hold
 1. From one round to the next, at most one of my settings changes, and by exactly one step.
 2. A setting that I've locked stays where it is.
@@ -19,6 +12,10 @@
    in.
 
 ## Other rules
+- A failure overrides a hard beat, so no setting gets harder. The rhythm keeps its count and doesn't
+  wait, so that a game's every fifth round stays its fifth.
+- A failure may be followed by a round that's just as hard. At a target of 75%, one round in four is
+  meant to fail, so a failure doesn't always ease a setting.
 - A success may be followed by an easier round, as when the rhythm asks for one.
 - The first round is at the declared levels, and has the rhythm's first beat.
 - The beats' chances are shifted so that a whole rhythm averages out to the target. A pace is refused
