@@ -77,3 +77,8 @@ test "a save that would break a rule is refused" {
 
   expect json.decode_saved<Keeper>(sample.replace(good, bad)) fails json.Error { .. }
 }
+
+test "a save whose model is for a setting with other steps is refused" {
+  (good, bad) = each(("20,25,30", "20,25,30,40"), ("20,25,30", "20,25"), (`"steps":2`, `"steps":1`))
+  expect json.decode_saved<Keeper>(sample.replace(good, bad)) fails json.Error { .. }
+}
