@@ -40,6 +40,8 @@ pub type Keeper {
 }
   claim settings.are_valid(@settings)
   claim @model.size() == @settings.size
+  // The limits that keep the model stable depend on how many steps each setting has.
+  claim every at, setting in @settings { @model.has_steps(at, setting.values.size - 1) }
   // Settings only move as a round begins.
   claim every method except [next_round] { settings.none_moved(old @settings, @settings) }
   // Nothing else forgets an outcome or a lock.

@@ -75,6 +75,7 @@ pub fn Model.new(steps: [Size], start: [Size], log_odds: F64) -> Model {
   require start.size == steps.size
 
   claim result.size() == steps.size
+  claim every at, count in steps { result.has_steps(at, count) }
 
   terms = steps.map(count => Term.new(count))
   var model = Model {
@@ -109,6 +110,11 @@ fn Term.drift(self) -> F64 { cost_drift / F64(@steps).sqrt() }
 
 // The number of settings.
 pub fn Model.size(self) -> Size { @terms.size }
+
+// Whether the model was made for a setting of this many steps at this position.
+pub fn Model.has_steps(self, at: Size, steps: Int) -> Bool {
+  at < @size() and @terms[at].steps == max(steps, 1)
+}
 
 pub fn Model.log_odds(self, levels: [Size]) -> F64 {
   require levels.size == @size()
@@ -163,6 +169,7 @@ pub fn Model.learn(edit self, levels: [Size], outcome: Outcome) {
   require levels.size == @size()
 
   claim @size() == (old self).size()
+  claim every at, term in old @terms { @terms[at].steps == term.steps }
 
   predicted = @chance(levels)
   surprise = if outcome is :success { 1.0 - predicted } else { -predicted }

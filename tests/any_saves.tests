@@ -1,0 +1,63 @@
+// Loads saves that no play led to, since the proofs leave out whether the model stays stable.
+
+import challenge { Beat, Keeper, Pace, Setting, Stage }
+import json { Json }
+import random { Rng }
+
+// The first release's layout, with none of its checks.
+data Save is Json { settings: List<Setting>, stage: Stage, pacer: Pacer, model: Model }
+data Pacer { pace: Pace, beat: Beat, next_beat: Int = 0, correction: F64 }
+data Model { skill: F64, terms: List<Term>, covariance: List<List<F64>> }
+data Term { steps: Int, step_cost: F64 }
+
+const tiny = 5e-324
+
+fn pick<T: Copy>(edit rng: Rng, choices: [T]) -> T { choices[rng.below(choices.size)] }
+
+fn extreme_pacer(edit rng: Rng) -> Pacer {
+  target = pick(edit rng, [tiny, 0.5, 1.0.nextafter(0.0)])
+  Pacer {
+    pace: Pace { target, rhythm: [pick(edit rng, Beat.all)], swing: 1e300 },
+    beat: pick(edit rng, Beat.all),
+    correction: pick(edit rng, [-F64.max_value(), 0.0, F64.max_value()]),
+  }
+}
+
+// The errors in its estimates almost wholly go together, which is where rounding does most harm.
+fn extreme_model(edit rng: Rng, steps: [Int]) -> Model {
+  var deviations: List<F64> = [pick(edit rng, [1e-150, 1.0, 999_000.0])]
+  for count in steps {
+    spread = max(3.0, F64(count).sqrt()) / F64(count)
+    deviations.push(spread * pick(edit rng, [-1.41, -1.0, 1e-9, 1.41]))
+  }
+
+  var covariance = deviations.map(first => deviations.map(second => first * second))
+  for at in 0..deviations.size { covariance[at][at] *= 1.0 + pick(edit rng, [1e-14, 1e-3]) }
+
+  Model {
+    skill: pick(edit rng, [-1e40, -30.0, 0.0, 30.0, 1e40]),
+    terms: steps.map(count => Term { steps: count, step_cost: pick(edit rng, [0.0, 1.0, 40.0]) }),
+    covariance,
+  }
+}
+
+test "a save at the limits of what's accepted plays on" {
+  var rng = random.new(each(0..300))
+  steps = List.filled_by(rng.below(4), _ => pick(edit rng, [1, 4, 1000]))
+  save = Save {
+    settings: List.filled_by(steps.size, at => {
+      values = List.filled_by(steps[at] + 1, level => level)
+      Setting { name: "{at}", values, level: pick(edit rng, [0, 1, steps[at]]) }
+    }),
+    stage: pick(edit rng, [Stage.not_started, :playing, :reported(:failure)]),
+    pacer: extreme_pacer(edit rng),
+    model: extreme_model(edit rng, steps),
+  }
+
+  var keeper = json.decode_saved<Keeper>(json.encode(save))
+  share_won = rng.float()
+  for _ in 0..200 {
+    expect 0.0 <= keeper.next_round().chance <= 1.0
+    keeper.report(if rng.chance(share_won) { :success } else { :failure })
+  }
+}
