@@ -30,3 +30,4 @@
 - The trouble is the setting whose whole range costs the most, wherever it stands now and whether or
   not it's locked. Nothing is learned about a setting that has never moved.
 - Skill drifts by the round and not by the clock, so time between sessions changes nothing.
+- A save is refused if it was edited so that a setting has more or fewer steps than its model.

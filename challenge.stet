@@ -167,11 +167,15 @@ pub Keeper is StandIn {
     SavedKeeper { settings: @settings, stage: @stage, pacer: @pacer, model: @model }
   }
 
-  rejection = "must have valid settings, and a model of as many"
+  rejection = "must have valid settings, and a model that was made for them"
 
   fn from_stand_in(take saved: SavedKeeper) -> Keeper? {
     settings.check(saved.settings) catch _ { return none }
     if saved.model.size() != saved.settings.size { return none }
+    for at, setting in saved.settings {
+      if not saved.model.has_steps(at, setting.values.size - 1) { return none }
+    }
+
     Keeper { settings: saved.settings, stage: saved.stage, pacer: saved.pacer, model: saved.model }
   }
 }
