@@ -46,7 +46,7 @@ fn main() {
 | `lock(name)`, `unlock(name)` | Holds a setting at the value of the latest round, or lets it move again. |
 | `trouble()` | Names the setting that the person finds hardest, or returns none if none stands out. |
 | `chance_at(values)` | Predicts the chance of success at a Map of values. Settings that it leaves out stay as they are. |
-| `set_pace(pace)`, `pace()` | Changes or reads the target and the rhythm. |
+| `set_pace(pace)`, `pace()` | Changes or reads the target and the rhythm. A change may come at any moment, and takes effect from the next round. |
 | `settings` | A field with each setting's present `level`, `value()` and lock. |
 
 A `Pace` has a `target` (0.75 by default), a `rhythm` of `:easy`, `:normal` and `:hard` beats (all
@@ -79,8 +79,14 @@ These hold for every declaration and every history, for calls that return:
 - After a failure, no setting is harder in the next round.
 - `chance_at` answers for all declared values, and never gives harder ones a better chance, even by a
   rounding error. That compares two predictions from one keeper, with no report between them.
+- `set_pace` accepts just the paces that `Keeper.new` does, at any moment, and one that it refuses
+  changes nothing. A round that's in play keeps its values, and its report is still accepted.
 
-The first three are in proved.stet, and the last is at the end of challenge.stet.
+The first three are in proved.stet, and the others are in challenge.stet.
+
+For any keeper, new or loaded, `next_round`, `lock`, `unlock`, `set_pace`, `chance_at` and `trouble`
+never panic. Nor does `report`, unless the model's estimates overflow or stop being numbers. That's
+checked on every report, and it's only tested that it never happens.
 
 ## What's only tested
 - The success rate stays near the target while the settings have room to move. After a warm-up, the
@@ -90,5 +96,6 @@ The first three are in proved.stet, and the last is at the end of challenge.stet
 - `trouble()` usually finds a clear weakness within 300 rounds, and seldom names one that isn't there.
 - A round's `chance` is what `chance_at` gives for its values.
 - A restored keeper plays the same rounds as one that was never saved.
-- No call panics. Indexes and ranges inside the package are checked at run time, as is each save that's
-  read.
+- A change of pace during a round leaves the keeper just as one after the report would.
+- The model's estimates stay in range, over long play, generated calls and saves with extreme numbers.
+- Making, saving and loading a keeper don't panic. Each save is checked as it's read.

@@ -33,6 +33,8 @@ proof fn squared_rises(low: Chance, high: Chance, times: Int) {
 
   if times > 0 {
     squared_rises(low, high, times - 1)
+
+    // One more squaring keeps the two in order.
     square_rises(squared(low, times - 1), squared(high, times - 1))
   }
 }
