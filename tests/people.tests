@@ -26,10 +26,26 @@ fn Person.chance(self, settings: [Setting]) -> F64 {
 data Played { round: Round, true_chance: F64, is_won: Bool }
 data Session { keeper: Keeper, person: Person, rng: random.Rng }
 
+type Start = easiest | middle | hardest | mixed
+
+table starting_level(start: Start, at: Int, steps: Int) -> Int {
+  :easiest | _ | _ => 0
+  :middle  | _ | _ => steps / 2
+  :hardest | _ | _ => steps
+  :mixed   | _ | _ => steps * (at % 2)
+}
+
 // The settings are named "0", "1" and so on, and each one's values count its steps.
-fn Session.new(steps: [Int], take person: Person, seed: Int, pace: Pace = Pace {}) -> Session {
+fn Session.new(
+  steps: [Int],
+  take person: Person,
+  seed: Int,
+  pace: Pace = Pace {},
+  start: Start = :easiest,
+) -> Session {
   settings = List.filled_by(steps.size, at => {
-    Setting { name: "{at}", values: List.filled_by(steps[at] + 1, level => level) }
+    values = List.filled_by(steps[at] + 1, level => level)
+    Setting { name: "{at}", values, level: starting_level(start, at, steps[at]) }
   })
 
   Session { keeper: Keeper.new(settings, pace), person, rng: random.new(seed) }
@@ -68,17 +84,76 @@ test "the success rate is held near the target" {
   expect mean_miss(played[100..], target) < 0.14
 }
 
+test "the success rate is held near the target from other starting levels" {
+  target = each(0.3, 0.5, 0.75, 0.9)
+  person = Person { skill: 6.0, costs: each([9.0, 2.0, 2.0], [2.0, 9.0, 2.0], [4.0, 4.0, 4.0]) }
+  start = each(Start.middle, :hardest, :mixed)
+  var session = Session.new([12, 9, 4], person, each(0..10), Pace { target }, start)
+  played = session.play(400)
+  expect success_rate(played[100..]).is_near(target, 0.04)
+  expect mean_miss(played[100..], target) < 0.14
+}
+
 test "a person who keeps improving is kept near the target by harder settings" {
   person = Person { skill: 3.0, costs: [6.0, 9.0, 3.0], gain_per_round: 0.02 }
-  var session = Session.new([12, 9, 4], person, each(0..20))
+  var session = Session.new([12, 9, 4], person, each(0..20), start: each(Start.all))
   played = session.play(400)
   expect success_rate(played[100..]).is_near(0.75, 0.05)
   expect session.keeper.chance_at(played[100].round.values) > 0.95
 }
 
+// Each setting has 5 to 20 values, and a range that costs 2 to 6. At first, the person has even
+// odds about a third of the way up.
+fn varied_session(count: Int, seed: Int, target: F64, start: Start) -> Session {
+  var rng = random.new(1000 + seed)
+  steps = List.filled_by(count, _ => 4 + rng.below(16))
+  costs = List.filled_by(count, _ => 2.0 + 4.0 * rng.float())
+  Session.new(steps, Person { skill: costs.sum() / 3.0, costs }, seed, Pace { target }, start)
+}
+
+test "the success rate is held near the target with many settings" {
+  target = each(0.5, 0.75, 0.9)
+  var session = varied_session(each(6, 12, 20), each(0..3), target, each(Start.all))
+  played = session.play(700)[200..]
+  expect success_rate(played).is_near(target, 0.04)
+  expect mean_miss(played, target) < 0.2
+}
+
+// With many settings, the keeper lags further behind.
+test "a person who keeps improving is followed with many settings" {
+  (count, tolerance) = each((6, 0.05), (12, 0.07), (20, 0.07))
+  var session = varied_session(count, each(0..5), 0.75, each(Start.all))
+  session.person.gain_per_round = 0.02
+  expect success_rate(session.play(500)[200..]).is_near(0.75, tolerance)
+}
+
+test "many switches are enough to meet the target" {
+  person = Person { skill: 7.0, costs: [0.5, 1.0, 1.5, 2.0, 0.5, 1.0, 1.5, 4.0] }
+  var session = Session.new([1; 8], person, each(0..10), start: each(Start.all))
+  expect success_rate(session.play(600)[100..]).is_near(0.75, 0.04)
+}
+
+test "a beginner who starts at the hardest settings gets an easier round after each failure" {
+  person = Person { skill: 3.0, costs: [6.0; 6] }
+  var session = Session.new([9; 6], person, each(0..10), start: :hardest)
+  played = session.play(150)
+  first_win = played.find_where(each => each.is_won) else played.size
+  for at in 0..=first_win { expect played[at].round.values.values().sum() == 54 - at }
+  expect success_rate(played[60..]) > 0.65
+}
+
+test "an expert who starts at the easiest settings gets a harder round after each success" {
+  person = Person { skill: 30.0, costs: [6.0; 6] }
+  var session = Session.new([9; 6], person, each(0..10))
+  played = session.play(150)
+  first_loss = played.find_where(each => not each.is_won) else played.size
+  for at in 0..=first_loss { expect played[at].round.values.values().sum() == at }
+  expect success_rate(played[60..]) < 0.85
+}
+
 test "a person whom the model doesn't fit is still held near the target" {
   person = Person { skill: 5.0, costs: [10.0, 4.0], slips: each(0.0, 0.1), curve: each(0.5, 3.0) }
-  var session = Session.new([9, 9], person, each(0..10))
+  var session = Session.new([9, 9], person, each(0..10), start: each(Start.all))
   expect success_rate(session.play(400)[100..]).is_near(0.75, 0.03)
 }
 
@@ -106,7 +181,7 @@ test "the other settings make up for one that's locked" {
 test "easy beats are won more often than hard ones, and the whole stays near the target" {
   rhythm: List<Beat> = each([:easy, :hard], [:easy, :easy, :easy, :normal, :hard, :normal])
   person = Person { skill: 6.0, costs: [9.0, 3.0] }
-  var session = Session.new([9, 9], person, each(0..10), Pace { rhythm })
+  var session = Session.new([9, 9], person, each(0..10), Pace { rhythm }, each(Start.all))
   played = session.play(1100)[100..]
   easy = success_rate(played.filter(each => each.round.beat is :easy))
   hard = success_rate(played.filter(each => each.round.beat is :hard))
