@@ -35,8 +35,8 @@ pub type Stage = not_started | playing | reported(Outcome)
 pub type Keeper {
   pub readonly settings: List<Setting>,
   pub readonly stage: Stage,
-  pacer: Pacer,
-  model: Model,
+  internal readonly pacer: Pacer,
+  internal readonly model: Model,
 }
   claim settings.are_valid(@settings)
   claim @model.size() == @settings.size
@@ -47,6 +47,8 @@ pub type Keeper {
   // Nothing else forgets an outcome or a lock.
   claim every method except [next_round, report] { @stage == old @stage }
   claim every method except [lock, unlock] { settings.same_locks(old @settings, @settings) }
+  // Only a report changes what has been learned.
+  claim every method except [report] { identical(@model, old @model) }
 
 // Until it learns better, a keeper supposes that the settings' starting levels are about right.
 pub fn Keeper.new(take declared: List<Setting>, take pace: Pace = Pace {}) -> Keeper fails Problem {
@@ -64,6 +66,8 @@ pub fn Keeper.new(take declared: List<Setting>, take pace: Pace = Pace {}) -> Ke
 pub fn Keeper.next_round(edit self) -> Round {
   claim never panics
   claim settings.has_values_of(result.values, @settings) and @stage is :playing
+  claim result.chance == @chance_at(result.values) and result.beat == @pacer.beat
+  claim if old @stage is :playing { identical(self, old self) }
   claim settings.at_most_one_step(old @settings, @settings)
   claim if old @stage is not :reported(_) { settings.none_moved(old @settings, @settings) }
   claim every at, setting in old @settings {
@@ -115,6 +119,7 @@ pub fn Keeper.lock(edit self, name: Str) fails Problem {
   claim never panics
   claim succeeds == (old @settings).any(setting => setting.name == name)
   claim settings.lock_was_set(old @settings, @settings, name, true)
+  claim if fails { identical(self, old self) }
 
   settings.set_lock(edit @settings, name, true)
 }
@@ -123,6 +128,7 @@ pub fn Keeper.unlock(edit self, name: Str) fails Problem {
   claim never panics
   claim succeeds == (old @settings).any(setting => setting.name == name)
   claim settings.lock_was_set(old @settings, @settings, name, false)
+  claim if fails { identical(self, old self) }
 
   settings.set_lock(edit @settings, name, false)
 }

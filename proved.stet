@@ -46,10 +46,36 @@ pub fn no_harder_after_failure(edit keeper: Keeper, calls: [Call]) -> Rounds {
   Rounds { first, second: keeper.next_round() }
 }
 
+// Until it's reported, a round keeps its values, its chance and its beat.
+pub fn a_round_stays_the_same(edit keeper: Keeper, calls: [Call]) -> Rounds {
+  claim if not has_report(calls) { result.first.values == result.second.values }
+  claim if not has_report(calls) { result.first.chance == result.second.chance }
+  claim if not has_report(calls) { result.first.beat == result.second.beat }
+
+  first = keeper.next_round()
+  make_calls(edit keeper, calls)
+  Rounds { first, second: keeper.next_round() }
+}
+
+// Only a report changes a prediction or the trouble. A change of pace doesn't.
+pub fn learning_is_kept(edit keeper: Keeper, calls: [Call], values: Map<Text, Int>) {
+  claim if not has_report(calls) { keeper.trouble() == (old keeper).trouble() }
+  claim if not has_report(calls) and (old keeper).chance_at(values) returns chance {
+    keeper.chance_at(values) == chance
+  }
+
+  make_calls(edit keeper, calls)
+}
+
 // Carries on after a call that's refused, as a program might.
 fn make_calls(edit keeper: Keeper, calls: [Call]) {
   claim settings.none_moved(old keeper.settings, keeper.settings)
-  claim if old keeper.stage is :reported(_) { keeper.stage == old keeper.stage }
+  claim if old keeper.stage is :reported(_) or not has_report(calls) {
+    keeper.stage == old keeper.stage
+  }
+
+  claim if not has_report(calls) { identical(keeper.model, old keeper.model) }
+  claim keeper.pacer.beat == old keeper.pacer.beat
   claim keeps_locks(old keeper.settings, keeper.settings, calls)
 
   for call in calls {
@@ -65,6 +91,8 @@ fn make_calls(edit keeper: Keeper, calls: [Call]) {
     }
   }
 }
+
+spec fn has_report(calls: [Call]) -> Bool { calls.any(call => call is :report(_)) }
 
 // How many places further on in its list the setting's value is in the second round.
 spec fn rise(setting: Setting, rounds: Rounds) -> Int? {
