@@ -49,11 +49,18 @@ pub type Keeper {
   claim every method except [lock, unlock] { settings.same_locks(old @settings, @settings) }
   // Only a report changes what has been learned.
   claim every method except [report] { identical(@model, old @model) }
+  // Only a change of pace changes the rhythm, and only a new round moves it on.
+  claim every method except [set_pace] { identical(@pacer.pace, old @pacer.pace) }
+  claim every method except [next_round, set_pace] { @pacer.next_beat == old @pacer.next_beat }
 
 // Until it learns better, a keeper supposes that the settings' starting levels are about right.
 pub fn Keeper.new(take declared: List<Setting>, take pace: Pace = Pace {}) -> Keeper fails Problem {
   claim succeeds == (settings.are_valid(old declared) and (old pace).is_playable())
-  claim if succeeds { result.settings == old declared }
+  claim if succeeds {
+    result.settings == old declared and identical(result.pace(), old pace)
+  }
+
+  claim if succeeds { result.stage is :not_started and result.pacer.next_beat == 0 }
 
   settings.check(declared)
   pacer = Pacer.new(pace)
@@ -67,7 +74,13 @@ pub fn Keeper.next_round(edit self) -> Round {
   claim never panics
   claim settings.has_values_of(result.values, @settings) and @stage is :playing
   claim result.chance == @chance_at(result.values) and result.beat == @pacer.beat
-  claim if old @stage is :playing { identical(self, old self) }
+  claim if old @stage is :playing {
+    identical(self, old self)
+  } else {
+    result.beat == @pace().rhythm[old @pacer.next_beat]
+      and @pacer.next_beat == (old @pacer.next_beat + 1) % @pace().rhythm.size
+  }
+
   claim settings.at_most_one_step(old @settings, @settings)
   claim if old @stage is not :reported(_) { settings.none_moved(old @settings, @settings) }
   claim every at, setting in old @settings {
@@ -140,6 +153,7 @@ pub fn Keeper.set_pace(edit self, take pace: Pace) fails Problem {
   claim never panics
   claim succeeds == (old pace).is_playable()
   claim if succeeds { identical(@pace(), old pace) } else { identical(self, old self) }
+  claim if succeeds { @pacer.next_beat == 0 }
 
   @pacer.restart(pace)
 }

@@ -54,7 +54,7 @@ pub type Pacer {
   pub readonly pace: Pace,
   // The latest round's beat, and the position of the next one in the rhythm.
   pub readonly beat: Beat,
-  next_beat: Size,
+  pub readonly next_beat: Size,
   correction: Correction,
   // Whether the pace has changed since the latest round began.
   is_restarted: Bool = false,

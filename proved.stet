@@ -1,10 +1,13 @@
 // The rules as a player sees them: in the values of one round and the next, whatever the program
 // calls in between. This file is only here for its proofs.
 
-import ./challenge { Keeper, Outcome, Pace, Round, Setting }
+import ./challenge { Beat, Keeper, Outcome, Pace, Round, Setting }
 import ./settings
 
 pub type Call = report(Outcome) | lock(Text) | unlock(Text) | set_pace(Pace)
+
+// The calls that are made between the start of one round and the next.
+pub type Turn = List<Call>
 
 pub data Rounds { first: Round, second: Round }
 
@@ -67,6 +70,54 @@ pub fn learning_is_kept(edit keeper: Keeper, calls: [Call], values: Map<Text, In
   make_calls(edit keeper, calls)
 }
 
+// A new keeper's beats go round its rhythm from the start, whatever the outcomes and the locks.
+pub fn beats_follow_the_rhythm(declared: [Setting], pace: Pace, turns: [Turn]) -> List<Beat> {
+  require every turn in turns { has_report(turn) and not changes_pace(turn) }
+
+  claim if succeeds { result.size == turns.size and follows(result, pace.rhythm) }
+
+  var keeper = Keeper.new(copy declared, pace)
+  play(edit keeper, turns)
+}
+
+// A new pace's beats do too, once any round that was in play has been reported.
+pub fn beats_follow_a_new_pace(
+  edit keeper: Keeper,
+  pace: Pace,
+  calls: [Call],
+  turns: [Turn],
+) -> List<Beat> {
+  require keeper.stage is not :playing or has_report(calls), not changes_pace(calls)
+  require every turn in turns { has_report(turn) and not changes_pace(turn) }
+
+  claim if succeeds { result.size == turns.size and follows(result, pace.rhythm) }
+
+  keeper.set_pace(pace)
+  make_calls(edit keeper, calls)
+  play(edit keeper, turns)
+}
+
+// Begins a round for each turn, and returns their beats.
+fn play(edit keeper: Keeper, turns: [Turn]) -> List<Beat> {
+  proved require keeper.stage is not :playing and keeper.pacer.next_beat == 0
+  proved require every turn in turns { has_report(turn) and not changes_pace(turn) }
+
+  claim result.size == turns.size and follows(result, (old keeper).pace().rhythm)
+
+  spec rhythm = keeper.pace().rhythm
+  var beats = List<Beat>()
+  for at, turn in turns {
+    invariant keeper.stage is not :playing and keeper.pace().rhythm == rhythm
+    invariant keeper.pacer.next_beat == at % rhythm.size
+    invariant beats.size == at and follows(beats, rhythm)
+
+    beats.push(keeper.next_round().beat)
+    make_calls(edit keeper, turn)
+  }
+
+  beats
+}
+
 // Carries on after a call that's refused, as a program might.
 fn make_calls(edit keeper: Keeper, calls: [Call]) {
   claim settings.none_moved(old keeper.settings, keeper.settings)
@@ -76,6 +127,12 @@ fn make_calls(edit keeper: Keeper, calls: [Call]) {
 
   claim if not has_report(calls) { identical(keeper.model, old keeper.model) }
   claim keeper.pacer.beat == old keeper.pacer.beat
+  claim if old keeper.stage is not :playing or has_report(calls) { keeper.stage is not :playing }
+  claim if not changes_pace(calls) {
+    identical(keeper.pace(), (old keeper).pace())
+      and keeper.pacer.next_beat == old keeper.pacer.next_beat
+  }
+
   claim keeps_locks(old keeper.settings, keeper.settings, calls)
 
   for call in calls {
@@ -92,7 +149,13 @@ fn make_calls(edit keeper: Keeper, calls: [Call]) {
   }
 }
 
-spec fn has_report(calls: [Call]) -> Bool { calls.any(call => call is :report(_)) }
+fn has_report(calls: [Call]) -> Bool { calls.any(call => call is :report(_)) }
+
+fn changes_pace(calls: [Call]) -> Bool { calls.any(call => call is :set_pace(_)) }
+
+spec fn follows(beats: [Beat], rhythm: [Beat]) -> Bool {
+  rhythm.size > 0 and every at, beat in beats { beat == rhythm[at % rhythm.size] }
+}
 
 // How many places further on in its list the setting's value is in the second round.
 spec fn rise(setting: Setting, rounds: Rounds) -> Int? {
