@@ -6,7 +6,7 @@ pub module
 must only panic explicitly
 
 import json { Json }
-import ./logistic
+import ./logistic { LogOdds }
 import ./model { Model }
 import ./pacing { Pacer }
 import ./problem
@@ -55,6 +55,7 @@ pub type Keeper {
 
 // Until it learns better, a keeper supposes that the settings' starting levels are about right.
 pub fn Keeper.new(take declared: List<Setting>, take pace: Pace = Pace {}) -> Keeper fails Problem {
+  claim never panics except [logistic.logarithm_out_of_range]
   claim succeeds == (settings.are_valid(old declared) and (old pace).is_playable())
   claim if succeeds {
     result.settings == old declared and identical(result.pace(), old pace)
@@ -65,7 +66,8 @@ pub fn Keeper.new(take declared: List<Setting>, take pace: Pace = Pace {}) -> Ke
   settings.check(declared)
   pacer = Pacer.new(pace)
   steps = declared.map(setting => Size(setting.values.size - 1))
-  first_guess = Model.new(steps, settings.levels(declared), logistic.log_odds(pace.target))
+  log_odds = LogOdds.of(logistic.log_odds(pace.target)) else logistic.logarithm_out_of_range()
+  first_guess = Model.new(steps, settings.levels(declared), log_odds)
   Keeper { settings: declared, stage: :not_started, pacer, model: first_guess }
 }
 

@@ -7,6 +7,9 @@ part proofs/logistic
 
 pub type Chance = F64 where 0.0 <= it <= 1.0
 
+// This has room for every probability that's above 0 and below 1, whose log-odds are -745 to 37.
+pub type LogOdds = F64 where -1000.0 <= it <= 1000.0
+
 const squarings = 24
 
 // 1 / (1 + e^-log_odds), to within 1e-7.
@@ -21,6 +24,9 @@ pub fn log_odds(probability: F64) -> F64 {
 
   (probability / (1.0 - probability)).ln()
 }
+
+// The prover can't follow `F64.ln`, so that its result is a LogOdds is tested, and isn't proved.
+pub fn logarithm_out_of_range() -> never { panic("a logarithm is out of range") }
 
 // The chance of the likelier outcome, given the odds against it.
 fn likelier(odds_against: Chance) -> Chance {

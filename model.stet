@@ -13,7 +13,7 @@ part proofs/model
 
 import json { Json }
 import ./covariance { Covariance }
-import ./logistic { Chance }
+import ./logistic { Chance, LogOdds }
 
 pub type Outcome = success | failure
 
@@ -71,7 +71,7 @@ pub Model is StandIn {
 
 // The guess before any play, which is that the person has `log_odds` at the `start` levels. `steps`
 // has the number of steps from each setting's easiest value to its hardest.
-pub fn Model.new(steps: [Size], start: [Size], log_odds: F64) -> Model {
+pub fn Model.new(steps: [Size], start: [Size], log_odds: LogOdds) -> Model {
   require start.size == steps.size
 
   claim result.size() == steps.size

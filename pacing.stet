@@ -38,13 +38,20 @@ fn Pace.chance_on(self, beat: Beat) -> F64 {
 }
 
 fn Pace.problem(self) -> Problem? {
+  claim (result is none) == @is_playable()
+
   if not (0.0 < @target < 1.0) { return :target_out_of_range }
   if @rhythm.is_empty() { return :empty_rhythm }
   beats_fit = Beat.all.all(beat => not @rhythm.has(beat) or 0.0 < @chance_on(beat) < 1.0)
   if @swing >= 0.0 and beats_fit { none } else { :swing_out_of_range }
 }
 
-pub spec fn Pace.is_playable(self) -> Bool { @problem() is none }
+pub spec fn Pace.is_playable(self) -> Bool {
+  0.0 < @target < 1.0
+    and @swing >= 0.0
+    and @rhythm.size > 0
+    and every beat in @rhythm { 0.0 < @chance_on(beat) < 1.0 }
+}
 
 type Correction = F64 where it.is_finite()
 
