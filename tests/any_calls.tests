@@ -2,6 +2,7 @@
 
 import challenge { Beat, Keeper, Outcome, Pace, Setting }
 import json
+import random
 
 type Percent = Int where 0 <= it <= 100
 data Shape { steps: u8, start: Percent, is_locked: Bool }
@@ -50,7 +51,8 @@ fn play(edit keeper: Keeper, outcome: Outcome, rounds: Int) {
 fn expect_sound(keeper: Keeper) {
   if keeper.trouble() is some(name) { expect keeper.settings.any(setting => setting.name == name) }
   saved = json.encode(keeper)
-  expect json.encode(json.decode_saved<Keeper>(saved)) == saved
+  restored = json.decode_saved<Keeper>(saved)
+  expect restored == keeper and json.encode(restored) == saved
 }
 
 // A pace is accepted if a new keeper would accept it, and otherwise changes nothing.
@@ -124,4 +126,22 @@ test "extreme targets and very fine settings can be played and saved" {
   var keeper = Keeper.new(settings, Pace { target: each(5e-324, 0.5, 1.0.nextafter(0.0)) })
   for outcome in [Outcome.failure, :success, :failure] { play(edit keeper, outcome, 1000) }
   expect_sound(keeper)
+}
+
+test "a keeper with many settings can be saved after long and lopsided play" {
+  var rng = random.new(each(0..4))
+  settings = List.filled_by(20, at => {
+    values = List.filled_by([1, 2, 10, 5000][rng.below(4)], level => level)
+    Setting { name: "{at}", values, level: rng.below(values.size), is_locked: rng.chance(0.3) }
+  })
+
+  var keeper = Keeper.new(settings)
+  for _ in 0..20 {
+    share_won = rng.float()
+    for _ in 0..100 {
+      play(edit keeper, if rng.chance(share_won) { :success } else { :failure }, 1)
+    }
+
+    expect_sound(keeper)
+  }
 }

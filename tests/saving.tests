@@ -33,7 +33,11 @@ test "a save can still be read after long streaks, and stays small" {
   for round in 0..60_000 {
     _ = keeper.next_round()
     keeper.report(if round / streak % 2 == 0 { :success } else { :failure })
-    if round % 500 == 499 { keeper = json.decode_saved<Keeper>(json.encode(keeper)) }
+    if round % 500 == 499 {
+      restored = json.decode_saved<Keeper>(json.encode(keeper))
+      expect restored == keeper
+      keeper = restored
+    }
   }
 
   expect json.encode(keeper).size < 1200
@@ -51,6 +55,11 @@ const sample = `{"settings":[{"name":"speed","values":[20,25,30],"level":1,"is_l
   + `"pacer":{"pace":{"target":0.75,"rhythm":["normal"],"swing":0.1},`
   + `"beat":"normal","next_beat":0,"correction":0.04},`
   + `"model":{"skill":1.1,"terms":[{"steps":2,"step_cost":1.2}],"covariance":[[3.8,2.2],[2.2,2.3]]}}`
+
+test "a save is written in the layout that it's read in" {
+  expected = sample.replace("0.04}", `0.04,"is_restarted":false}`)
+  expect json.encode(json.decode_saved<Keeper>(sample)) == expected
+}
 
 test "a save in the first release's layout carries on" {
   var keeper = json.decode_saved<Keeper>(sample)
