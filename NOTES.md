@@ -31,3 +31,5 @@
   not it's locked. Nothing is learned about a setting that has never moved.
 - Skill drifts by the round and not by the clock, so time between sessions changes nothing.
 - A save is refused if it was edited so that a setting has more or fewer steps than its model.
+- A keeper that was loaded from an edited save can always be saved again. If play has taken its
+  covariance past what a save may have, the save keeps the estimates, and is unsure of them again.

@@ -12,6 +12,15 @@ pub fn Covariance.zero(size: Size) -> Covariance {
   Covariance { rows: List.filled(size, List.filled(size, 0.0)) }
 }
 
+// For estimates whose errors don't go together.
+pub fn Covariance.diagonal(variances: [F64]) -> Covariance {
+  rows = List.filled_by(variances.size, row => {
+    List.filled_by(variances.size, column => if column == row { variances[row] } else { 0.0 })
+  })
+
+  Covariance { rows }
+}
+
 // None unless the matrix is symmetric, and gives every direction a positive variance.
 pub fn Covariance.of(take rows: List<List<F64>>) -> Covariance? {
   is_valid = is_square(rows) and is_symmetric(rows) and is_positive_definite(rows)

@@ -50,8 +50,14 @@ data SavedModel { skill: Skill, terms: List<Term>, covariance: List<List<F64>> }
 pub SavedModel is Json
 
 pub Model is StandIn {
+  // A covariance that was only just accepted can be rounded, in play, to one that would be refused.
+  // The save then keeps the estimates, and is as unsure of each as a first guess.
   fn stand_in(self) -> SavedModel {
-    SavedModel { skill: @skill, terms: @terms, covariance: @covariance.rows }
+    exact = SavedModel { skill: @skill, terms: @terms, covariance: @covariance.rows }
+    if Model.from_stand_in(exact) is not none { return exact }
+
+    variances = [skill_spread.powi(2)] + @terms.map(term => term.spread().powi(2))
+    SavedModel { ..exact, covariance: Covariance.diagonal(variances).rows }
   }
 
   rejection = "must have a covariance that play could have led to"

@@ -41,7 +41,14 @@ fn extreme_model(edit rng: Rng, steps: [Int]) -> Model {
   }
 }
 
-test "a save at the limits of what's accepted plays on" {
+fn reloaded(keeper: Keeper) -> Keeper {
+  restored = json.decode_saved<Keeper>(json.encode(keeper))
+  expect restored.settings == keeper.settings and restored.stage == keeper.stage
+  expect restored.chance_at(Map()) == keeper.chance_at(Map())
+  restored
+}
+
+test "a save at the limits of what's accepted plays on, and can be saved again" {
   var rng = random.new(each(0..300))
   steps = List.filled_by(rng.below(4), _ => pick(edit rng, [1, 4, 1000]))
   save = Save {
@@ -56,8 +63,34 @@ test "a save at the limits of what's accepted plays on" {
 
   var keeper = json.decode_saved<Keeper>(json.encode(save))
   share_won = rng.float()
-  for _ in 0..200 {
+  for round in 0..200 {
     expect 0.0 <= keeper.next_round().chance <= 1.0
     keeper.report(if rng.chance(share_won) { :success } else { :failure })
+    if round < 5 or round % 50 == 0 { _ = reloaded(keeper) }
   }
+}
+
+test "a save that's almost certain of its estimates can be played, saved again and learned from" {
+  save = Save {
+    settings: [
+      Setting { name: "noise", values: [0, 1], level: 1, is_locked: true },
+      Setting { name: "hints", values: [1, 0], level: 1, is_locked: true },
+    ],
+    stage: :playing,
+    pacer: Pacer { pace: Pace {}, beat: :normal, correction: 0.0 },
+    model: Model {
+      skill: 30.0,
+      terms: [Term { steps: 1, step_cost: 1.0 }, Term { steps: 1, step_cost: 1.0 }],
+      covariance: [[1e-30, 0.0, 0.0], [0.0, 1e-30, 0.0], [0.0, 0.0, 10.0]],
+    },
+  }
+
+  var keeper = json.decode_saved<Keeper>(json.encode(save))
+  for _ in 0..30 {
+    keeper.report(:failure)
+    keeper = reloaded(keeper)
+    _ = keeper.next_round()
+  }
+
+  expect keeper.next_round().chance < 0.2
 }
