@@ -7,7 +7,7 @@ must only panic explicitly
 
 import json { Json }
 import ./logistic { LogOdds }
-import ./model { Model }
+import ./model { Model, SavedModel }
 import ./pacing { Pacer }
 import ./problem
 import ./settings
@@ -178,7 +178,7 @@ pub fn Keeper.trouble(self) -> Text? {
   @settings[try @model.trouble()].name
 }
 
-data SavedKeeper { settings: List<Setting>, stage: Stage, pacer: Pacer, model: Model }
+data SavedKeeper { settings: List<Setting>, stage: Stage, pacer: Pacer, model: SavedModel }
 
 pub SavedKeeper is Json { is_saved = true }
 
@@ -186,19 +186,20 @@ pub SavedKeeper is Json { is_saved = true }
 // read.
 pub Keeper is StandIn {
   fn stand_in(self) -> SavedKeeper {
-    SavedKeeper { settings: @settings, stage: @stage, pacer: @pacer, model: @model }
+    SavedKeeper { settings: @settings, stage: @stage, pacer: @pacer, model: @model.to_saved() }
   }
 
-  rejection = "must have valid settings, and a model that was made for them"
+  rejection = "must have valid settings, and a model that play with them could have led to"
 
   fn from_stand_in(take saved: SavedKeeper) -> Keeper? {
     settings.check(saved.settings) catch _ { return none }
-    if saved.model.size() != saved.settings.size { return none }
+    restored = try Model.from_saved(saved.model)
+    if restored.size() != saved.settings.size { return none }
     for at, setting in saved.settings {
-      if not saved.model.has_steps(at, setting.values.size - 1) { return none }
+      if not restored.has_steps(at, setting.values.size - 1) { return none }
     }
 
-    Keeper { settings: saved.settings, stage: saved.stage, pacer: saved.pacer, model: saved.model }
+    Keeper { settings: saved.settings, stage: saved.stage, pacer: saved.pacer, model: restored }
   }
 }
 
@@ -222,4 +223,18 @@ pub proof fn harder_is_never_likelier(
       and settings.levels_in(keeper.settings, harder) returns high {
     model.harder_is_never_likelier(keeper.model, low, high)
   }
+}
+
+// Saving and loading, as a program writes them. They're here so that saved/ has a copy of the
+// checks on a keeper, and `stet check` notices a change that would refuse an earlier save.
+internal fn save(keeper: Keeper) -> Text {
+  claim never panics
+
+  json.encode(keeper)
+}
+
+internal fn load(saved: [u8]) -> Keeper fails json.Error {
+  claim never panics
+
+  json.decode_saved<Keeper>(saved)
 }

@@ -14,6 +14,9 @@ pub fn Covariance.zero(size: Size) -> Covariance {
 
 // For estimates whose errors don't go together.
 pub fn Covariance.diagonal(variances: [F64]) -> Covariance {
+  claim result.size() == variances.size and is_diagonal(result.rows)
+  claim every at, variance in variances { identical(result.variance(at), variance) }
+
   rows = List.filled_by(variances.size, row => {
     List.filled_by(variances.size, column => if column == row { variances[row] } else { 0.0 })
   })
@@ -23,6 +26,9 @@ pub fn Covariance.diagonal(variances: [F64]) -> Covariance {
 
 // None unless the matrix is symmetric, and gives every direction a positive variance.
 pub fn Covariance.of(take rows: List<List<F64>>) -> Covariance? {
+  claim if result is some(checked) { identical(checked.rows, old rows) }
+  claim if is_positive_diagonal(old rows) { result is not none }
+
   is_valid = is_square(rows) and is_symmetric(rows) and is_positive_definite(rows)
   if is_valid { Covariance { rows } } else { none }
 }
@@ -76,10 +82,20 @@ fn is_symmetric(rows: [List<F64>]) -> Bool {
 fn is_positive_definite(rows: [List<F64>]) -> Bool {
   proved require is_square(rows)
 
+  claim if is_positive_diagonal(rows) { result }
+
   var factor = List<List<F64>>()
   for at, row in rows {
+    invariant factor.size == at and every done, earlier in factor { earlier.size == done + 1 }
+    invariant if is_positive_diagonal(rows) {
+      every done, earlier in factor { is_zero(earlier[..done]) and earlier[done] > 0.0 }
+    }
+
     var next = List<F64>()
     for column, earlier in factor {
+      invariant next.size == column
+      invariant if is_positive_diagonal(rows) { is_zero(next) }
+
       next.push((row[column] - dot(next, earlier[..column])) / earlier[column])
     }
 
@@ -95,7 +111,28 @@ fn is_positive_definite(rows: [List<F64>]) -> Bool {
 fn dot(left: [F64], right: [F64]) -> F64 {
   require left.size == right.size
 
+  claim if is_zero(left) and is_zero(right) { result == 0.0 }
+
   var total = 0.0
-  for at, x in left { total += x * right[at] }
+  for at, x in left {
+    invariant if is_zero(left) and is_zero(right) { total == 0.0 }
+
+    total += x * right[at]
+  }
+
   total
+}
+
+spec fn is_zero(vector: [F64]) -> Bool {
+  every entry in vector { entry == 0.0 }
+}
+
+pub spec fn is_diagonal(rows: [List<F64>]) -> Bool {
+  every at, row in rows {
+    row.size == rows.size and every column, entry in row { column == at or entry == 0.0 }
+  }
+}
+
+pub spec fn is_positive_diagonal(rows: [List<F64>]) -> Bool {
+  is_diagonal(rows) and every at, row in rows { row[at] > 0.0 }
 }

@@ -45,34 +45,44 @@ data Term { steps: Size, step_cost: StepCost } where steps >= 1
 pub type Model { skill: Skill, terms: List<Term>, covariance: Covariance }
   claim @covariance.size() == @terms.size + 1
 
-data SavedModel { skill: Skill, terms: List<Term>, covariance: List<List<F64>> }
+// A model as it's written, or as it's read and before it's checked.
+pub data SavedModel { skill: Skill, terms: List<Term>, covariance: List<List<F64>> }
 
 pub SavedModel is Json
 
-pub Model is StandIn {
-  // A covariance that was only just accepted can be rounded, in play, to one that would be refused.
-  // The save then keeps the estimates, and is as unsure of each as a first guess.
-  fn stand_in(self) -> SavedModel {
-    exact = SavedModel { skill: @skill, terms: @terms, covariance: @covariance.rows }
-    if Model.from_stand_in(exact) is not none { return exact }
+// A covariance that was only just accepted can be rounded, in play, to one that would be refused.
+// The save then keeps the estimates, and is as unsure of each as a first guess.
+pub fn Model.to_saved(self) -> SavedModel {
+  claim Model.from_saved(result) is not none
+  claim identical(result, SavedModel { ..@exact(), covariance: result.covariance })
+  claim if @is_stable() { identical(result, @exact()) }
 
-    variances = [skill_spread.powi(2)] + @terms.map(term => term.spread().powi(2))
-    SavedModel { ..exact, covariance: Covariance.diagonal(variances).rows }
+  if @is_stable() { return @exact() }
+
+  variances = [skill_spread * skill_spread] + @terms.map(term => term.first_variance())
+  SavedModel { ..@exact(), covariance: Covariance.diagonal(variances).rows }
+}
+
+// With a variance that's negative, or so large that rounding could make it so, the filter would
+// diverge.
+pub fn Model.from_saved(take saved: SavedModel) -> Model? {
+  claim if result is some(restored) { identical(restored.exact(), old saved) }
+  claim if has_first_doubt(old saved) { result is not none }
+
+  checked = try Covariance.of(saved.covariance)
+  if checked.size() != saved.terms.size + 1 or checked.variance(0) > 1e12 { return none }
+  for at, term in saved.terms {
+    if checked.variance(at + 1) > 2.0 * term.first_variance() { return none }
   }
 
-  rejection = "must have a covariance that play could have led to"
+  Model { skill: saved.skill, terms: saved.terms, covariance: checked }
+}
 
-  // With a variance that's negative, or so large that rounding could make it so, the filter would
-  // diverge.
-  fn from_stand_in(take saved: SavedModel) -> Model? {
-    checked = try Covariance.of(saved.covariance)
-    if checked.size() != saved.terms.size + 1 or checked.variance(0) > 1e12 { return none }
-    for at, term in saved.terms {
-      if checked.variance(at + 1) > 2.0 * term.spread().powi(2) { return none }
-    }
+// Whether the covariance is one that a save may have.
+pub fn Model.is_stable(self) -> Bool { Model.from_saved(@exact()) is not none }
 
-    Model { skill: saved.skill, terms: saved.terms, covariance: checked }
-  }
+fn Model.exact(self) -> SavedModel {
+  SavedModel { skill: @skill, terms: @terms, covariance: @covariance.rows }
 }
 
 // The guess before any play, which is that the person has `log_odds` at the `start` levels. `steps`
@@ -110,6 +120,14 @@ fn Term.range_cost(self) -> F64 { @step_cost * F64(@steps) }
 
 // The standard deviation of the first guess at a step's cost.
 fn Term.spread(self) -> F64 { max(3.0, F64(@steps).sqrt()) / F64(@steps) }
+
+fn Term.first_variance(self) -> F64 {
+  claim 0.0 < result <= 2.0 * result
+
+  prove 1.0 <= F64(@steps) <= 1e17
+  prove 1e-17 <= @spread() <= 1e17
+  @spread() * @spread()
+}
 
 // The standard deviation of the change in a step's cost in one round.
 fn Term.drift(self) -> F64 { cost_drift / F64(@steps).sqrt() }
@@ -213,7 +231,7 @@ fn Model.drift(edit self, levels: [Size]) {
   if @doubt(levels) < skill_spread.powi(2) { @doubt_skill(skill_drift) }
   for at, level in levels {
     term = @terms[at]
-    if @covariance.variance(at + 1) < term.spread().powi(2) { @doubt_cost(at, level, term.drift()) }
+    if @covariance.variance(at + 1) < term.first_variance() { @doubt_cost(at, level, term.drift()) }
   }
 }
 

@@ -42,3 +42,11 @@ proof fn difference_falls(skill: Skill, low: F64, high: F64) {
 
   claim skill - high <= skill - low
 }
+
+spec fn has_first_doubt(saved: SavedModel) -> Bool {
+  rows = saved.covariance
+  covariance.is_positive_diagonal(rows)
+    and rows.size == saved.terms.size + 1
+    and rows[0][0] == skill_spread * skill_spread
+    and every at, term in saved.terms { rows[at + 1][at + 1] == term.first_variance() }
+}
