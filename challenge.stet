@@ -178,7 +178,7 @@ pub fn Keeper.trouble(self) -> Text? {
   @settings[try @model.trouble()].name
 }
 
-data SavedKeeper { settings: List<Setting>, stage: Stage, pacer: Pacer, model: SavedModel }
+internal data SavedKeeper { settings: List<Setting>, stage: Stage, pacer: Pacer, model: SavedModel }
 
 pub SavedKeeper is Json { is_saved = true }
 
@@ -186,7 +186,12 @@ pub SavedKeeper is Json { is_saved = true }
 // read.
 pub Keeper is StandIn {
   fn stand_in(self) -> SavedKeeper {
-    SavedKeeper { settings: @settings, stage: @stage, pacer: @pacer, model: @model.to_saved() }
+    SavedKeeper {
+      settings: copy @settings,
+      stage: @stage,
+      pacer: copy @pacer,
+      model: @model.to_saved(),
+    }
   }
 
   rejection = "must have valid settings, and a model that play with them could have led to"

@@ -81,8 +81,13 @@ pub fn Model.from_saved(take saved: SavedModel) -> Model? {
 // Whether the covariance is one that a save may have.
 pub fn Model.is_stable(self) -> Bool { Model.from_saved(@exact()) is not none }
 
+// The same skill and costs, however sure of them each model is.
+pub spec fn Model.has_estimates_of(self, other: Model) -> Bool {
+  identical(@skill, other.skill) and identical(@terms, other.terms)
+}
+
 fn Model.exact(self) -> SavedModel {
-  SavedModel { skill: @skill, terms: @terms, covariance: @covariance.rows }
+  SavedModel { skill: @skill, terms: copy @terms, covariance: copy @covariance.rows }
 }
 
 // The guess before any play, which is that the person has `log_odds` at the `start` levels. `steps`

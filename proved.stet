@@ -1,10 +1,11 @@
 // The rules as a player sees them: in the values of one round and the next, whatever the program
 // calls in between. This file is only here for its proofs.
 
-import ./challenge { Beat, Keeper, Outcome, Pace, Round, Setting }
+import json
+import ./challenge { Beat, Keeper, Outcome, Pace, Round, SavedKeeper, Setting }
 import ./settings
 
-pub type Call = report(Outcome) | lock(Text) | unlock(Text) | set_pace(Pace)
+pub type Call = report(Outcome) | lock(Text) | unlock(Text) | set_pace(Pace) | reload
 
 // The calls that are made between the start of one round and the next.
 pub type Turn = List<Call>
@@ -62,7 +63,7 @@ pub fn a_round_stays_the_same(edit keeper: Keeper, calls: [Call]) -> Rounds {
 
 // Only a report changes a prediction or the trouble. A change of pace doesn't.
 pub fn learning_is_kept(edit keeper: Keeper, calls: [Call], values: Map<Text, Int>) {
-  claim if not has_report(calls) { keeper.trouble() == (old keeper).trouble() }
+  claim if keeps_doubt(old keeper, calls) { keeper.trouble() == (old keeper).trouble() }
   claim if not has_report(calls) and (old keeper).chance_at(values) returns chance {
     keeper.chance_at(values) == chance
   }
@@ -97,6 +98,23 @@ pub fn beats_follow_a_new_pace(
   play(edit keeper, turns)
 }
 
+type Unreadable {}
+
+// Every keeper's save can be read back, and has all that it had. Only the model's doubt can differ,
+// and only if that's past what a save may have.
+//
+// JSON writes and reads a Keeper as its stand-in, by these steps. They're spelled out because
+// json's own claims only cover a type that always reads back exactly.
+pub fn reloaded(keeper: Keeper) -> Keeper {
+  claim succeeds and identical(result.settings, keeper.settings) and result.stage == keeper.stage
+  claim succeeds and identical(result.pacer, keeper.pacer)
+  claim succeeds and result.model.has_estimates_of(keeper.model)
+  claim if keeper.model.is_stable() { succeeds and identical(result, keeper) }
+
+  text = json.encode(keeper.stand_in())
+  Keeper.from_stand_in(json.decode_saved<SavedKeeper>(text)) else fail Unreadable {}
+}
+
 // Begins a round for each turn, and returns their beats.
 fn play(edit keeper: Keeper, turns: [Turn]) -> List<Beat> {
   proved require keeper.stage is not :playing and keeper.pacer.next_beat == 0
@@ -125,7 +143,8 @@ fn make_calls(edit keeper: Keeper, calls: [Call]) {
     keeper.stage == old keeper.stage
   }
 
-  claim if not has_report(calls) { identical(keeper.model, old keeper.model) }
+  claim if not has_report(calls) { keeper.model.has_estimates_of(old keeper.model) }
+  claim if keeps_doubt(old keeper, calls) { identical(keeper.model, old keeper.model) }
   claim keeper.pacer.beat == old keeper.pacer.beat
   claim if old keeper.stage is not :playing or has_report(calls) { keeper.stage is not :playing }
   claim if not changes_pace(calls) {
@@ -142,6 +161,7 @@ fn make_calls(edit keeper: Keeper, calls: [Call]) {
         :lock(name) => keeper.lock(name)
         :unlock(name) => keeper.unlock(name)
         :set_pace(pace) => keeper.set_pace(pace)
+        :reload => keeper = reloaded(keeper)
       }
     } catch _ {
       continue
@@ -152,6 +172,10 @@ fn make_calls(edit keeper: Keeper, calls: [Call]) {
 fn has_report(calls: [Call]) -> Bool { calls.any(call => call is :report(_)) }
 
 fn changes_pace(calls: [Call]) -> Bool { calls.any(call => call is :set_pace(_)) }
+
+fn keeps_doubt(keeper: Keeper, calls: [Call]) -> Bool {
+  not has_report(calls) and (keeper.model.is_stable() or not calls.any(call => call is :reload))
+}
 
 spec fn follows(beats: [Beat], rhythm: [Beat]) -> Bool {
   rhythm.size > 0 and every at, beat in beats { beat == rhythm[at % rhythm.size] }
