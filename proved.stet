@@ -98,6 +98,26 @@ pub fn beats_follow_a_new_pace(
   play(edit keeper, turns)
 }
 
+// A change of pace during a round leaves the keeper just as one after the round's report does.
+pub fn a_change_of_pace_can_wait(
+  take during: Keeper,
+  pace: Pace,
+  outcome: Outcome,
+) -> (Keeper, Keeper) {
+  claim succeeds == pace.is_playable()
+  claim if succeeds { identical(result.0, result.1) }
+
+  _ = during.next_round()
+  var after = copy during
+
+  during.set_pace(pace)
+  during.report(outcome)
+
+  after.report(outcome)
+  after.set_pace(pace)
+  (during, after)
+}
+
 type Unreadable {}
 
 // Every keeper's save can be read back, and has all that it had. Only the model's doubt can differ,
