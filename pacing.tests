@@ -16,3 +16,12 @@ test "a streak builds up only a small correction" {
   for _ in 0..1000 { pacer.record(:success, 1.0) }
   expect pacer.aim().is_near(-0.7, 1e-12)
 }
+
+test "a correction outlasts one round that's out of reach, but not a long run of them" {
+  var pacer = Pacer.new(Pace { target: 0.5 })
+  for _ in 0..1000 { pacer.record(:success, 1.0) }
+  pacer.relax()
+  expect -0.7 < pacer.aim() < -0.6
+  for _ in 0..100 { pacer.relax() }
+  expect pacer.aim().is_near(0.0, 0.01)
+}

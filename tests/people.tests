@@ -214,6 +214,20 @@ test "the setting that causes the trouble is found" {
   expect keepers.all(keeper => keeper.trouble() is none or keeper.trouble() == "{culprit}")
 }
 
+test "the trouble is the setting whose range costs the most, even if its steps are small" {
+  keepers = hundred_keepers([19, 2], Person { skill: 6.0, costs: [12.0, 3.0] })
+  expect keepers.count(keeper => keeper.trouble() == "0") >= 70
+  expect keepers.all(keeper => keeper.trouble() != "1")
+}
+
+test "the setting that causes the trouble is found among six" {
+  culprit = each(0, 3, 5)
+  costs = List.filled_by(6, at => if at == culprit { 12.0 } else { 2.0 })
+  keepers = hundred_keepers([6; 6], Person { skill: 7.0, costs })
+  expect keepers.count(keeper => keeper.trouble() == "{culprit}") >= 70
+  expect keepers.all(keeper => keeper.trouble() is none or keeper.trouble() == "{culprit}")
+}
+
 test "the setting that causes the trouble is held lower in its range than the others" {
   culprit = each(0..3)
   steps = [12, 6, 4]
