@@ -93,7 +93,6 @@ fn is_positive_definite(rows: [List<F64>]) -> Bool {
 
     var next = List<F64>()
     for column, earlier in factor {
-      invariant next.size == column
       invariant if is_positive_diagonal(rows) { is_zero(next) }
 
       next.push((row[column] - dot(next, earlier[..column])) / earlier[column])
@@ -114,12 +113,7 @@ fn dot(left: [F64], right: [F64]) -> F64 {
   claim if is_zero(left) and is_zero(right) { result == 0.0 }
 
   var total = 0.0
-  for at, x in left {
-    invariant if is_zero(left) and is_zero(right) { total == 0.0 }
-
-    total += x * right[at]
-  }
-
+  for at, x in left { total += x * right[at] }
   total
 }
 

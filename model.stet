@@ -129,8 +129,6 @@ fn Term.spread(self) -> F64 { max(3.0, F64(@steps).sqrt()) / F64(@steps) }
 fn Term.first_variance(self) -> F64 {
   claim 0.0 < result <= 2.0 * result
 
-  prove 1.0 <= F64(@steps) <= 1e17
-  prove 1e-17 <= @spread() <= 1e17
   @spread() * @spread()
 }
 

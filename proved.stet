@@ -147,6 +147,8 @@ fn play(edit keeper: Keeper, turns: [Turn]) -> List<Beat> {
   for at, turn in turns {
     invariant keeper.stage is not :playing and keeper.pace().rhythm == rhythm
     invariant keeper.pacer.next_beat == at % rhythm.size
+
+    // The rounds so far have kept to the rhythm.
     invariant beats.size == at and follows(beats, rhythm)
 
     beats.push(keeper.next_round().beat)
