@@ -1,5 +1,10 @@
 # Notes
 
+## Open question
+- How near is "about as often as the target says" in rule 5? With 12 to 20 settings, a person who
+  improves very quickly (0.05 log-odds a round) can win 6 to 9 points more often than the target for a
+  few hundred rounds. That's taken to be near enough, since closing it means retuning the keeper.
+
 ## Rules that always hold
 1. From one round to the next, at most one of my settings changes, and by exactly one step.
 2. A setting that I've locked stays where it is.
@@ -31,5 +36,6 @@
   not it's locked. Nothing is learned about a setting that has never moved.
 - Skill drifts by the round and not by the clock, so time between sessions changes nothing.
 - A save is refused if it was edited so that a setting has more or fewer steps than its model.
-- A keeper that was loaded from an edited save can always be saved again. If play has taken its
-  covariance past what a save may have, the save keeps the estimates, and is unsure of them again.
+- Every save that a keeper writes can be loaded, even if the keeper came from an edited save. If play
+  has taken its covariance past what a save may have, the save keeps the estimates, and is as unsure of
+  them as at first.

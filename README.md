@@ -72,30 +72,54 @@ It uses no clock, files or random numbers, and keeps no history. A round takes a
 with 10 settings, a millisecond with 100, and a second with 1,000.
 
 ## What's proved
-These hold for every declaration and every history, for calls that return:
+These hold for every declaration and every history, for calls that return. Between two rounds, a
+program may lock, unlock, change the pace, and save and load the keeper, in any order.
 - From one round to the next, at most one setting changes, and only to a value that's listed beside
   its last one.
 - A locked setting keeps its value until it's unlocked.
 - After a failure, no setting is harder in the next round.
 - `chance_at` answers for all declared values, and never gives harder ones a better chance, even by a
   rounding error. That compares two predictions from one keeper, with no report between them.
-- `set_pace` accepts just the paces that `Keeper.new` does, at any moment, and one that it refuses
-  changes nothing. A round that's in play keeps its values, and its report is still accepted.
+- A round's `chance` is what `chance_at` gives for its values. Until it's reported, a round stays the
+  same.
+- The rounds' beats follow the rhythm, from its first beat for a new keeper or a new pace. That's about
+  the `beat` that a round names. That an easy one is really easier is only tested.
+- Only a report changes the chance that's predicted for a set of values, so a change of pace keeps what
+  has been learned. The same goes for `trouble()`, except across a save that resets the doubt (below).
+- `Keeper.new` and `set_pace` accept just the paces that have a target between 0 and 1, a rhythm, a
+  swing of 0 or more, and a chance between 0 and 1 on each beat. Working out that chance is only tested.
+- A change of pace during a round leaves the keeper just as one after the report would. A `set_pace`,
+  `report`, `lock` or `unlock` that's refused changes nothing.
 
-The first three are in proved.stet, and the others are in challenge.stet.
+The claims are in proved.stet and challenge.stet.
 
-For any keeper, new or loaded, `next_round`, `lock`, `unlock`, `set_pace`, `chance_at` and `trouble`
-never panic. Nor does `report`, unless the model's estimates overflow or stop being numbers. That's
-checked on every report, and it's only tested that it never happens.
+**Saves.** Every keeper's save can be read back, with the same settings, locks, last outcome, pace,
+place in the rhythm and estimates. The proof stops in two places:
+- It converts the keeper to its saved form, writes that as JSON, reads it and converts it back. That
+  `json.encode` and `json.decode_saved` take those same steps for a Keeper is Stet's rule, and is only
+  tested here.
+- The model's doubt about its estimates is checked on every save. If it passes, the restored keeper is
+  identical. If rounding has spoiled it, the save resets the doubt, so that it can still be read.
+
+**Panics.** For any keeper, new or loaded, `next_round`, `lock`, `unlock`, `set_pace`, `chance_at`,
+`trouble` and `json.encode` never panic. Nor does `json.decode_saved`, whatever it's given. That leaves
+out running out of memory. Two calls have one panic each, which is checked for on every call:
+- `report` panics if the model's estimates overflow or stop being numbers.
+- `Keeper.new` panics if the target's log-odds are beyond 1,000. They can't be, but the prover can't
+  follow a logarithm.
 
 ## What's only tested
 - The success rate stays near the target while the settings have room to move. After a warm-up, the
   tests' simulated people are within 3 to 5 points of it over a few hundred rounds, even with coarse
-  steps, a locked setting or quick improvement. It hasn't been tried on real people.
+  steps, a locked setting or quick improvement. They have up to 20 settings, and start at the easiest,
+  middle, hardest or mixed levels. With 12 or 20 settings, one who improves quickly is within 7 points,
+  and faster improvement leaves the keeper further behind. It hasn't been tried on real people.
+- That a setting moves at all, and which one. A keeper that never moved would pass the proofs.
 - Easy beats are won more often than hard ones.
 - `trouble()` usually finds a clear weakness within 300 rounds, and seldom names one that isn't there.
-- A round's `chance` is what `chance_at` gives for its values.
-- A restored keeper plays the same rounds as one that was never saved.
-- A change of pace during a round leaves the keeper just as one after the report would.
-- The model's estimates stay in range, over long play, generated calls and saves with extreme numbers.
-- Making, saving and loading a keeper don't panic. Each save is checked as it's read.
+- Neither of those two panics happens, over long play, generated calls, extreme targets and saves with
+  extreme numbers.
+- Play from a new keeper never spoils the doubt, so a restored keeper plays the same rounds as one that
+  was never saved. Only edited saves have been seen to need the reset.
+- A save in the first release's layout still loads, and one whose variances are negative or huge is
+  refused.
