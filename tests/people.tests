@@ -14,7 +14,9 @@ data Person {
   curve: F64 = 1.0,
 }
 
-fn share_of_range(setting: Setting) -> F64 { F64(setting.level) / F64(setting.values.size - 1) }
+fn share_of_range(setting: Setting) -> F64 {
+  F64(setting.level) / F64(max(setting.values.size - 1, 1))
+}
 
 fn Person.chance(self, settings: [Setting]) -> F64 {
   var log_odds = @skill
@@ -280,4 +282,14 @@ test "a streak with no room to move isn't paid back once there's room" {
 test "a single switch is enough to meet a target between its two sides" {
   var session = Session.new([1], Person { skill: 2.7, costs: [3.0] }, each(0..20))
   expect success_rate(session.play(1100)[100..]).is_near(0.75, 0.03)
+}
+
+test "a setting with one value doesn't make a person pay for the easy wins on the way up" {
+  var mean_rate = 0.0
+  for seed in 0..50 {
+    var session = Session.new([99, 0], Person { skill: 10.0, costs: [12.0, 0.0] }, seed)
+    mean_rate += success_rate(session.play(130)[80..]) / 50.0
+  }
+
+  expect mean_rate.is_near(0.75, 0.04)
 }
