@@ -293,3 +293,45 @@ test "a setting with one value doesn't make a person pay for the easy wins on th
 
   expect mean_rate.is_near(0.75, 0.04)
 }
+
+// Settings that a game declares, and that can never move.
+type Idle = one_value | locked_switch | locked_low | locked_high
+
+table idle_setting(idle: Idle) -> (Int, Int) {  // Its steps and its level.
+  :one_value     => (0, 0)
+  :locked_switch => (1, 1)
+  :locked_low    => (4, 0)
+  :locked_high   => (19, 19)
+}
+
+// Starts the session afresh, with some more settings that make no difference to the person.
+fn Session.with_idle(take self, idle: Idle, count: Int) -> Session {
+  (steps, level) = idle_setting(idle)
+  extra = List.filled_by(count, at => {
+    values = List.filled_by(steps + 1, each => each)
+    Setting { name: "idle {at}", values, level, is_locked: steps > 0 }
+  })
+
+  Session {
+    keeper: Keeper.new(@keeper.settings + extra, @keeper.pace()),
+    person: Person { ..@person, costs: @person.costs + List.filled(count, 0.0) },
+    rng: @rng,
+  }
+}
+
+test "a setting that can't move makes no difference to the success rate at any stage" {
+  idle = each(Idle.all)
+  target = each(0.5, 0.75)
+  (skill, start) = each((13.0, Start.easiest), (3.0, Start.hardest))
+  person = Person { skill, costs: [5.0; 3] }
+  var differences = [0.0; 4]
+  for seed in 0..30 {
+    var plain = Session.new([19; 3], person, seed, Pace { target }, start)
+    var padded = plain.with_idle(idle, 1)
+    for edit difference in differences {
+      difference += (success_rate(padded.play(50)) - success_rate(plain.play(50))) / 30.0
+    }
+  }
+
+  for difference in differences { expect difference.is_near(0.0, 0.03) }
+}
