@@ -121,7 +121,7 @@ pub fn Keeper.report(edit self, outcome: Outcome) fails Problem {
     if steering.is_out_of_reach(@model, @settings, @pacer.aim()) {
       @pacer.relax()
     } else {
-      @pacer.record(outcome, @model.largest_step())
+      @pacer.record(outcome, steering.largest_step(@model, @settings))
     }
   }
 

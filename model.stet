@@ -162,8 +162,11 @@ pub fn Model.burdens(self, levels: [Size]) -> List<F64> {
   List.filled_by(levels.size, at => @terms[at].step_cost * F64(levels[at]))
 }
 
-// The cost of the costliest step, or 0 if there are no settings.
-pub fn Model.largest_step(self) -> StepCost { @terms.map(term => term.step_cost).max() else 0.0 }
+pub fn Model.step_cost(self, at: Size) -> StepCost {
+  require at < @size()
+
+  @terms[at].step_cost
+}
 
 // The variance of the log-odds at these levels. The larger it is, the more a round there teaches.
 pub fn Model.doubt(self, levels: [Size]) -> F64 {

@@ -6,7 +6,7 @@
 // setting that's hurting most or raises one that's hurting least, and by trying something
 // uncertain.
 
-import ./model { Model, Outcome }
+import ./model { Model, Outcome, StepCost }
 import ./settings { Direction, Setting }
 
 // These were tuned on simulated people.
@@ -55,6 +55,19 @@ pub fn is_out_of_reach(model: Model, current: [Setting], aim: F64) -> Bool {
 
   direction = direction_of_aim(model, settings.levels(current), aim)
   not current.any(setting => settings.can_move(setting, direction))
+}
+
+// The cost of the costliest step that could be taken, or 0 if no setting can move.
+pub fn largest_step(model: Model, current: [Setting]) -> StepCost {
+  require current.size == model.size()
+
+  var largest: StepCost = 0.0
+  for at, setting in current {
+    is_free = settings.can_move(setting, :easier) or settings.can_move(setting, :harder)
+    if is_free and model.step_cost(at) > largest { largest = model.step_cost(at) }
+  }
+
+  largest
 }
 
 fn direction_of_aim(model: Model, levels: [Size], aim: F64) -> Direction {
