@@ -71,6 +71,11 @@ fn success_rate(played: [Played]) -> F64 {
   F64(played.count(each => each.is_won)) / F64(played.size)
 }
 
+fn mean_chance_on(beat: Beat, played: [Played]) -> F64 {
+  on_beat = played.filter(each => each.round.beat == beat)
+  on_beat.sum(each => each.true_chance) / F64(on_beat.size)
+}
+
 // Swinging between hopeless rounds and certain ones could give the right rate too, so this measures
 // how far single rounds are from the target.
 fn mean_miss(played: [Played], target: F64) -> F64 {
@@ -189,6 +194,14 @@ test "easy beats are won more often than hard ones, and the whole stays near the
   hard = success_rate(played.filter(each => each.round.beat is :hard))
   expect (easy - hard).is_near(0.2, 0.1)
   expect success_rate(played).is_near(0.75, 0.02)
+}
+
+test "a swing that one step can't cover doesn't pull the success rate off the target" {
+  pace = Pace { target: 0.75, rhythm: [:easy, :hard], swing: 0.2 }
+  var session = Session.new([9, 9], Person { skill: 5.0, costs: [6.0, 4.0] }, each(0..10), pace)
+  played = session.play(1100)[100..]
+  expect success_rate(played).is_near(0.75, 0.02)
+  expect mean_chance_on(:easy, played) - mean_chance_on(:hard, played) > 0.06
 }
 
 test "a new target is followed" {
