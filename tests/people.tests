@@ -204,6 +204,40 @@ test "a swing that one step can't cover doesn't pull the success rate off the ta
   expect mean_chance_on(:easy, played) - mean_chance_on(:hard, played) > 0.06
 }
 
+// A pace with up to 8 beats, and a swing from none to the most that's accepted.
+fn any_pace(edit rng: random.Rng) -> Pace {
+  target = 0.3 + 0.6 * rng.float()
+  rhythm = List.filled_by(2 + rng.below(7), _ => Beat.all[rng.below(3)])
+  loop {
+    pace = Pace { target, rhythm: copy rhythm, swing: rng.float() }
+    _ = Keeper.new([], pace) catch _ { continue }
+    return pace
+  }
+}
+
+test "the success rate is held near the target at any pace" {
+  seed = each(0..300)
+  var rng = random.new(2000 + seed)
+  pace = any_pace(edit rng)
+  steps = List.filled_by(1 + rng.below(4), _ => 4 + rng.below(16))
+  costs = steps.map(_ => 4.0 + 4.0 * rng.float())
+
+  // The target is at least 1.5 log-odds from each end of the settings' range.
+  at_target = 1.5 + (costs.sum() - 3.0) * rng.float()
+  person = Person { skill: (pace.target / (1.0 - pace.target)).ln() + at_target, costs }
+  var session = Session.new(steps, person, seed, pace, Start.all[rng.below(4)])
+  expect success_rate(session.play(1000)[200..]).is_near(pace.target, 0.05)
+}
+
+test "a long stretch of easy or hard beats gets its whole swing" {
+  rhythm = List.filled_by(200, at => if at < 100 { Beat.easy } else { Beat.hard })
+  person = Person { skill: 6.0, costs: [6.0, 4.0] }
+  var session = Session.new([9, 9], person, each(0..10), Pace { rhythm, swing: 0.15 })
+  played = session.play(2200)[200..]
+  expect success_rate(played.filter(each => each.round.beat is :easy)).is_near(0.9, 0.025)
+  expect success_rate(played.filter(each => each.round.beat is :hard)).is_near(0.6, 0.025)
+}
+
 test "a new target is followed" {
   var session = Session.new([9, 9], Person { skill: 6.0, costs: [9.0, 3.0] }, each(0..10))
   _ = session.play(100)
