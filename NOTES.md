@@ -25,6 +25,8 @@
 - The first round is at the declared levels, and has the rhythm's first beat.
 - The beats' chances are shifted so that a whole rhythm averages out to the target. A pace is refused
   if that would put a beat's chance at or beyond 0 or 1.
+- The target comes before the rhythm. While the person is winning more than the target, the easy beats
+  get fainter, and while they're winning less, the hard ones do. The rounds still name their beats.
 - A new pace starts from its first beat at the next round, and keeps what has been learned.
 - A change of pace during a round is the same as one just after its report. The round keeps its
   values and its beat, and the keeper learns from it, but it doesn't count toward the new target.

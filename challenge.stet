@@ -94,9 +94,11 @@ pub fn Keeper.next_round(edit self) -> Round {
   }
 
   if @stage is not :playing { @pacer.begin_round() }
-  if @stage is :reported(outcome)
-      and steering.choose(@model, @settings, @pacer.aim(), outcome) is some(move) {
-    @settings[move.at].level += move.direction.step
+  if @stage is :reported(outcome) {
+    aim = @pacer.aim(steering.largest_step(@model, @settings))
+    if steering.choose(@model, @settings, aim, outcome) is some(move) {
+      @settings[move.at].level += move.direction.step
+    }
   }
 
   @stage = :playing
@@ -118,7 +120,7 @@ pub fn Keeper.report(edit self, outcome: Outcome) fails Problem {
 
   // A round from an earlier pace says nothing about how well the present target is being met.
   if @pacer.has_aim() {
-    if steering.is_out_of_reach(@model, @settings, @pacer.aim()) {
+    if steering.is_out_of_reach(@model, @settings, @pacer.center()) {
       @pacer.relax()
     } else {
       @pacer.record(outcome, steering.largest_step(@model, @settings))

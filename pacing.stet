@@ -5,13 +5,13 @@ import ./logistic
 import ./model { Outcome, StepCost }
 import ./problem { Problem }
 
-// The log-odds by which each success beyond the target's share lowers the aim.
+// The log-odds by which each success beyond its beat's share lowers the aim.
 const correction_gain = 0.05
 
 // How far the correction can go beyond half of the largest step, in log-odds.
 const correction_slack = 0.2
 
-// The share of the correction that's left after a round whose aim was out of reach.
+// The share of the correction that's left after a round where the center was out of reach.
 const correction_decay = 0.95
 
 // A round's part in the rhythm. `ease` is how many swings it adds to the chance of success.
@@ -91,25 +91,40 @@ pub fn Pacer.begin_round(edit self) {
 // chance for its beat. In a save that has no `is_restarted`, only the beat can show that.
 pub fn Pacer.has_aim(self) -> Bool { not @is_restarted and @pace.rhythm.has(@beat) }
 
+// The log-odds of success that the rhythm swings around.
+pub fn Pacer.center(self) -> F64 { logistic.log_odds(@pace.target) + @correction }
+
 // The log-odds of success that the round should have.
-pub fn Pacer.aim(self) -> F64 {
+//
+// One step a round may not cover the swing, and a hard beat can't take its step after a failure.
+// The beats that do get their way would then drag every round after them. So a beat that pulls
+// against the correction gives way to it, and wholly so once the correction is at its limit.
+pub fn Pacer.aim(self, largest_step: StepCost) -> F64 {
   proved require @has_aim()
 
-  logistic.log_odds(@pace.chance_on(@beat)) + @correction
+  pull = logistic.log_odds(@pace.chance_on(@beat)) - logistic.log_odds(@pace.target)
+  strain = min(@correction.abs() / correction_limit(largest_step), 1.0)
+  share = if pull * @correction < 0.0 { 1.0 - strain * strain } else { 1.0 }
+  @center() + share * pull
+}
+
+pub fn Pacer.record(edit self, outcome: Outcome, largest_step: StepCost) {
+  proved require @has_aim()
+
+  surplus = (if outcome is :success { 1.0 } else { 0.0 }) - @pace.chance_on(@beat)
+  limit = correction_limit(largest_step)
+  prove (@correction - correction_gain * surplus).clamp(-limit, limit).is_finite()
+  @correction = (@correction - correction_gain * surplus).clamp(-limit, limit)
 }
 
 // The correction only grows enough to tip the choice between two levels that are `largest_step`
 // apart. With no limit, the easy wins on the way up to a person's level would be paid back in
 // failures.
-pub fn Pacer.record(edit self, outcome: Outcome, largest_step: StepCost) {
-  surplus = (if outcome is :success { 1.0 } else { 0.0 }) - @pace.target
-  limit = largest_step / 2.0 + correction_slack
-  prove (@correction - correction_gain * surplus).clamp(-limit, limit).is_finite()
-  @correction = (@correction - correction_gain * surplus).clamp(-limit, limit)
-}
+fn correction_limit(largest_step: StepCost) -> F64 { largest_step / 2.0 + correction_slack }
 
-// Takes the place of `record` for a round whose aim was out of reach. No correction could have
-// helped there, and one that built up would spoil the rounds that come once there's room again.
+// Takes the place of `record` for a round where the center was out of reach. No correction could
+// have helped there, and one that built up would spoil the rounds that come once there's room
+// again.
 pub fn Pacer.relax(edit self) {
   prove (@correction * correction_decay).is_finite()
   @correction *= correction_decay

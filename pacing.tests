@@ -14,14 +14,28 @@ test "only the beats in the rhythm have to fit" { expect Pace { target: 0.99 }.p
 test "a streak builds up only a small correction" {
   var pacer = Pacer.new(Pace { target: 0.5 })
   for _ in 0..1000 { pacer.record(:success, 1.0) }
-  expect pacer.aim().is_near(-0.7, 1e-12)
+  expect pacer.aim(1.0).is_near(-0.7, 1e-12)
 }
 
 test "a correction outlasts one round that's out of reach, but not a long run of them" {
   var pacer = Pacer.new(Pace { target: 0.5 })
   for _ in 0..1000 { pacer.record(:success, 1.0) }
   pacer.relax()
-  expect -0.7 < pacer.aim() < -0.6
+  expect -0.7 < pacer.aim(1.0) < -0.6
   for _ in 0..100 { pacer.relax() }
-  expect pacer.aim().is_near(0.0, 0.01)
+  expect pacer.aim(1.0).is_near(0.0, 0.01)
+}
+
+test "at the correction's limit, only the beats that pull its way have a swing" {
+  (outcome, easy, hard) = each((Outcome.success, -0.7, -2.0863), (Outcome.failure, 2.0863, 0.7))
+  var pacer = Pacer.new(Pace { target: 0.5, rhythm: [:easy, :hard], swing: 0.3 })
+  for _ in 0..1000 {
+    pacer.begin_round()
+    pacer.record(outcome, 1.0)
+  }
+
+  for expected in [easy, hard] {
+    pacer.begin_round()
+    expect pacer.aim(1.0).is_near(expected, 1e-4)
+  }
 }
