@@ -303,6 +303,20 @@ test "a person who finds all the settings alike is seldom told that one is the t
   expect keepers.count(keeper => keeper.trouble() is not none) <= 5
 }
 
+test "settings with one value don't make one of the others look like the trouble" {
+  person = Person { skill: 8.0, costs: [8.0, 8.0, 0.0, 0.0] }
+  var session = Session.new([9, 9, 0, 0], person, each(0..10))
+  _ = session.play(1000)
+  expect session.keeper.trouble() is none
+}
+
+test "a setting that's locked from the start doesn't hide the trouble" {
+  var session = Session.new([4, 4, 19], Person { skill: 4.0, costs: [6.0, 1.0, 1.0] }, each(0..10))
+  session.keeper.lock("2")
+  _ = session.play(500)
+  expect session.keeper.trouble() == "0"
+}
+
 test "the blame moves when the person's weakness does" {
   var session = Session.new([9, 9], Person { skill: 5.0, costs: [9.0, 2.0] }, each(0..10))
   _ = session.play(500)
