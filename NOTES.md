@@ -35,7 +35,8 @@
   numeric order.
 - A setting with one value is accepted, and so is a keeper with no settings.
 - The trouble is the setting whose whole range costs the most, wherever it stands now and whether or
-  not it's locked. Nothing is learned about a setting that has never moved.
+  not it's locked. Nothing is learned about a setting that has never moved, so it's left out of the
+  comparison. There's no trouble until two settings have moved, unless the keeper has only one.
 - Skill drifts by the round and not by the clock, so time between sessions changes nothing.
 - A save is refused if it was edited so that a setting has more or fewer steps than its model.
 - Every save that a keeper writes can be loaded, even if the keeper came from an edited save. If play

@@ -123,6 +123,9 @@ fn Term.new(steps: Size) -> Term {
 // The log-odds that are lost from the easiest value to the hardest.
 fn Term.range_cost(self) -> F64 { @step_cost * F64(@steps) }
 
+// Until its setting moves, a cost stays at the first guess, but for rounding.
+fn Term.is_learned(self) -> Bool { not @step_cost.is_near(Term.new(@steps).step_cost, 1e-9) }
+
 // The standard deviation of the first guess at a step's cost.
 fn Term.spread(self) -> F64 { max(3.0, F64(@steps).sqrt()) / F64(@steps) }
 
@@ -175,14 +178,19 @@ pub fn Model.doubt(self, levels: [Size]) -> F64 {
   @covariance.variance_along(gradient(levels))
 }
 
-// The setting whose range costs the most, if that's clearly more than the mean of the others'.
+// The setting whose range costs the most, if that's clearly more than the mean of the others'. A
+// cost that's still the first guess says nothing about the person, so it's left out.
 pub fn Model.trouble(self) -> Size? {
-  suspect = try @terms.find_max_by(term => term.range_cost())
+  rivals = @terms.count(term => term.is_learned()) - 1
+
+  // It takes another setting to stand out from, unless there's only the one.
+  if rivals < min(1, @size() - 1) { return none }
+  suspect = try @terms.find_max_by(term => if term.is_learned() { term.range_cost() } else { -1.0 })
 
   // This direction stands for the suspect's lead over that mean. The skill has no part in it.
   var direction: List<F64> = [0.0], lead = 0.0
   for at, term in @terms {
-    share = if at == suspect { 1.0 } else { -1.0 / F64(@terms.size - 1) }
+    share = if at == suspect { 1.0 } else if term.is_learned() { -1.0 / F64(rivals) } else { 0.0 }
     direction.push(share * F64(term.steps))
     lead += share * term.range_cost()
   }
