@@ -303,6 +303,17 @@ test "a person who finds all the settings alike is seldom told that one is the t
   expect keepers.count(keeper => keeper.trouble() is not none) <= 5
 }
 
+test "a person who finds twelve settings alike is seldom told that one is the trouble" {
+  var named = 0
+  for seed in 0..50 {
+    var session = Session.new([9; 12], Person { skill: 24.0, costs: [4.0; 12] }, seed)
+    _ = session.play(150)
+    if session.keeper.trouble() is not none { named += 1 }
+  }
+
+  expect named <= 5
+}
+
 test "settings with one value don't make one of the others look like the trouble" {
   person = Person { skill: 8.0, costs: [8.0, 8.0, 0.0, 0.0] }
   var session = Session.new([9, 9, 0, 0], person, each(0..10))
