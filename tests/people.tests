@@ -277,6 +277,18 @@ test "the setting that causes the trouble is found among six" {
   expect keepers.all(keeper => keeper.trouble() is none or keeper.trouble() == "{culprit}")
 }
 
+test "the setting that causes the trouble is found among twelve, given longer" {
+  person = Person { skill: 13.0, costs: [12.0] + List.filled(11, 2.0) }
+  var found = 0
+  for seed in 0..30 {
+    var session = Session.new([6; 12], person, seed)
+    _ = session.play(600)
+    if session.keeper.trouble() == "0" { found += 1 }
+  }
+
+  expect found >= 20
+}
+
 test "the setting that causes the trouble is held lower in its range than the others" {
   culprit = each(0..3)
   steps = [12, 6, 4]
@@ -312,6 +324,22 @@ test "a person who finds twelve settings alike is seldom told that one is the tr
   }
 
   expect named <= 5
+}
+
+test "a false trouble is rare at every stage, however many settings there are" {
+  count = each(2, 3, 6, 8, 12, 20)
+  start = each(Start.all)
+  person = Person { skill: 2.0 * F64(count), costs: List.filled(count, 4.0) }
+  var named = [0; 6]
+  for seed in 0..30 {
+    var session = Session.new(List.filled(count, 9), person, seed, start: start)
+    for edit times in named {
+      _ = session.play(50)
+      if session.keeper.trouble() is not none { times += 1 }
+    }
+  }
+
+  for times in named { expect times <= 5 }
 }
 
 test "settings with one value don't make one of the others look like the trouble" {
