@@ -27,7 +27,7 @@ const cost_drift = 0.02
 // moving, so the mistake would never be found.
 const min_range_cost = 0.5
 
-// How many standard deviations a setting has to stand out by before it's called the trouble.
+// How many standard deviations one of two settings has to stand out by to be called the trouble.
 const trouble_evidence = 1.7
 
 // A step this costly takes certain success to certain failure, so a larger one would look the same.
@@ -195,11 +195,10 @@ pub fn Model.trouble(self) -> Size? {
     lead += share * term.range_cost()
   }
 
-  if lead > trouble_evidence * @covariance.variance_along(direction).sqrt() {
-    suspect
-  } else {
-    none
-  }
+  // The more settings there are, the further ahead the costliest gets by luck. The largest of n
+  // errors is about sqrt(2 ln n) standard deviations.
+  evidence = (trouble_evidence.powi(2) + 2.0 * F64(max(rivals, 1)).ln()).sqrt()
+  if lead > evidence * @covariance.variance_along(direction).sqrt() { suspect } else { none }
 }
 
 // Learns from a round that was played at these levels.
