@@ -134,6 +134,19 @@ test "a person who keeps improving is followed with many settings" {
   expect success_rate(session.play(500)[200..]).is_near(0.75, tolerance)
 }
 
+test "people who improve very quickly, or tire, are followed on average with many settings" {
+  (count, gain_per_round) = each((12, 0.05), (20, 0.05), (20, -0.02))
+  start = each(Start.all)
+  var mean_rate = 0.0
+  for seed in 0..20 {
+    var session = varied_session(count, seed, 0.75, start)
+    session.person.gain_per_round = gain_per_round
+    mean_rate += success_rate(session.play(500)[200..]) / 20.0
+  }
+
+  expect mean_rate.is_near(0.75, 0.07)
+}
+
 test "many switches are enough to meet the target" {
   person = Person { skill: 7.0, costs: [0.5, 1.0, 1.5, 2.0, 0.5, 1.0, 1.5, 4.0] }
   var session = Session.new([1; 8], person, each(0..10), start: each(Start.all))
