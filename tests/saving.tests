@@ -91,3 +91,9 @@ test "a save whose model is for a setting with other steps is refused" {
   (good, bad) = each(("20,25,30", "20,25,30,40"), ("20,25,30", "20,25"), (`"steps":2`, `"steps":1`))
   expect json.decode_saved<Keeper>(sample.replace(good, bad)) fails json.Error { .. }
 }
+
+test "a save with a great many settings and no model for them is refused promptly" {
+  extra = List.filled_by(300_000, at => `{"name":"` + at.zero_pad(6) + `","values":[0]},`).join("")
+  padded = sample.replace(`"settings":[`, `"settings":[` + extra)
+  expect json.decode_saved<Keeper>(padded) fails json.Error { .. }
+}
