@@ -66,8 +66,13 @@ pub fn set_lock(edit settings: List<Setting>, name: Str, is_locked: Bool) fails 
 pub fn check(settings: [Setting]) fails Problem {
   claim succeeds == are_valid(settings)
 
+  var names = Set<Text>()
   for at, setting in settings {
-    if settings[..at].any(other => other.name == setting.name) { fail :repeated_name(setting.name) }
+    invariant every name: Text {
+      names.has(name) == settings[..at].any(other => other.name == name)
+    }
+
+    if not names.add(setting.name) { fail :repeated_name(setting.name) }
     if setting.level >= setting.values.size { fail :level_out_of_range(setting.name) }
     if Set.of(setting.values).size < setting.values.size { fail :repeated_value(setting.name) }
   }
