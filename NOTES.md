@@ -1,9 +1,17 @@
 # Notes
 
-## Open question
+## Open questions
 - How near is "about as often as the target says" in rule 5? With 12 to 20 settings, a person who
-  improves very quickly (0.05 log-odds a round) can win 6 to 9 points more often than the target for a
-  few hundred rounds. That's taken to be near enough, since closing it means retuning the keeper.
+  improves very quickly (0.05 log-odds a round) can win 6 points more often than the target on average,
+  and up to 9, for a few hundred rounds. That's taken to be near enough. Doubling `correction_gain`
+  would bring the average to 3 or 4, but a single round would be about a tenth further from the target.
+- With many settings, should `trouble()` be careful or quick? It's careful: a person with no weakness
+  is seldom told of one. But among 12 settings a real one is found only about half the time in 300
+  rounds, and among 20 it's usually missed in 600. Asking for no more evidence than with two settings
+  finds it much sooner, but at some point names a false one for most people who have none.
+- Should `set_pace` do nothing if the pace is the same as before? It starts the rhythm again, so a game
+  that sets its pace before every round only ever gets the first beat, and misses the target by that
+  beat's swing. The alternative would leave a game no way to restart its rhythm.
 
 ## Rules that always hold
 1. From one round to the next, at most one of my settings changes, and by exactly one step.

@@ -46,7 +46,7 @@ fn main() {
 | `lock(name)`, `unlock(name)` | Holds a setting at the value of the latest round, or lets it move again. |
 | `trouble()` | Names the setting that the person finds hardest, or returns none if none stands out. |
 | `chance_at(values)` | Predicts the chance of success at a Map of values. Settings that it leaves out stay as they are. |
-| `set_pace(pace)`, `pace()` | Changes or reads the target and the rhythm. A change may come at any moment, and takes effect from the next round. |
+| `set_pace(pace)`, `pace()` | Changes or reads the target and the rhythm. A change may come at any moment, and takes effect from the next round. It starts the rhythm again even if the pace is the same, so don't call it every round. |
 | `settings` | A field with each setting's present `level`, `value()` and lock. |
 
 A `Pace` has a `target` (0.75 by default), a `rhythm` of `:easy`, `:normal` and `:hard` beats (all
@@ -55,7 +55,8 @@ a normal one's. A call that's given a bad name, value or pace fails with a `Prob
 
 Values are integers. For anything else, such as a list of word sets, use positions in your own list.
 Only one step is taken each round, so 5 to 20 values for a setting work well. With many more, the
-keeper is slow to find a person's level, and the rhythm is faint.
+keeper is slow to find a person's level, and the rhythm is faint. The keeper gives up swing to hold
+the target, so for a strong rhythm, use coarse steps or several easy and hard beats in a row.
 
 demo/main.stet is a typing tutor with a simulated pupil. Build it with
 `stet build demo/main.stet -o tmp/demo`, and run `tmp/demo`.
@@ -84,8 +85,9 @@ program may lock, unlock, change the pace, and save and load the keeper, in any 
   same.
 - The rounds' beats follow the rhythm, from its first beat for a new keeper or a new pace. That's about
   the `beat` that a round names. That an easy one is really easier is only tested.
-- Only a report changes the chance that's predicted for a set of values, so a change of pace keeps what
-  has been learned. The same goes for `trouble()`, except across a save that resets the doubt (below).
+- Only a report changes the chance that's predicted for a value of every setting, so a change of pace
+  keeps what has been learned. The same goes for `trouble()`, except across a save that resets the doubt
+  (below). A Map that leaves a setting out can get another answer once that setting has moved.
 - `Keeper.new` and `set_pace` accept just the paces that have a target between 0 and 1, a rhythm, a
   swing of 0 or more, and a chance between 0 and 1 on each beat. Working out that chance is only tested.
 - A change of pace during a round leaves the keeper just as one after the report would. A `set_pace`,
@@ -114,9 +116,15 @@ out running out of memory. Two calls have one panic each, which is checked for o
   steps, a locked setting or quick improvement. They have up to 20 settings, and start at the easiest,
   middle, hardest or mixed levels. With 12 or 20 settings, one who improves quickly is within 7 points,
   and faster improvement leaves the keeper further behind. It hasn't been tried on real people.
+- That holds for any rhythm and swing, in 300 drawn cases with the target at least 1.5 log-odds from
+  each end of the settings' range. Within half a log-odds of an end, the rhythm can only swing one way,
+  and the rate has been seen to miss by 13 points.
+- A setting that has one value, or is locked from the start, makes no difference to the success rate or
+  to the trouble.
 - That a setting moves at all, and which one. A keeper that never moved would pass the proofs.
 - Easy beats are won more often than hard ones.
-- `trouble()` usually finds a clear weakness within 300 rounds, and seldom names one that isn't there.
+- `trouble()` usually finds a clear weakness within 300 rounds among up to 6 settings, and within 600
+  among 12. With up to 20 settings, it seldom names one that isn't there.
 - Neither of those two panics happens, over long play, generated calls, extreme targets and saves with
   extreme numbers.
 - Play from a new keeper never spoils the doubt, so a restored keeper plays the same rounds as one that
