@@ -237,9 +237,50 @@ test "the success rate is held near the target at any pace" {
 
   // The target is at least 1.5 log-odds from each end of the settings' range.
   at_target = 1.5 + (costs.sum() - 3.0) * rng.float()
-  person = Person { skill: (pace.target / (1.0 - pace.target)).ln() + at_target, costs }
+  person = Person { skill: log_odds(pace.target) + at_target, costs }
   var session = Session.new(steps, person, seed, pace, Start.all[rng.below(4)])
   expect success_rate(session.play(1000)[200..]).is_near(pace.target, 0.05)
+}
+
+const in_turn: List<Beat> = [:easy, :hard]
+const in_fours: List<Beat> = [:easy, :easy, :easy, :easy, :hard, :hard, :hard, :hard]
+
+fn log_odds(chance: F64) -> F64 { (chance / (1.0 - chance)).ln() }
+
+// Rounds 101 to 400 of fifty people who have this chance at the start. There's one setting, with
+// five steps that each cost 1.
+fn fifty_people(chance: F64, start: Start, rhythm: [Beat]) -> List<Played> {
+  person = Person { skill: log_odds(chance) + F64(starting_level(start, 0, 5)), costs: [5.0] }
+  pace = Pace { target: 0.75, rhythm: copy rhythm, swing: 0.2 }
+  var played = List<Played>()
+  for seed in 0..50 {
+    var session = Session.new([5], person, seed, pace, start)
+    played.extend(session.play(400)[100..])
+  }
+
+  played
+}
+
+test "a rhythm keeps to the target near the hardest or easiest settings, and past them" {
+  (chance, start, without_rhythm, lowest, highest) = each(
+    (0.70, Start.hardest, 0.755, 0.715, 0.785),
+    (0.77, Start.easiest, 0.735, 0.705, 0.795),
+    (0.65, Start.easiest, 0.645, 0.615, 0.855),
+    (0.83, Start.hardest, 0.835, 0.635, 0.865),
+  )
+
+  expect success_rate(fifty_people(chance, start, [:normal])).is_near(without_rhythm, 0.01)
+  for rhythm in [in_turn, in_fours] {
+    expect lowest <= success_rate(fifty_people(chance, start, rhythm)) <= highest
+  }
+}
+
+test "a rhythm keeps its swing two steps from the easiest setting" {
+  played = fifty_people(0.75, :middle, in_fours)
+  easy = success_rate(played.filter(each => each.round.beat is :easy))
+  hard = success_rate(played.filter(each => each.round.beat is :hard))
+  expect 0.72 <= success_rate(played) <= 0.78
+  expect easy - hard >= 0.18
 }
 
 test "a long stretch of easy or hard beats gets its whole swing" {
