@@ -71,9 +71,10 @@ fn success_rate(played: [Played]) -> F64 {
   F64(played.count(each => each.is_won)) / F64(played.size)
 }
 
+fn mean_chance(played: [Played]) -> F64 { played.sum(each => each.true_chance) / F64(played.size) }
+
 fn mean_chance_on(beat: Beat, played: [Played]) -> F64 {
-  on_beat = played.filter(each => each.round.beat == beat)
-  on_beat.sum(each => each.true_chance) / F64(on_beat.size)
+  mean_chance(played.filter(each => each.round.beat == beat))
 }
 
 // Swinging between hopeless rounds and certain ones could give the right rate too, so this measures
@@ -281,6 +282,84 @@ test "a rhythm keeps its swing two steps from the easiest setting" {
   hard = success_rate(played.filter(each => each.round.beat is :hard))
   expect 0.72 <= success_rate(played) <= 0.78
   expect easy - hard >= 0.18
+}
+
+// How much further from the target the pace's rhythm takes ten people than no rhythm does, in the
+// long run. `begin` makes each one's session from a seed and a pace.
+fn added_miss(pace: Pace, begin: fn(Int, Pace) -> Session) -> F64 {
+  var with_rhythm = 0.0, without = 0.0
+  rounds = 600.round_up(pace.rhythm.size)
+  for seed in 0..10 {
+    var swung = begin(seed, pace), steady = begin(seed, Pace { ..pace, rhythm: [:normal] })
+    with_rhythm += mean_chance(swung.play(200 + rounds)[200..]) / 10.0
+    without += mean_chance(steady.play(200 + rounds)[200..]) / 10.0
+  }
+
+  (with_rhythm - pace.target).abs() - (without - pace.target).abs()
+}
+
+// Gives the person the skill that puts the target `room` log-odds inside an end of what can move.
+// If that's negative, they're past the end.
+fn Session.stand_near(edit self, end: Start, room: F64) {
+  @person.skill = log_odds(@keeper.pace().target) + if end is :hardest { -room } else { room }
+  for at, setting in @keeper.settings {
+    if setting.is_locked {
+      @person.skill += @person.costs[at] * share_of_range(setting)
+    } else if end is :hardest {
+      @person.skill += @person.costs[at]
+    }
+  }
+}
+
+test "no rhythm takes people much further from the target near an end of what can move" {
+  var rng = random.new(3000 + each(0..120))
+  pace = any_pace(edit rng)
+  steps = List.filled_by(1 + rng.below(3), _ => 1 + rng.below(12))
+  costs = steps.map(_ => 1.0 + 4.0 * rng.float())
+  start = Start.all[rng.below(4)]
+  locks = rng.below(steps.size)
+  end = if rng.chance(0.5) { Start.easiest } else { Start.hardest }
+  room = -1.0 + 2.5 * rng.float()
+
+  miss = added_miss(pace, (seed, tried) => {
+    var session = Session.new(steps, Person { skill: costs.sum() / 2.0, costs }, seed, tried, start)
+    _ = session.play(20)
+    for at in 0..locks { session.keeper.lock("{at}") }
+    session.stand_near(end, room)
+    session
+  })
+
+  expect miss <= 0.03
+}
+
+test "a rhythm keeps its swing away from the ends" {
+  (rhythm, swing, gap) =
+    each((in_turn, 0.1, 0.08), (in_turn, 0.2, 0.07), (in_fours, 0.1, 0.14), (in_fours, 0.2, 0.115))
+
+  person = Person { skill: log_odds(0.75) + each(2.0, 4.0, 6.0), costs: [5.0, 3.0] }
+  var played = List<Played>()
+  for seed in 0..20 {
+    var session = Session.new([9, 4], person, seed, Pace { rhythm, swing })
+    played.extend(session.play(400)[100..])
+  }
+
+  expect mean_chance_on(:easy, played) - mean_chance_on(:hard, played) >= gap
+}
+
+test "with a rhythm, a streak at the hardest or easiest settings isn't paid back" {
+  pace = Pace { rhythm: each(in_turn, in_fours), swing: 0.2 }
+  end = each(Start.easiest, :hardest)
+  var mean_rate = 0.0
+  for seed in 0..50 {
+    var session = Session.new([5], Person { skill: 0.0, costs: [5.0] }, seed, pace, end)
+    session.stand_near(end, -1.5)
+    _ = session.play(400)
+    session.stand_near(end, 2.0)
+    mean_rate += success_rate(session.play(120)[40..]) / 50.0
+  }
+
+  // Wins would be paid back with failures, and failures with wins.
+  expect if end is :hardest { mean_rate >= 0.71 } else { mean_rate <= 0.79 }
 }
 
 test "a long stretch of easy or hard beats gets its whole swing" {
