@@ -23,6 +23,8 @@
 6. Whenever I change the pace, I can still finish the round and carry on.
 7. A keeper that was accepted, whether new or loaded, never crashes my game, whatever order I call it
    in.
+8. A rhythm never takes me much further from my target than I'd be without it, however good or bad I
+   am. That's at most 3 points in the long run, on average over many people like me.
 
 ## Other rules
 - A failure overrides a hard beat, so no setting gets harder. The rhythm keeps its count and doesn't
@@ -35,6 +37,10 @@
   if that would put a beat's chance at or beyond 0 or 1.
 - The target comes before the rhythm. While the person is winning more than the target, the easy beats
   get fainter, and while they're winning less, the hard ones do. The rounds still name their beats.
+- Near an end of what can move, counting locks, all the beats get fainter together, and at or past
+  the end they're all alike. They start to fade sooner at the hardest end. The keeper goes by its own
+  estimate of the ends, so one that starts at the easiest levels doesn't swing until its first wins.
+- No beat aims more than nine tenths of the way from the target to a certain success or failure.
 - A new pace starts from its first beat at the next round, and keeps what has been learned.
 - A change of pace during a round is the same as one just after its report. The round keeps its
   values and its beat, and the keeper learns from it, but it doesn't count toward the new target.

@@ -8,7 +8,7 @@ must only panic explicitly
 import json { Json }
 import ./logistic { LogOdds }
 import ./model { Model, SavedModel }
-import ./pacing { Pacer }
+import ./pacing { Pacer, Strength }
 import ./problem
 import ./settings
 import ./steering
@@ -95,7 +95,7 @@ pub fn Keeper.next_round(edit self) -> Round {
 
   if @stage is not :playing { @pacer.begin_round() }
   if @stage is :reported(outcome) {
-    aim = @pacer.aim(steering.largest_step(@model, @settings))
+    aim = @pacer.aim(@rhythm_strength(), steering.largest_step(@model, @settings))
     if steering.choose(@model, @settings, aim, outcome) is some(move) {
       @settings[move.at].level += move.direction.step
     }
@@ -120,15 +120,23 @@ pub fn Keeper.report(edit self, outcome: Outcome) fails Problem {
 
   // A round from an earlier pace says nothing about how well the present target is being met.
   if @pacer.has_aim() {
-    if steering.is_out_of_reach(@model, @settings, @pacer.center()) {
+    // While the rhythm swings, the rounds at an end have to count, to make up for the others.
+    strength = @rhythm_strength()
+    if strength == 0.0 and steering.is_out_of_reach(@model, @settings, @pacer.center()) {
       @pacer.relax()
     } else {
-      @pacer.record(outcome, steering.largest_step(@model, @settings))
+      @pacer.record(outcome, strength, steering.largest_step(@model, @settings))
     }
   }
 
   @model.learn(settings.levels(@settings), outcome)
   @stage = :reported(outcome)
+}
+
+fn Keeper.rhythm_strength(self) -> Strength {
+  easiest = steering.log_odds_at_end(@model, @settings, :easier)
+  hardest = steering.log_odds_at_end(@model, @settings, :harder)
+  @pacer.strength(easiest, hardest)
 }
 
 // Holds a setting at the value that it had in the latest round, even if that has been reported.

@@ -14,6 +14,14 @@ const correction_slack = 0.2
 // The share of the correction that's left after a round where the center was out of reach.
 const correction_decay = 0.95
 
+// The share of the room between the target and an end of the settings that a beat may use. A beat
+// that aimed at a certain outcome would move the settings a long way for nothing.
+const room_used = 0.9
+
+// The log-odds above the hardest settings that a beat doesn't count as room. A step harder has to
+// wait for a success, so at that end it's slow to make up for a step easier.
+const hardest_margin = 0.6
+
 // A round's part in the rhythm. `ease` is how many swings it adds to the chance of success.
 pub table Beat | ease: Int {
   easy         | 1
@@ -35,6 +43,17 @@ pub data Pace {
 fn Pace.chance_on(self, beat: Beat) -> F64 {
   mean_ease = @rhythm.sum(each => F64(each.ease)) / F64(@rhythm.size)
   @target + @swing * (F64(beat.ease) - mean_ease)
+}
+
+// How much of a swing is played, from none of it to all.
+pub type Strength = F64 where 0.0 <= it <= 1.0
+
+// At any one strength, the beats still average out to the target.
+fn Pace.faded_chance_on(self, beat: Beat, strength: Strength) -> F64 {
+  full = @chance_on(beat)
+
+  // Rounding mustn't take it past the beat's own chance, which may be next to 0 or 1.
+  (@target + strength * (full - @target)).clamp(min(@target, full), max(@target, full))
 }
 
 fn Pace.problem(self) -> Problem? {
@@ -94,24 +113,47 @@ pub fn Pacer.has_aim(self) -> Bool { not @is_restarted and @pace.rhythm.has(@bea
 // The log-odds of success that the rhythm swings around.
 pub fn Pacer.center(self) -> F64 { logistic.log_odds(@pace.target) + @correction }
 
+// The most that the rhythm can swing, given the log-odds of success at the two ends of what can
+// move. A beat that fell short at one end would leave its opposites to pull the rate off the
+// target, so they all fade together. It's 0 at an end or past it, and for beats that are all alike.
+pub fn Pacer.strength(self, easiest: F64, hardest: F64) -> Strength {
+  require not easiest.is_nan(), not hardest.is_nan()
+
+  var rise = 0.0, fall = 0.0
+  for beat in Beat.all {
+    if not @pace.rhythm.has(beat) { continue }
+    lift = @pace.chance_on(beat) - @pace.target
+    rise = max(rise, lift)
+    fall = max(fall, -lift)
+  }
+
+  above = logistic.chance(easiest) - @pace.target
+  below = @pace.target - logistic.chance(hardest + hardest_margin)
+  if rise > 0.0 and fall > 0.0 and above > 0.0 and below > 0.0 {
+    min(room_used * min(above / rise, below / fall), 1.0)
+  } else {
+    0.0
+  }
+}
+
 // The log-odds of success that the round should have.
 //
 // One step a round may not cover the swing, and a hard beat can't take its step after a failure.
 // The beats that do get their way would then drag every round after them. So a beat that pulls
 // against the correction gives way to it, and wholly so once the correction is at its limit.
-pub fn Pacer.aim(self, largest_step: StepCost) -> F64 {
+pub fn Pacer.aim(self, strength: Strength, largest_step: StepCost) -> F64 {
   proved require @has_aim()
 
-  pull = logistic.log_odds(@pace.chance_on(@beat)) - logistic.log_odds(@pace.target)
+  lift = @pace.chance_on(@beat) - @pace.target
   strain = min(@correction.abs() / correction_limit(largest_step), 1.0)
-  share = if pull * @correction < 0.0 { 1.0 - strain * strain } else { 1.0 }
-  @center() + share * pull
+  share = if lift * @correction < 0.0 { 1.0 - strain * strain } else { 1.0 }
+  logistic.log_odds(@pace.faded_chance_on(@beat, share * strength)) + @correction
 }
 
-pub fn Pacer.record(edit self, outcome: Outcome, largest_step: StepCost) {
+pub fn Pacer.record(edit self, outcome: Outcome, strength: Strength, largest_step: StepCost) {
   proved require @has_aim()
 
-  surplus = (if outcome is :success { 1.0 } else { 0.0 }) - @pace.chance_on(@beat)
+  surplus = (if outcome is :success { 1.0 } else { 0.0 }) - @pace.faded_chance_on(@beat, strength)
   limit = correction_limit(largest_step)
   prove (@correction - correction_gain * surplus).clamp(-limit, limit).is_finite()
   @correction = (@correction - correction_gain * surplus).clamp(-limit, limit)

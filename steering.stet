@@ -57,6 +57,13 @@ pub fn is_out_of_reach(model: Model, current: [Setting], aim: F64) -> Bool {
   not current.any(setting => settings.can_move(setting, direction))
 }
 
+// The log-odds of success once every setting that isn't locked has gone as far as it can.
+pub fn log_odds_at_end(model: Model, current: [Setting], direction: Direction) -> F64 {
+  require current.size == model.size()
+
+  model.log_odds(current.map(setting => settings.last_level(setting, direction)))
+}
+
 // The cost of the costliest step that could be taken, or 0 if no setting can move.
 pub fn largest_step(model: Model, current: [Setting]) -> StepCost {
   require current.size == model.size()
