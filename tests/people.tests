@@ -332,6 +332,16 @@ test "no rhythm takes people much further from the target near an end of what ca
   expect miss <= 0.03
 }
 
+fn in_stretches(easy: Size, hard: Size) -> List<Beat> {
+  List.filled(easy, Beat.easy) + List.filled(hard, Beat.hard)
+}
+
+test "long stretches that small steps can't keep up with don't pull the rate off the target" {
+  pace = Pace { target: 0.42, rhythm: in_stretches(22, 30), swing: 0.4 }
+  person = Person { skill: 2.6, costs: [2.8, 2.3] }
+  expect added_miss(pace, (seed, tried) => Session.new([19, 15], person, seed, tried)) <= 0.03
+}
+
 test "a rhythm keeps its swing away from the ends" {
   (rhythm, swing, gap) =
     each((in_turn, 0.1, 0.08), (in_turn, 0.2, 0.07), (in_fours, 0.1, 0.14), (in_fours, 0.2, 0.115))
