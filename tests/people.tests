@@ -222,6 +222,10 @@ test "a swing that one step can't cover doesn't pull the success rate off the ta
 fn any_pace(edit rng: random.Rng) -> Pace {
   target = 0.3 + 0.6 * rng.float()
   rhythm = List.filled_by(2 + rng.below(7), _ => Beat.all[rng.below(3)])
+  with_any_swing(edit rng, target, rhythm)
+}
+
+fn with_any_swing(edit rng: random.Rng, target: F64, rhythm: [Beat]) -> Pace {
   loop {
     pace = Pace { target, rhythm: copy rhythm, swing: rng.float() }
     _ = Keeper.new([], pace) catch _ { continue }
@@ -340,6 +344,19 @@ test "long stretches that small steps can't keep up with don't pull the rate off
   pace = Pace { target: 0.42, rhythm: in_stretches(22, 30), swing: 0.4 }
   person = Person { skill: 2.6, costs: [2.8, 2.3] }
   expect added_miss(pace, (seed, tried) => Session.new([19, 15], person, seed, tried)) <= 0.03
+}
+
+test "no stretches take people much further from the target, wherever they stand" {
+  var rng = random.new(4000 + each(0..120))
+  longest = [2, 10, 60][rng.below(3)]
+  rhythm = in_stretches(1 + rng.below(longest), 1 + rng.below(longest))
+  target = 0.1 + 0.8 * rng.float()
+  pace = with_any_swing(edit rng, target, rhythm)
+  steps = List.filled_by(1 + rng.below(2), _ => 5 + rng.below(60))
+  costs = steps.map(_ => 2.0 + 4.0 * rng.float())
+  person = Person { skill: log_odds(target) - 0.5 + (costs.sum() + 1.0) * rng.float(), costs }
+  start = Start.all[rng.below(4)]
+  expect added_miss(pace, (seed, tried) => Session.new(steps, person, seed, tried, start)) <= 0.03
 }
 
 test "a rhythm keeps its swing away from the ends" {
