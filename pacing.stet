@@ -11,6 +11,10 @@ const correction_gain = 0.05
 // How far the correction can go beyond half of the largest step, in log-odds.
 const correction_slack = 0.2
 
+// How many wins or losses the correction goes on counting past its limit while any rhythm swings,
+// so that a little luck doesn't bring back a beat that has given way.
+const spare_outcomes = 4.0
+
 // The share of the correction that's left after a round where the center was out of reach.
 const correction_decay = 0.95
 
@@ -54,6 +58,14 @@ fn Pace.faded_chance_on(self, beat: Beat, strength: Strength) -> F64 {
 
   // Rounding mustn't take it past the beat's own chance, which may be next to 0 or 1.
   (@target + strength * (full - @target)).clamp(min(@target, full), max(@target, full))
+}
+
+// The wins beyond the target's share that a rhythm's easier beats ask for, each time through.
+fn Pace.extra_wins(self) -> F64 {
+  Beat.all.sum(beat => {
+    count = @rhythm.count(each => each == beat)
+    if count > 0 { F64(count) * max(@chance_on(beat) - @target, 0.0) } else { 0.0 }
+  })
 }
 
 fn Pace.problem(self) -> Problem? {
@@ -154,7 +166,11 @@ pub fn Pacer.record(edit self, outcome: Outcome, strength: Strength, largest_ste
   proved require @has_aim()
 
   surplus = (if outcome is :success { 1.0 } else { 0.0 }) - @pace.faded_chance_on(@beat, strength)
-  limit = correction_limit(largest_step)
+
+  // Settings that lag behind a rhythm push the correction back and forth. That only cancels out if
+  // the limit cuts none of it off.
+  overrun = strength * correction_gain * (@pace.extra_wins() + spare_outcomes)
+  limit = correction_limit(largest_step) + overrun
   prove (@correction - correction_gain * surplus).clamp(-limit, limit).is_finite()
   @correction = (@correction - correction_gain * surplus).clamp(-limit, limit)
 }

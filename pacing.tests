@@ -27,7 +27,7 @@ test "a correction outlasts one round that's out of reach, but not a long run of
 }
 
 test "at the correction's limit, only the beats that pull its way have a swing" {
-  (outcome, easy, hard) = each((Outcome.success, -0.7, -2.0863), (Outcome.failure, 2.0863, 0.7))
+  (outcome, easy, hard) = each((Outcome.success, -0.915, -2.3013), (Outcome.failure, 2.3013, 0.915))
   var pacer = Pacer.new(Pace { target: 0.5, rhythm: [:easy, :hard], swing: 0.3 })
   for _ in 0..1000 {
     pacer.begin_round()
