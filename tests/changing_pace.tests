@@ -1,4 +1,4 @@
-// Changes the pace while a round is in play.
+// Sets the pace between rounds, and while one is in play.
 
 import challenge { Beat, Keeper, Outcome, Pace, Round, Setting }
 import json
@@ -78,6 +78,61 @@ test "a pace that's refused during a round leaves the old one going" {
   keeper.report(:success)
   expect keeper.pace().target == 0.75
   expect win_rounds(edit keeper, 2) == [:normal, :hard]
+}
+
+const usual = Pace { target: 0.75, rhythm: four_beats, swing: 0.1 }
+
+fn usual_keeper() -> Keeper {
+  Keeper.new([Setting { name: "speed", values: [0, 1, 2, 3, 4, 5] }], usual)
+}
+
+test "setting the same pace before every round plays the same rounds as setting it once" {
+  var keeper = usual_keeper(), untouched = usual_keeper()
+  for beat in [Beat.easy, :normal, :hard, :normal, :easy, :normal] {
+    keeper.set_pace(usual)
+    round = keeper.next_round()
+    expect round.beat == beat and round == untouched.next_round()
+    keeper.report(:success)
+    untouched.report(:success)
+  }
+
+  expect json.encode(keeper) == json.encode(untouched)
+}
+
+test "setting the same pace during a round changes nothing" {
+  var keeper = usual_keeper()
+  _ = win_rounds(edit keeper, 1)
+  second = keeper.next_round()
+  before = json.encode(keeper)
+  keeper.set_pace(usual)
+  expect json.encode(keeper) == before
+  keeper.report(:failure)
+  third = keeper.next_round()
+  expect third.beat == :hard and third.values["speed"] <= second.values["speed"]
+}
+
+test "another swing is a change of pace, and so is going back, but only once" {
+  var keeper = usual_keeper()
+  _ = win_rounds(edit keeper, 2)
+  keeper.set_pace(Pace { ..usual, swing: 0.05 })
+  expect win_rounds(edit keeper, 1) == [:easy]
+  keeper.set_pace(usual)
+  keeper.set_pace(usual)
+  expect win_rounds(edit keeper, 2) == [:easy, :normal]
+}
+
+test "setting any other pace and then the usual one restarts the rhythm" {
+  other = each(
+    Pace { ..usual, target: 0.75.nextafter(1.0) },
+    Pace { ..usual, swing: 0.1.nextafter(1.0) },
+    Pace { ..usual, rhythm: four_beats + four_beats },
+  )
+
+  var keeper = usual_keeper()
+  _ = win_rounds(edit keeper, 2)
+  keeper.set_pace(other)
+  keeper.set_pace(usual)
+  expect win_rounds(edit keeper, 2) == [:easy, :normal]
 }
 
 // The first release wrote this after a change to the relaxed pace during an easy round.
