@@ -166,6 +166,7 @@ pub fn Keeper.set_pace(edit self, take pace: Pace) fails Problem {
   claim succeeds == (old pace).is_playable()
   claim if succeeds { identical(@pace(), old pace) } else { identical(self, old self) }
   claim if succeeds { @pacer.next_beat == 0 }
+  claim if old pace == (old self).pace() { succeeds and identical(self, old self) }
 
   @pacer.restart(pace)
 }

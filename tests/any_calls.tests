@@ -116,6 +116,16 @@ test "a change of pace during a round is the same as one just after its report" 
   expect json.encode(during) == json.encode(after)
 }
 
+test "setting the pace in force changes nothing, after any calls" (shapes: Shapes, calls: [Call]) {
+  var keeper = Keeper.new(declare(shapes))
+  for call in calls {
+    make_call(edit keeper, call)
+    before = json.encode(keeper)
+    keeper.set_pace(keeper.pace())
+    expect json.encode(keeper) == before
+  }
+}
+
 test "extreme targets and very fine settings can be played and saved" {
   values = List.filled_by(100_000, level => level)
   settings: List<Setting> = [
