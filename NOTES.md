@@ -9,9 +9,6 @@
   is seldom told of one. But among 12 settings a real one is found only about half the time in 300
   rounds, and among 20 it's usually missed in 600. Asking for no more evidence than with two settings
   finds it much sooner, but at some point names a false one for most people who have none.
-- Should `set_pace` do nothing if the pace is the same as before? It starts the rhythm again, so a game
-  that sets its pace before every round only ever gets the first beat, and misses the target by that
-  beat's swing. The alternative would leave a game no way to restart its rhythm.
 
 ## Rules that always hold
 1. From one round to the next, at most one of my settings changes, and by exactly one step.
@@ -25,6 +22,7 @@
    in.
 8. A rhythm never takes me much further from my target than I'd be without it, however good or bad I
    am. That's at most 3 points in the long run, on average over many people like me.
+9. Setting the pace that I already have changes nothing.
 
 ## Other rules
 - A failure overrides a hard beat, so no setting gets harder. The rhythm keeps its count and doesn't
@@ -41,7 +39,8 @@
   the end they're all alike. They start to fade sooner at the hardest end. The keeper goes by its own
   estimate of the ends, so one that starts at the easiest levels doesn't swing until its first wins.
 - No beat aims more than nine tenths of the way from the target to a certain success or failure.
-- A new pace starts from its first beat at the next round, and keeps what has been learned.
+- A pace is new unless it has the same target, the same swing and the same list of beats as the one in
+  force. A new pace starts from its first beat at the next round, and keeps what has been learned.
 - A change of pace during a round is the same as one just after its report. The round keeps its
   values and its beat, and the keeper learns from it, but it doesn't count toward the new target.
 - A long streak at the hardest or the easiest settings isn't paid back afterward.

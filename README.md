@@ -46,7 +46,7 @@ fn main() {
 | `lock(name)`, `unlock(name)` | Holds a setting at the value of the latest round, or lets it move again. |
 | `trouble()` | Names the setting that the person finds hardest, or returns none if none stands out. |
 | `chance_at(values)` | Predicts the chance of success at a Map of values. Settings that it leaves out stay as they are. |
-| `set_pace(pace)`, `pace()` | Changes or reads the target and the rhythm. A change may come at any moment, and takes effect from the next round. It starts the rhythm again even if the pace is the same, so don't call it every round. |
+| `set_pace(pace)`, `pace()` | Changes or reads the target and the rhythm. A change may come at any moment, and takes effect from the next round. Setting the pace that's already in force changes nothing, so you can do that every round. To restart your rhythm, set another pace and then your own again. |
 | `settings` | A field with each setting's present `level`, `value()` and lock. |
 
 A `Pace` has a `target` (0.75 by default), a `rhythm` of `:easy`, `:normal` and `:hard` beats (all
@@ -83,8 +83,11 @@ program may lock, unlock, change the pace, and save and load the keeper, in any 
   rounding error. That compares two predictions from one keeper, with no report between them.
 - A round's `chance` is what `chance_at` gives for its values. Until it's reported, a round stays the
   same.
-- The rounds' beats follow the rhythm, from its first beat for a new keeper or a new pace. That's about
-  the `beat` that a round names. That an easy one is really easier is only tested.
+- The rounds' beats follow the rhythm, from its first beat for a new keeper or a new pace, however
+  often that pace is set again. That's about the `beat` that a round names. That an easy one is really
+  easier is only tested.
+- Setting a pace with the same target, swing and list of beats as the one in force is accepted, and
+  changes nothing, between rounds or during one.
 - Only a report changes the chance that's predicted for a value of every setting, so a change of pace
   keeps what has been learned. The same goes for `trouble()`, except across a save that resets the doubt
   (below). A Map that leaves a setting out can get another answer once that setting has moved.

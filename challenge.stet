@@ -160,15 +160,18 @@ pub fn Keeper.unlock(edit self, name: Str) fails Problem {
 
 pub fn Keeper.pace(self) -> Pace { @pacer.pace }
 
-// Keeps what has been learned. The next round to begin is the new rhythm's first.
+// Keeps what has been learned. The next round to begin is the new rhythm's first. Setting the pace
+// that's already in force changes nothing.
 pub fn Keeper.set_pace(edit self, take pace: Pace) fails Problem {
   claim never panics
   claim succeeds == (old pace).is_playable()
-  claim if succeeds { identical(@pace(), old pace) } else { identical(self, old self) }
-  claim if succeeds { @pacer.next_beat == 0 }
+  claim if fails { identical(self, old self) }
   claim if old pace == (old self).pace() { succeeds and identical(self, old self) }
+  claim if succeeds and old pace != (old self).pace() {
+    identical(@pace(), old pace) and @pacer.next_beat == 0
+  }
 
-  @pacer.restart(pace)
+  if pace != @pacer.pace { @pacer.restart(pace) }
 }
 
 // The person's chance of success, from 0 to 1, if the named settings had these values and the

@@ -71,9 +71,10 @@ pub fn learning_is_kept(edit keeper: Keeper, calls: [Call], values: Map<Text, In
   make_calls(edit keeper, calls)
 }
 
-// A new keeper's beats go round its rhythm from the start, whatever the outcomes and the locks.
+// A new keeper's beats go round its rhythm from the start, whatever the outcomes and the locks, and
+// however often its pace is set again.
 pub fn beats_follow_the_rhythm(declared: [Setting], pace: Pace, turns: [Turn]) -> List<Beat> {
-  require every turn in turns { has_report(turn) and not changes_pace(turn) }
+  require every turn in turns { has_report(turn) and not changes_pace(turn, pace) }
 
   claim if succeeds { result.size == turns.size and follows(result, pace.rhythm) }
 
@@ -88,8 +89,9 @@ pub fn beats_follow_a_new_pace(
   calls: [Call],
   turns: [Turn],
 ) -> List<Beat> {
-  require keeper.stage is not :playing or has_report(calls), not changes_pace(calls)
-  require every turn in turns { has_report(turn) and not changes_pace(turn) }
+  require keeper.stage is not :playing or has_report(calls), not changes_pace(calls, pace)
+  require pace != keeper.pace()
+  require every turn in turns { has_report(turn) and not changes_pace(turn, pace) }
 
   claim if succeeds { result.size == turns.size and follows(result, pace.rhythm) }
 
@@ -138,18 +140,18 @@ pub fn reloaded(keeper: Keeper) -> Keeper {
 // Begins a round for each turn, and returns their beats.
 fn play(edit keeper: Keeper, turns: [Turn]) -> List<Beat> {
   proved require keeper.stage is not :playing and keeper.pacer.next_beat == 0
-  proved require every turn in turns { has_report(turn) and not changes_pace(turn) }
+  proved require every turn in turns { has_report(turn) and not changes_pace(turn, keeper.pace()) }
 
   claim result.size == turns.size and follows(result, (old keeper).pace().rhythm)
 
-  spec rhythm = keeper.pace().rhythm
+  spec pace = keeper.pace()
   var beats = List<Beat>()
   for at, turn in turns {
-    invariant keeper.stage is not :playing and keeper.pace().rhythm == rhythm
-    invariant keeper.pacer.next_beat == at % rhythm.size
+    invariant keeper.stage is not :playing and identical(keeper.pace(), pace)
+    invariant keeper.pacer.next_beat == at % pace.rhythm.size
 
     // The rounds so far have kept to the rhythm.
-    invariant beats.size == at and follows(beats, rhythm)
+    invariant beats.size == at and follows(beats, pace.rhythm)
 
     beats.push(keeper.next_round().beat)
     make_calls(edit keeper, turn)
@@ -169,7 +171,7 @@ fn make_calls(edit keeper: Keeper, calls: [Call]) {
   claim if keeps_doubt(old keeper, calls) { identical(keeper.model, old keeper.model) }
   claim keeper.pacer.beat == old keeper.pacer.beat
   claim if old keeper.stage is not :playing or has_report(calls) { keeper.stage is not :playing }
-  claim if not changes_pace(calls) {
+  claim if not changes_pace(calls, (old keeper).pace()) {
     identical(keeper.pace(), (old keeper).pace())
       and keeper.pacer.next_beat == old keeper.pacer.next_beat
   }
@@ -193,7 +195,9 @@ fn make_calls(edit keeper: Keeper, calls: [Call]) {
 
 fn has_report(calls: [Call]) -> Bool { calls.any(call => call is :report(_)) }
 
-fn changes_pace(calls: [Call]) -> Bool { calls.any(call => call is :set_pace(_)) }
+fn changes_pace(calls: [Call], pace: Pace) -> Bool {
+  calls.any(call => call is :set_pace(other) and other != pace)
+}
 
 fn keeps_doubt(keeper: Keeper, calls: [Call]) -> Bool {
   not has_report(calls) and (keeper.model.is_stable() or not calls.any(call => call is :reload))
