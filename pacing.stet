@@ -62,10 +62,21 @@ fn Pace.faded_chance_on(self, beat: Beat, strength: Strength) -> F64 {
 
 // The wins beyond the target's share that a rhythm's easier beats ask for, each time through.
 fn Pace.extra_wins(self) -> F64 {
-  Beat.all.sum(beat => {
-    count = @rhythm.count(each => each == beat)
-    if count > 0 { F64(count) * max(@chance_on(beat) - @target, 0.0) } else { 0.0 }
-  })
+  proved require @is_playable()
+
+  claim 0.0 <= result <= 1e18
+
+  // A hard beat is never above the target.
+  @extra_wins_on(:easy) + @extra_wins_on(:normal)
+}
+
+fn Pace.extra_wins_on(self, beat: Beat) -> F64 {
+  proved require @is_playable()
+
+  claim 0.0 <= result <= 1e17
+
+  if not @rhythm.has(beat) { return 0.0 }
+  F64(@rhythm.count(each => each == beat)) * max(@chance_on(beat) - @target, 0.0)
 }
 
 fn Pace.problem(self) -> Problem? {
@@ -171,6 +182,7 @@ pub fn Pacer.record(edit self, outcome: Outcome, strength: Strength, largest_ste
   // the limit cuts none of it off.
   overrun = strength * correction_gain * (@pace.extra_wins() + spare_outcomes)
   limit = correction_limit(largest_step) + overrun
+  prove -1.0 <= surplus <= 1.0 and 0.0 <= overrun <= 1e18 and 0.0 <= limit <= 2e18
   prove (@correction - correction_gain * surplus).clamp(-limit, limit).is_finite()
   @correction = (@correction - correction_gain * surplus).clamp(-limit, limit)
 }
