@@ -56,7 +56,9 @@ a normal one's. A call that's given a bad name, value or pace fails with a `Prob
 Values are integers. For anything else, such as a list of word sets, use positions in your own list.
 Only one step is taken each round, so 5 to 20 values for a setting work well. With many more, the
 keeper is slow to find a person's level, and the rhythm is faint. The keeper gives up swing to hold
-the target, so for a strong rhythm, use coarse steps or several easy and hard beats in a row.
+the target, so for a strong rhythm, use coarse steps or several easy and hard beats in a row. Near the
+easiest or hardest settings that the locks allow, the rhythm fades away, though rounds still name their
+beats.
 
 demo/main.stet is a typing tutor with a simulated pupil. Build it with
 `stet build demo/main.stet -o tmp/demo`, and run `tmp/demo`.
@@ -64,10 +66,10 @@ demo/main.stet is a typing tutor with a simulated pupil. Build it with
 ## How it works
 The log-odds of success are the person's skill, less a cost for each step that each setting is above
 its easiest. A Kalman filter fits the skill and the costs, and lets them drift (model.stet). Each
-round's aim comes from the target, the beat and the recent outcomes (pacing.stet). The keeper takes a
-step toward that aim. It prefers one that eases the setting that's hurting most, that raises one
-that's hurting least, or that it would learn from, so settings keep moving a little even for a
-steady player (steering.stet).
+round's aim comes from the target, the beat, the room that the settings have left and the recent
+outcomes (pacing.stet). The keeper takes a step toward that aim. It prefers one that eases the setting
+that's hurting most, that raises one that's hurting least, or that it would learn from, so settings
+keep moving a little even for a steady player (steering.stet).
 
 It uses no clock, files or random numbers, and keeps no history. A round takes about 5 microseconds
 with 10 settings, a millisecond with 100, and a second with 1,000.
@@ -120,8 +122,12 @@ out running out of memory. Two calls have one panic each, which is checked for o
   middle, hardest or mixed levels. With 12 or 20 settings, one who improves quickly is within 7 points,
   and faster improvement leaves the keeper further behind. It hasn't been tried on real people.
 - That holds for any rhythm and swing, in 300 drawn cases with the target at least 1.5 log-odds from
-  each end of the settings' range. Within half a log-odds of an end, the rhythm can only swing one way,
-  and the rate has been seen to miss by 13 points.
+  each end of the settings' range.
+- In the long run, a rhythm takes people at most 3 points further from the target than no rhythm does,
+  on average. That's in 240 drawn cases, with people near the ends, past them and between them, with
+  locks, and with up to 60 like beats in a row. Very coarse steps with a very strong swing can take
+  longer to settle (NOTES.md).
+- Away from the ends a rhythm keeps its swing, and a long streak at an end isn't paid back.
 - A setting that has one value, or is locked from the start, makes no difference to the success rate or
   to the trouble.
 - That a setting moves at all, and which one. A keeper that never moved would pass the proofs.

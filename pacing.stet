@@ -192,9 +192,9 @@ pub fn Pacer.record(edit self, outcome: Outcome, strength: Strength, largest_ste
 // failures.
 fn correction_limit(largest_step: StepCost) -> F64 { largest_step / 2.0 + correction_slack }
 
-// Takes the place of `record` for a round where the center was out of reach. No correction could
-// have helped there, and one that built up would spoil the rounds that come once there's room
-// again.
+// Takes the place of `record` for a round where nothing swung and the center was out of reach. No
+// correction could have helped there, and one that built up would spoil the rounds that come once
+// there's room again.
 pub fn Pacer.relax(edit self) {
   prove (@correction * correction_decay).is_finite()
   @correction *= correction_decay
