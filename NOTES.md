@@ -1,14 +1,11 @@
 # Notes
 
 ## Open questions
-- How near is "about as often as the target says" in rule 5? With 12 to 20 settings, a person who
-  improves very quickly (0.05 log-odds a round) can win 6 points more often than the target on average,
-  and up to 9, for a few hundred rounds. That's taken to be near enough. Doubling `correction_gain`
-  would bring the average to 3 or 4, but a single round would be about a tenth further from the target.
-- With many settings, should `trouble()` be careful or quick? It's careful: a person with no weakness
-  is seldom told of one. But among 12 settings a real one is found only about half the time in 300
-  rounds, and among 20 it's usually missed in 600. Asking for no more evidence than with two settings
-  finds it much sooner, but at some point names a false one for most people who have none.
+- How long may "the long run" in rule 8 take? It's taken to mean once the keeper has settled, which is
+  usually within 200 rounds. That takes longer with steps of about 4 log-odds (from 88% to 12%) and
+  nearly the largest swing that's accepted. With one such switch among other settings, a rhythm added 7
+  points to the miss in rounds 101 to 400, and under 1 later. With 15 such steps, stretches of 100 beats
+  and a person near an end, it added 10 points at first, and took about 2,000 rounds to settle.
 
 ## Rules that always hold
 1. From one round to the next, at most one of my settings changes, and by exactly one step.
@@ -43,6 +40,9 @@
   force. A new pace starts from its first beat at the next round, and keeps what has been learned.
 - A change of pace during a round is the same as one just after its report. The round keeps its
   values and its beat, and the keeper learns from it, but it doesn't count toward the new target.
+- With 12 to 20 settings, a person who improves very quickly (0.05 log-odds a round) can win 6 points
+  more often than the target on average, and up to 9, for a few hundred rounds. That's near enough for
+  rule 5.
 - A long streak at the hardest or the easiest settings isn't paid back afterward.
 - Two settings can't share a name, and a setting can't list a value twice. Its values needn't be in
   numeric order.
@@ -50,6 +50,9 @@
 - The trouble is the setting whose whole range costs the most, wherever it stands now and whether or
   not it's locked. Nothing is learned about a setting that has never moved, so it's left out of the
   comparison. There's no trouble until two settings have moved, unless the keeper has only one.
+- Naming the trouble is careful rather than quick, since a false weakness does more harm than a late
+  one. Among 12 settings a real one is found only about half the time in 300 rounds, and among 20 it's
+  usually missed in 600.
 - Skill drifts by the round and not by the clock, so time between sessions changes nothing.
 - A save is refused if it was edited so that a setting has more or fewer steps than its model.
 - Every save that a keeper writes can be loaded, even if the keeper came from an edited save. If play
