@@ -1,11 +1,7 @@
 # Notes
 
 ## Open questions
-- How long may "the long run" in rule 8 take? It's taken to mean once the keeper has settled, which is
-  usually within 200 rounds. That takes longer with steps of about 4 log-odds (from 88% to 12%) and
-  nearly the largest swing that's accepted. With one such switch among other settings, a rhythm added 7
-  points to the miss in rounds 101 to 400, and under 1 later. With 15 such steps, stretches of 100 beats
-  and a person near an end, it added 10 points at first, and took about 2,000 rounds to settle.
+None.
 
 ## Rules that always hold
 1. From one round to the next, at most one of my settings changes, and by exactly one step.
@@ -20,8 +16,19 @@
 8. A rhythm never takes me much further from my target than I'd be without it, however good or bad I
    am. That's at most 3 points in the long run, on average over many people like me.
 9. Setting the pace that I already have changes nothing.
+10. Revising my settings never moves one that I keep, nor changes its lock.
+11. A revision doesn't change what I'm told about my chance at values that I could already play. That's
+    to within 0.0001, taking a dropped setting to stay at its present value, and a new one to have been
+    at its starting value all along.
+
+They all hold across a revision and after it, for the settings then in force.
 
 ## Other rules
+- "The long run" in rule 8 means once the keeper has settled, which is usually within 200 rounds. That
+  takes longer with steps of about 4 log-odds (from 88% to 12%) and nearly the largest swing that's
+  accepted. With one such switch among other settings, a rhythm added 7 points to the miss in rounds 101
+  to 400, and under 1 later. With 15 such steps, stretches of 100 beats and a person near an end, it
+  added 10 points at first, and took about 2,000 rounds to settle.
 - A failure overrides a hard beat, so no setting gets harder. The rhythm keeps its count and doesn't
   wait, so that a game's every fifth round stays its fifth.
 - A failure may be followed by a round that's just as hard. At a target of 75%, one round in four is
@@ -58,3 +65,21 @@
 - Every save that a keeper writes can be loaded, even if the keeper came from an edited save. If play
   has taken its covariance past what a save may have, the save keeps the estimates, and is as unsure of
   them as at first.
+
+## Revisions
+- Settings are matched by name, and take the new declaration's order. One that's left out is forgotten.
+  A new one starts at its declared level and lock, and may take a step as soon as the next round begins.
+- A kept setting may gain and lose values anywhere, and a step is then to a neighbor in the new list.
+- The pace, the place in the rhythm and the last outcome are kept. A round in play goes on with its beat
+  and chance, and has the revised settings.
+- Declaring the same names and values, in the same order, changes nothing at all.
+- New values between two kept ones are evenly spaced in log-odds. Each new step past the first or last
+  kept value costs the setting's average step before the revision.
+- A new setting, or one that had a single value, gets a new keeper's guess at its steps. One that's cut
+  down to a single value is forgotten in the same way.
+- The keeper stays as sure of the player as it was, and goes on learning.
+- With two or more settings, adding a setting, adding values between kept ones or reordering the settings
+  leaves the trouble as it was.
+- A revision is refused if a new keeper would refuse the declaration, even for a kept setting's level,
+  which is otherwise ignored. It's also refused if it leaves out a kept setting's present value, or lists
+  its kept values in another order. A refusal names the setting, and changes nothing.
