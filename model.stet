@@ -1,8 +1,9 @@
 // A logistic model of one person:
 //
-//     log-odds of success = skill - the sum over the settings of (cost of a step * level)
+//     log-odds of success = skill - the sum over the settings of (cost of a step * place)
 //
-// A level counts steps from a setting's easiest value. Settings are known here only by position.
+// A level counts steps from a setting's easiest value. A value's place is its level, until a
+// revision gives it another. Settings are known here only by position.
 //
 // An extended Kalman filter fits the skill and the costs, a round at a time, and keeps no history.
 // It blames a surprise on the estimates that it's least sure of. Some doubt is added back after
@@ -14,6 +15,7 @@ part proofs/model
 import json { Json }
 import ./covariance { Covariance }
 import ./logistic { Chance, LogOdds }
+import ./spacing { Places }
 
 pub type Outcome = success | failure
 
@@ -39,7 +41,9 @@ pub type StepCost = F64 where 0.0 <= it <= max_step_cost
 // This is far more than any play can reach. Proofs about floats need some range.
 type Skill = F64 where -1e40 <= it <= 1e40
 
-data Term { steps: Size, step_cost: StepCost } where steps >= 1
+// `steps` and `step_cost` are about the setting as it was first declared. A revision only changes
+// `places`, so what's known of the cost carries over.
+data Term { steps: Size, step_cost: StepCost, places: Places? = none } where steps >= 1
 
 // The covariance is of the skill, and then each term's cost.
 pub type Model { skill: Skill, terms: List<Term>, covariance: Covariance }
@@ -93,7 +97,7 @@ fn Model.exact(self) -> SavedModel {
 // The guess before any play, which is that the person has `log_odds` at the `start` levels. `steps`
 // has the number of steps from each setting's easiest value to its hardest.
 pub fn Model.new(steps: [Size], start: [Size], log_odds: LogOdds) -> Model {
-  require start.size == steps.size
+  require start.size == steps.size and every at, level in start { level <= steps[at] }
 
   claim result.size() == steps.size
   claim every at, count in steps { result.has_steps(at, count) }
@@ -106,7 +110,7 @@ pub fn Model.new(steps: [Size], start: [Size], log_odds: LogOdds) -> Model {
   }
 
   model.doubt_skill(skill_spread)
-  for at, term in terms { model.doubt_cost(at, start[at], term.spread()) }
+  for at, term in terms { model.doubt_cost(at, term.place(start[at]), term.spread()) }
   model
 }
 
@@ -120,8 +124,33 @@ fn Term.new(steps: Size) -> Term {
   Term { steps: count, step_cost: 1.6 / F64(count).sqrt() }
 }
 
+fn Term.last_level(self) -> Size {
+  if @places is some(places) { places.size - 1 } else { @steps }
+}
+
+fn Term.place(self, level: Size) -> F64 {
+  require level <= @last_level()
+
+  if @places is some(places) { places[level] } else { F64(level) }
+}
+
+fn Term.distance(self, from: Size, to: Size) -> F64 {
+  require from <= @last_level(), to <= @last_level()
+
+  (@place(to) - @place(from)).abs()
+}
+
+// The distance from the easiest value to the hardest.
+fn Term.span(self) -> F64 { @distance(0, @last_level()) }
+
+// The distance that a step covers on average.
+fn Term.stride(self) -> F64 { @span() / F64(@last_level()) }
+
 // The log-odds that are lost from the easiest value to the hardest.
-fn Term.range_cost(self) -> F64 { @step_cost * F64(@steps) }
+fn Term.range_cost(self) -> F64 { @step_cost * @span() }
+
+// A revision never raises this, or the next round would overrule what had been learned.
+fn Term.min_step_cost(self) -> F64 { min_range_cost / max(F64(@steps), @span()) }
 
 // Until its setting moves, a cost stays at the first guess, but for rounding.
 fn Term.is_learned(self) -> Bool { not @step_cost.is_near(Term.new(@steps).step_cost, 1e-9) }
@@ -135,47 +164,63 @@ fn Term.first_variance(self) -> F64 {
   @spread() * @spread()
 }
 
-// The standard deviation of the change in a step's cost in one round.
-fn Term.drift(self) -> F64 { cost_drift / F64(@steps).sqrt() }
+// The standard deviation of the change in `step_cost` in one round. A revised setting's average
+// step drifts as a new keeper's would, so long as one round's doubt stays well under the first
+// guess's.
+fn Term.drift(self) -> F64 {
+  min(cost_drift / F64(@last_level()).sqrt() / @stride(), @spread() / 2.0)
+}
 
 // The number of settings.
 pub fn Model.size(self) -> Size { @terms.size }
 
 // Whether the model was made for a setting of this many steps at this position.
 pub fn Model.has_steps(self, at: Size, steps: Int) -> Bool {
-  at < @size() and @terms[at].steps == max(steps, 1)
+  at < @size() and @terms[at].last_level() == max(steps, 1)
+}
+
+pub fn Model.has_level(self, at: Size, level: Int) -> Bool {
+  at < @size() and 0 <= level <= @terms[at].last_level()
+}
+
+// Whether there's a level for each setting, which is one that it has.
+pub fn Model.has_levels(self, levels: [Size]) -> Bool { are_levels_of(@terms, levels) }
+
+fn are_levels_of(terms: [Term], levels: [Size]) -> Bool {
+  levels.size == terms.size and every at, term in terms { levels[at] <= term.last_level() }
 }
 
 pub fn Model.log_odds(self, levels: [Size]) -> F64 {
-  require levels.size == @size()
+  require @has_levels(levels)
 
   @skill - difficulty(@terms, levels)
 }
 
 pub fn Model.chance(self, levels: [Size]) -> Chance {
-  require levels.size == @size()
+  require @has_levels(levels)
 
   logistic.chance(@log_odds(levels))
 }
 
 // The log-odds that each setting takes away at its level.
 pub fn Model.burdens(self, levels: [Size]) -> List<F64> {
-  require levels.size == @size()
+  require @has_levels(levels)
 
-  List.filled_by(levels.size, at => @terms[at].step_cost * F64(levels[at]))
+  List.filled_by(levels.size, at => @terms[at].step_cost * @terms[at].distance(0, levels[at]))
 }
 
-pub fn Model.step_cost(self, at: Size) -> StepCost {
-  require at < @size()
+// The cost of a step between two of a setting's levels.
+pub fn Model.step_cost(self, at: Size, from: Size, to: Size) -> StepCost {
+  require @has_level(at, from), @has_level(at, to)
 
-  @terms[at].step_cost
+  min(@terms[at].step_cost * @terms[at].distance(from, to), max_step_cost)
 }
 
 // The variance of the log-odds at these levels. The larger it is, the more a round there teaches.
 pub fn Model.doubt(self, levels: [Size]) -> F64 {
-  require levels.size == @size()
+  require @has_levels(levels)
 
-  @covariance.variance_along(gradient(levels))
+  @covariance.variance_along(@gradient(levels))
 }
 
 // The setting whose range costs the most, if that's clearly more than the mean of the others'. A
@@ -191,7 +236,7 @@ pub fn Model.trouble(self) -> Size? {
   var direction: List<F64> = [0.0], lead = 0.0
   for at, term in @terms {
     share = if at == suspect { 1.0 } else if term.is_learned() { -1.0 / F64(rivals) } else { 0.0 }
-    direction.push(share * F64(term.steps))
+    direction.push(share * term.span())
     lead += share * term.range_cost()
   }
 
@@ -203,16 +248,16 @@ pub fn Model.trouble(self) -> Size? {
 
 // Learns from a round that was played at these levels.
 pub fn Model.learn(edit self, levels: [Size], outcome: Outcome) {
-  require levels.size == @size()
+  require @has_levels(levels)
 
   claim @size() == (old self).size()
-  claim every at, term in old @terms { @terms[at].steps == term.steps }
+  claim every at, term in old @terms { @terms[at].last_level() == term.last_level() }
 
   predicted = @chance(levels)
   surprise = if outcome is :success { 1.0 - predicted } else { -predicted }
   information = predicted * (1.0 - predicted)
   damping = 1.0 + information * @doubt(levels)
-  blame = @covariance.times(gradient(levels))
+  blame = @covariance.times(@gradient(levels))
 
   @skill = as_skill(@skill + blame[0] * surprise / damping)
   for at, level in levels { @change_cost(at, level, blame[at + 1] * surprise / damping) }
@@ -223,12 +268,12 @@ pub fn Model.learn(edit self, levels: [Size], outcome: Outcome) {
 // Whatever part of the change a cost's limits rule out goes to the skill, so that the prediction at
 // `level` still changes by all of it.
 fn Model.change_cost(edit self, at: Size, level: Size, change: F64) {
-  require at < @size()
+  require @has_level(at, level)
 
   wanted = @terms[at].step_cost + change
-  allowed = wanted.clamp(min_range_cost / F64(@terms[at].steps), max_step_cost)
+  allowed = wanted.clamp(@terms[at].min_step_cost(), max_step_cost)
   @terms[at].step_cost = StepCost.of(allowed) else diverged()
-  @skill = as_skill(@skill + (allowed - wanted) * F64(level))
+  @skill = as_skill(@skill + (allowed - wanted) * @terms[at].place(level))
 }
 
 fn as_skill(estimate: F64) -> Skill { Skill.of(estimate) else diverged() }
@@ -239,12 +284,14 @@ pub fn diverged() -> never { panic("the model's estimates have diverged") }
 // Doubt stops growing once it's back to where it began. Otherwise a long run of foregone rounds,
 // which teach nothing, would let the next surprise wipe out all that was learned.
 fn Model.drift(edit self, levels: [Size]) {
-  require levels.size == @size()
+  require @has_levels(levels)
 
   if @doubt(levels) < skill_spread.powi(2) { @doubt_skill(skill_drift) }
   for at, level in levels {
     term = @terms[at]
-    if @covariance.variance(at + 1) < term.first_variance() { @doubt_cost(at, level, term.drift()) }
+    if @covariance.variance(at + 1) < term.first_variance() {
+      @doubt_cost(at, term.place(level), term.drift())
+    }
   }
 }
 
@@ -254,34 +301,38 @@ fn Model.doubt_skill(edit self, deviation: F64) {
   @covariance.add_outer(direction, deviation.powi(2))
 }
 
-// The skill varies along with the cost, so that there's no more doubt at `level` itself. A setting
+// The skill varies along with the cost, so that there's no more doubt at `place` itself. A setting
 // that stays there then takes no blame for what happens.
-fn Model.doubt_cost(edit self, at: Size, level: Size, deviation: F64) {
+fn Model.doubt_cost(edit self, at: Size, place: F64, deviation: F64) {
   require at < @size()
 
   var direction = List.filled(@covariance.size(), 0.0)
-  direction[0] = F64(level)
+  direction[0] = place
   direction[at + 1] = 1.0
   @covariance.add_outer(direction, deviation.powi(2))
 }
 
 // How the log-odds at these levels depend on the skill and on each cost.
-fn gradient(levels: [Size]) -> List<F64> { [1.0] + levels.map(level => -F64(level)) }
+fn Model.gradient(self, levels: [Size]) -> List<F64> {
+  require @has_levels(levels)
+
+  [1.0] + List.filled_by(levels.size, at => -@terms[at].place(levels[at]))
+}
 
 fn difficulty(terms: [Term], levels: [Size]) -> F64 {
-  require levels.size == terms.size
+  require are_levels_of(terms, levels)
 
   claim identical(result, difficulty_of_first(terms.size, terms, levels))
 
   var total = 0.0
-  for at, term in terms { total += term.step_cost * F64(levels[at]) }
+  for at, term in terms { total += term.step_cost * term.place(levels[at]) }
 
   total
 }
 
 // Whatever a model has learned, raising any of the levels never raises its chance of success.
 pub proof fn harder_is_never_likelier(model: Model, easier: [Size], harder: [Size]) {
-  require easier.size == model.size(), harder.size == model.size()
+  require model.has_levels(easier), model.has_levels(harder)
   require every at, level in easier { level <= harder[at] }
 
   claim model.chance(harder) <= model.chance(easier)

@@ -83,3 +83,30 @@ test "settings that never move have no say in the trouble" {
 
   if costs[0] != costs[1] { expect plain.trouble() == costs.find_max_by(cost => cost) }
 }
+
+// A model whose one setting has steps that cost 0.4, 0.4, 1.6 and 0.8, with even odds at level 1.
+fn uneven() -> Model {
+  var model = Model.new([4], [0], 0.0)
+  model.terms[0].places = [-0.5, 0.0, 0.5, 2.5, 3.5]
+  model
+}
+
+test "uneven steps each have their own cost" {
+  model = uneven()
+  (level, log_odds) = each((0, 0.4), (1, 0.0), (2, -0.4), (3, -2.0), (4, -2.8))
+  expect model.log_odds([level]).is_near(log_odds, 1e-12)
+  expect model.burdens([level])[0].is_near(0.4 - log_odds, 1e-12)
+  expect model.step_cost(0, 3, 2).is_near(1.6, 1e-12)
+}
+
+test "it finds the cost of uneven steps" {
+  var model = uneven(), rng = random.new(each(0..10))
+  true_log_odds = [1.2, 1.0, 0.8, 0.0, -0.4]
+  for _ in 0..2000 {
+    level = Size(rng.below(5))
+    is_won = rng.chance(logistic.chance(true_log_odds[level]))
+    model.learn([level], if is_won { :success } else { :failure })
+  }
+
+  expect model.terms[0].step_cost.is_near(0.4, 0.2)
+}

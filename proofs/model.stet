@@ -1,15 +1,16 @@
 part of model
 
 spec fn difficulty_of_first(count: Int, terms: [Term], levels: [Size]) -> F64 {
-  claim if 0 <= count <= 1 << 48 { 0.0 <= result <= F64(count) * 1e20 }
+  claim if 0 <= count <= 1 << 48 { result.abs() <= F64(count) * 1e20 }
 
   if count <= 0 or count > terms.size or count > levels.size { return 0.0 }
   last = count - 1
-  difficulty_of_first(last, terms, levels) + terms[last].step_cost * F64(levels[last])
+  if levels[last] > terms[last].last_level() { return 0.0 }
+  difficulty_of_first(last, terms, levels) + terms[last].step_cost * terms[last].place(levels[last])
 }
 
 proof fn difficulty_rises(count: Int, terms: [Term], easier: [Size], harder: [Size]) {
-  require easier.size == terms.size, harder.size == terms.size
+  require are_levels_of(terms, easier), are_levels_of(terms, harder)
   require 0 <= count <= terms.size <= 1 << 48
   require every at, level in easier { level <= harder[at] }
 
@@ -22,23 +23,22 @@ proof fn difficulty_rises(count: Int, terms: [Term], easier: [Size], harder: [Si
       difficulty_of_first(last, terms, easier),
       difficulty_of_first(last, terms, harder),
       terms[last].step_cost,
-      easier[last],
-      harder[last],
+      terms[last].place(easier[last]),
+      terms[last].place(harder[last]),
     )
   }
 }
 
-proof fn sum_rises(low: F64, high: F64, cost: StepCost, easier: Size, harder: Size) {
-  require 0.0 <= low <= high <= 1e40, easier <= harder
+proof fn sum_rises(low: F64, high: F64, cost: StepCost, easier: F64, harder: F64) {
+  require -1e40 <= low <= high <= 1e40, -1e17 <= easier <= harder <= 1e17
 
-  claim low + cost * F64(easier) <= high + cost * F64(harder)
+  claim low + cost * easier <= high + cost * harder
 
-  prove 0.0 <= F64(easier) <= F64(harder) <= 1e17
-  prove 0.0 <= cost * F64(easier) <= cost * F64(harder)
+  prove cost * easier <= cost * harder
 }
 
 proof fn difference_falls(skill: Skill, low: F64, high: F64) {
-  require 0.0 <= low <= high <= 1e40
+  require -1e40 <= low <= high <= 1e40
 
   claim skill - high <= skill - low
 }

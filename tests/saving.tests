@@ -97,3 +97,13 @@ test "a save with a great many settings and no model for them is refused promptl
   padded = sample.replace(`"settings":[`, `"settings":[` + extra)
   expect json.decode_saved<Keeper>(padded) fails json.Error { .. }
 }
+
+test "a save keeps uneven steps, and is refused unless it has them all, in order" {
+  with_places = sample.replace("1.2}", `1.2,"places":[-1,0,2.5]}`)
+  keeper = json.decode_saved<Keeper>(with_places)
+  expect keeper.chance_at(Map.of_pairs([("speed", 30)])).is_near(0.130, 0.001)
+  expect json.decode_saved<Keeper>(json.encode(keeper)) == keeper
+
+  bad = each("", "0", "-1,0", "-1,0,1,2", "-1,2.5,0", "-1,0,1e300", `-1,0,"NaN"`)
+  expect json.decode_saved<Keeper>(with_places.replace("-1,0,2.5", bad)) fails json.Error { .. }
+}
