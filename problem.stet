@@ -9,6 +9,8 @@ pub type Problem =
   | empty_rhythm
   | swing_out_of_range
   | no_round_in_play
+  | present_value_dropped(Text, Int)
+  | values_reordered(Text)
 
 pub Problem is Shown {
   fn text(self) -> Text {
@@ -22,6 +24,10 @@ pub Problem is Shown {
       :empty_rhythm => "the rhythm needs at least one beat"
       :swing_out_of_range => "the swing must be 0 or more, and keep each chance between 0 and 1"
       :no_round_in_play => "there's no round to report, since none has begun or it was reported"
+      :present_value_dropped(name, value) =>
+        "the setting \"{name}\" must keep its present value, {value}"
+      :values_reordered(name) =>
+        "the setting \"{name}\" lists the values that it keeps in another order"
     }
   }
 }

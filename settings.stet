@@ -60,8 +60,12 @@ pub fn levels_in(settings: [Setting], chosen: Map<Text, Int>) -> List<Size> fail
   settings.map(setting => setting.level_in(chosen))
 }
 
+pub fn find(settings: [Setting], name: Str) -> Size? {
+  settings.find_where(setting => setting.name == name)
+}
+
 fn position(settings: [Setting], name: Str) -> Size fails Problem {
-  settings.find_where(setting => setting.name == name) else fail :unknown_setting(name)
+  find(settings, name) else fail :unknown_setting(name)
 }
 
 pub fn set_lock(edit settings: List<Setting>, name: Str, is_locked: Bool) fails Problem {
@@ -82,6 +86,36 @@ pub fn check(settings: [Setting]) fails Problem {
     if setting.level >= setting.values.size { fail :level_out_of_range(setting.name) }
     if Set.of(setting.values).size < setting.values.size { fail :repeated_value(setting.name) }
   }
+}
+
+// The declared settings, with the present value and the lock of each one that's kept.
+pub fn revised(current: [Setting], declared: [Setting]) -> List<Setting> fails Problem {
+  proved require are_valid(current)
+
+  check(declared)
+  declared.map(setting => {
+    if find(current, setting.name) is some(at) {
+      current[at].with_values(setting.values)
+    } else {
+      setting
+    }
+  })
+}
+
+fn Setting.with_values(self, values: [Int]) -> Setting fails Problem {
+  require @level < @values.size
+
+  level = values.find(@value()) else fail :present_value_dropped(@name, @value())
+  kept_levels = @levels_of(values).filter_map(found => found)
+  if not kept_levels.is_sorted() { fail :values_reordered(@name) }
+  Setting { ..self, values: copy values, level }
+}
+
+// The level that this setting has for each of these values, if any.
+pub fn Setting.levels_of(self, values: [Int]) -> List<Size?> {
+  var by_value = Map<Int, Size>()
+  for level, value in @values { by_value[value] = level }
+  values.map(value => by_value.get(value))
 }
 
 pub spec fn are_valid(settings: [Setting]) -> Bool {
