@@ -7,7 +7,7 @@ must only panic explicitly
 
 import json { Json }
 import ./logistic { LogOdds }
-import ./model { Model, SavedModel }
+import ./model { Model, Revision, SavedModel }
 import ./pacing { Pacer, Strength }
 import ./problem
 import ./settings
@@ -42,13 +42,13 @@ pub type Keeper {
   claim @model.size() == @settings.size
   // The limits that keep the model stable depend on how many steps each setting has.
   claim every at, setting in @settings { @model.has_steps(at, setting.values.size - 1) }
-  // Settings only move as a round begins.
-  claim every method except [next_round] { settings.none_moved(old @settings, @settings) }
+  // Settings only move as a round begins. `revise` has its own claims about those that it keeps.
+  claim every method except [next_round, revise] { settings.none_moved(old @settings, @settings) }
   // Nothing else forgets an outcome or a lock.
   claim every method except [next_round, report] { @stage == old @stage }
-  claim every method except [lock, unlock] { settings.same_locks(old @settings, @settings) }
-  // Only a report changes what has been learned.
-  claim every method except [report] { identical(@model, old @model) }
+  claim every method except [lock, unlock, revise] { settings.same_locks(old @settings, @settings) }
+  // Only a report changes what has been learned, and only a revision puts it in other terms.
+  claim every method except [report, revise] { identical(@model, old @model) }
   // Only a change of pace changes the rhythm, and only a new round moves it on.
   claim every method except [set_pace] { identical(@pacer.pace, old @pacer.pace) }
   claim every method except [next_round, set_pace] { @pacer.next_beat == old @pacer.next_beat }
@@ -172,6 +172,34 @@ pub fn Keeper.set_pace(edit self, take pace: Pace) fails Problem {
   }
 
   if pace != @pacer.pace { @pacer.restart(pace) }
+}
+
+// Replaces the settings with those declared, and keeps what has been learned. A setting that's
+// kept, by its name, stays at its present value and keeps its lock. A round that's in play goes on.
+// Declaring the same names and values again changes nothing.
+pub fn Keeper.revise(edit self, declared: [Setting]) fails Problem {
+  revised = settings.revised(@settings, declared)
+  if revised == @settings { return }
+
+  revisions = revised.map(setting => revision_of(setting, @settings))
+  @model = @model.revised(settings.levels(@settings), revisions)
+  @settings = revised
+}
+
+// A setting that had one value has taught nothing, and one that's left with one mustn't count
+// toward the trouble, so both start afresh.
+fn revision_of(setting: Setting, before: [Setting]) -> Revision {
+  if settings.find(before, setting.name) is some(at)
+      and before[at].values.size > 1
+      and setting.values.size > 1 {
+    Revision { source: at, old_levels: before[at].levels_of(setting.values), level: setting.level }
+  } else {
+    Revision {
+      source: none,
+      old_levels: List.filled(setting.values.size, none),
+      level: setting.level,
+    }
+  }
 }
 
 // The person's chance of success, from 0 to 1, if the named settings had these values and the

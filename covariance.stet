@@ -68,6 +68,31 @@ pub fn Covariance.add_outer(edit self, vector: [F64], weight: F64) {
   }
 }
 
+// The covariance of a new list of estimates: what the direction stands for, and then the one at
+// each of `picks`. A pick of none is an estimate that's certain.
+pub fn Covariance.select(self, direction: [F64], picks: [Size?]) -> Covariance {
+  require direction.size == @size()
+  proved require every pick in picks {
+    if pick is some(at) { at < @size() }
+  }
+
+  claim result.size() == picks.size + 1
+
+  with_direction = @times(direction)
+  var rows = List.filled(picks.size + 1, List.filled(picks.size + 1, 0.0))
+  rows[0][0] = @variance_along(direction)
+  for row, pick in picks {
+    first = pick else continue
+    rows[0][row + 1] = with_direction[first]
+    rows[row + 1][0] = with_direction[first]
+    for column, other in picks {
+      if other is some(second) { rows[row + 1][column + 1] = @rows[first][second] }
+    }
+  }
+
+  Covariance { rows }
+}
+
 fn is_square(rows: [List<F64>]) -> Bool { rows.all(row => row.size == rows.size) }
 
 fn is_symmetric(rows: [List<F64>]) -> Bool {

@@ -15,7 +15,7 @@ part proofs/model
 import json { Json }
 import ./covariance { Covariance }
 import ./logistic { Chance, LogOdds }
-import ./spacing { Places }
+import ./spacing { Distance, AnyPlace, Places }
 
 pub type Outcome = success | failure
 
@@ -114,6 +114,60 @@ pub fn Model.new(steps: [Size], start: [Size], log_odds: LogOdds) -> Model {
   model
 }
 
+// What a revision makes of a setting.
+pub data Revision {
+  // Its position before, or none if it starts afresh.
+  source: Size?,
+  // For each of its values, the level that it had before, if any.
+  old_levels: List<Size?>,
+  level: Size,
+}
+
+// The same knowledge of the person, for the settings in `revisions`. `present` has the levels
+// before them. Each setting's present value is put at place 0, so the skill becomes the log-odds
+// there, and takes in whatever a dropped setting was costing.
+pub fn Model.revised(self, present: [Size], revisions: [Revision]) -> Model {
+  proved require @has_levels(present)
+  proved require every revision in revisions { @can_take(revision) }
+
+  picks = revisions.map(revision => revision.source.map(at => Size(at + 1)))
+  var model = Model {
+    skill: as_skill(@log_odds(present)),
+    terms: revisions.map(revision => @revised_term(revision)),
+    covariance: @covariance.select(@gradient(present), picks),
+  }
+
+  for at, revision in revisions {
+    if revision.source is none { model.doubt_cost(at, 0.0, model.terms[at].spread()) }
+  }
+
+  model
+}
+
+// Whether the revision has a value at its level, and only names a setting and levels that there
+// are.
+pub spec fn Model.can_take(self, revision: Revision) -> Bool {
+  revision.level < revision.old_levels.size
+    and if revision.source is some(at) {
+      at < @size() and revision.old_levels.size >= 2 and every old_level in revision.old_levels {
+        if old_level is some(level) { @has_level(at, level) }
+      }
+    }
+}
+
+fn Model.revised_term(self, revision: Revision) -> Term {
+  proved require @can_take(revision)
+
+  if revision.source is some(at) {
+    term = @terms[at]
+    before = revision.old_levels.map(found => found.map(level => term.place(level)))
+    return Term { ..term, places: spacing.revised(before, term.stride(), revision.level) }
+  }
+
+  fresh = Term.new(revision.old_levels.size - 1)
+  Term { ..fresh, places: spacing.revised(List.filled(fresh.steps + 1, none), 1.0, revision.level) }
+}
+
 // A setting with more steps tends to have smaller ones, but to cover more ground in all. A setting
 // with one value stays at level 0, where its cost has no effect, and is treated as a switch.
 fn Term.new(steps: Size) -> Term {
@@ -128,23 +182,23 @@ fn Term.last_level(self) -> Size {
   if @places is some(places) { places.size - 1 } else { @steps }
 }
 
-fn Term.place(self, level: Size) -> F64 {
+fn Term.place(self, level: Size) -> AnyPlace {
   require level <= @last_level()
 
   if @places is some(places) { places[level] } else { F64(level) }
 }
 
-fn Term.distance(self, from: Size, to: Size) -> F64 {
+fn Term.distance(self, from: Size, to: Size) -> Distance {
   require from <= @last_level(), to <= @last_level()
 
   (@place(to) - @place(from)).abs()
 }
 
 // The distance from the easiest value to the hardest.
-fn Term.span(self) -> F64 { @distance(0, @last_level()) }
+fn Term.span(self) -> Distance { @distance(0, @last_level()) }
 
 // The distance that a step covers on average.
-fn Term.stride(self) -> F64 { @span() / F64(@last_level()) }
+fn Term.stride(self) -> Distance { @span() / F64(@last_level()) }
 
 // The log-odds that are lost from the easiest value to the hardest.
 fn Term.range_cost(self) -> F64 { @step_cost * @span() }
@@ -179,46 +233,46 @@ pub fn Model.has_steps(self, at: Size, steps: Int) -> Bool {
   at < @size() and @terms[at].last_level() == max(steps, 1)
 }
 
-pub fn Model.has_level(self, at: Size, level: Int) -> Bool {
+pub spec fn Model.has_level(self, at: Size, level: Int) -> Bool {
   at < @size() and 0 <= level <= @terms[at].last_level()
 }
 
 // Whether there's a level for each setting, which is one that it has.
-pub fn Model.has_levels(self, levels: [Size]) -> Bool { are_levels_of(@terms, levels) }
+pub spec fn Model.has_levels(self, levels: [Size]) -> Bool { are_levels_of(@terms, levels) }
 
-fn are_levels_of(terms: [Term], levels: [Size]) -> Bool {
+spec fn are_levels_of(terms: [Term], levels: [Size]) -> Bool {
   levels.size == terms.size and every at, term in terms { levels[at] <= term.last_level() }
 }
 
 pub fn Model.log_odds(self, levels: [Size]) -> F64 {
-  require @has_levels(levels)
+  proved require @has_levels(levels)
 
   @skill - difficulty(@terms, levels)
 }
 
 pub fn Model.chance(self, levels: [Size]) -> Chance {
-  require @has_levels(levels)
+  proved require @has_levels(levels)
 
   logistic.chance(@log_odds(levels))
 }
 
 // The log-odds that each setting takes away at its level.
 pub fn Model.burdens(self, levels: [Size]) -> List<F64> {
-  require @has_levels(levels)
+  proved require @has_levels(levels)
 
   List.filled_by(levels.size, at => @terms[at].step_cost * @terms[at].distance(0, levels[at]))
 }
 
 // The cost of a step between two of a setting's levels.
 pub fn Model.step_cost(self, at: Size, from: Size, to: Size) -> StepCost {
-  require @has_level(at, from), @has_level(at, to)
+  proved require @has_level(at, from), @has_level(at, to)
 
   min(@terms[at].step_cost * @terms[at].distance(from, to), max_step_cost)
 }
 
 // The variance of the log-odds at these levels. The larger it is, the more a round there teaches.
 pub fn Model.doubt(self, levels: [Size]) -> F64 {
-  require @has_levels(levels)
+  proved require @has_levels(levels)
 
   @covariance.variance_along(@gradient(levels))
 }
@@ -248,7 +302,7 @@ pub fn Model.trouble(self) -> Size? {
 
 // Learns from a round that was played at these levels.
 pub fn Model.learn(edit self, levels: [Size], outcome: Outcome) {
-  require @has_levels(levels)
+  proved require @has_levels(levels)
 
   claim @size() == (old self).size()
   claim every at, term in old @terms { @terms[at].last_level() == term.last_level() }
@@ -268,7 +322,7 @@ pub fn Model.learn(edit self, levels: [Size], outcome: Outcome) {
 // Whatever part of the change a cost's limits rule out goes to the skill, so that the prediction at
 // `level` still changes by all of it.
 fn Model.change_cost(edit self, at: Size, level: Size, change: F64) {
-  require @has_level(at, level)
+  proved require @has_level(at, level)
 
   wanted = @terms[at].step_cost + change
   allowed = wanted.clamp(@terms[at].min_step_cost(), max_step_cost)
@@ -284,7 +338,7 @@ pub fn diverged() -> never { panic("the model's estimates have diverged") }
 // Doubt stops growing once it's back to where it began. Otherwise a long run of foregone rounds,
 // which teach nothing, would let the next surprise wipe out all that was learned.
 fn Model.drift(edit self, levels: [Size]) {
-  require @has_levels(levels)
+  proved require @has_levels(levels)
 
   if @doubt(levels) < skill_spread.powi(2) { @doubt_skill(skill_drift) }
   for at, level in levels {
@@ -314,13 +368,13 @@ fn Model.doubt_cost(edit self, at: Size, place: F64, deviation: F64) {
 
 // How the log-odds at these levels depend on the skill and on each cost.
 fn Model.gradient(self, levels: [Size]) -> List<F64> {
-  require @has_levels(levels)
+  proved require @has_levels(levels)
 
   [1.0] + List.filled_by(levels.size, at => -@terms[at].place(levels[at]))
 }
 
 fn difficulty(terms: [Term], levels: [Size]) -> F64 {
-  require are_levels_of(terms, levels)
+  proved require are_levels_of(terms, levels)
 
   claim identical(result, difficulty_of_first(terms.size, terms, levels))
 

@@ -10,3 +10,38 @@ pub type Place = F64 where -max_place <= it <= max_place
 
 // Where each of a setting's values stands, from the easiest to the hardest.
 pub type Places = List<Place> where it.size >= 2 and it.is_sorted()
+
+// A Place, or the level that stands for one in a setting that has never been revised.
+pub type AnyPlace = F64 where -1e17 <= it <= 1e17
+
+pub type Distance = F64 where 0.0 <= it <= 2e17
+
+// Places a revised list of values, with the one at `level` at 0. `before` has the old place of each
+// value that's kept. New values between two of those are evenly spaced, and each new step past the
+// first or last of them is `stride` long.
+pub fn revised(before: [AnyPlace?], stride: Distance, level: Size) -> Places {
+  require before.size >= 2, level < before.size
+
+  var steps = List.filled(before.size - 1, stride)
+  var previous: (Size, AnyPlace)? = none
+  for to, found in before {
+    end = found else continue
+    if previous is some((from, start)) {
+      for at in from..to { steps[at] = (end - start).abs() / F64(to - from) }
+    }
+
+    previous = (to, end)
+  }
+
+  lay_out(steps, level)
+}
+
+// Walks outward from `level`, which is at 0.
+fn lay_out(steps: [Distance], level: Size) -> Places {
+  require steps.size >= 1, level <= steps.size
+
+  var places = List<Place>.filled(steps.size + 1, 0.0)
+  for at in level..steps.size { places[at + 1] = min(places[at] + steps[at], max_place) }
+  for at in reverse 0..level { places[at] = max(places[at + 1] - steps[at], -max_place) }
+  places
+}

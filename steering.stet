@@ -20,7 +20,7 @@ pub data Move { at: Size, direction: Direction }
 
 // `aim` is the log-odds of success that the next round should have.
 pub fn choose(model: Model, current: [Setting], aim: F64, last: Outcome) -> Move? {
-  require fits(model, current)
+  proved require fits(model, current)
 
   claim if result is some(move) {
     move.at < current.size and settings.can_move(current[move.at], move.direction)
@@ -51,7 +51,7 @@ pub fn choose(model: Model, current: [Setting], aim: F64, last: Outcome) -> Move
 
 // Whether every setting is locked, or has gone as far toward the aim as it can.
 pub fn is_out_of_reach(model: Model, current: [Setting], aim: F64) -> Bool {
-  require fits(model, current)
+  proved require fits(model, current)
 
   direction = direction_of_aim(model, settings.levels(current), aim)
   not current.any(setting => settings.can_move(setting, direction))
@@ -59,14 +59,14 @@ pub fn is_out_of_reach(model: Model, current: [Setting], aim: F64) -> Bool {
 
 // The log-odds of success once every setting that isn't locked has gone as far as it can.
 pub fn log_odds_at_end(model: Model, current: [Setting], direction: Direction) -> F64 {
-  require fits(model, current)
+  proved require fits(model, current)
 
   model.log_odds(current.map(setting => settings.last_level(setting, direction)))
 }
 
 // The cost of the costliest step that could be taken, or 0 if no setting can move.
 pub fn largest_step(model: Model, current: [Setting]) -> StepCost {
-  require fits(model, current)
+  proved require fits(model, current)
 
   var largest: StepCost = 0.0
   for at, setting in current {
@@ -81,14 +81,14 @@ pub fn largest_step(model: Model, current: [Setting]) -> StepCost {
 }
 
 // Whether the model was made for these settings.
-fn fits(model: Model, current: [Setting]) -> Bool {
+spec fn fits(model: Model, current: [Setting]) -> Bool {
   current.size == model.size() and every at, setting in current {
     model.has_steps(at, setting.values.size - 1) and setting.level < setting.values.size
   }
 }
 
 fn direction_of_aim(model: Model, levels: [Size], aim: F64) -> Direction {
-  require model.has_levels(levels)
+  proved require model.has_levels(levels)
 
   if model.log_odds(levels) > aim { :harder } else { :easier }
 }
@@ -97,8 +97,8 @@ fn direction_of_aim(model: Model, levels: [Size], aim: F64) -> Direction {
 type Candidate { move: Move, miss: F64, score: F64 }
 
 fn weigh(model: Model, before: [Size], aim: F64, move: Move) -> Candidate {
-  require model.has_levels(before), move.at < before.size
-  require model.has_level(move.at, before[move.at] + move.direction.step)
+  proved require model.has_levels(before), move.at < before.size
+  proved require model.has_level(move.at, before[move.at] + move.direction.step)
 
   claim result.move == move
 
@@ -111,13 +111,13 @@ fn weigh(model: Model, before: [Size], aim: F64, move: Move) -> Candidate {
 }
 
 fn miss(model: Model, levels: [Size], aim: F64) -> F64 {
-  require model.has_levels(levels)
+  proved require model.has_levels(levels)
 
   (model.log_odds(levels) - aim).powi(2)
 }
 
 fn appeal(model: Model, levels: [Size]) -> F64 {
-  require model.has_levels(levels)
+  proved require model.has_levels(levels)
 
   doubt_weight * model.doubt(levels) - imbalance_weight * imbalance(model.burdens(levels))
 }

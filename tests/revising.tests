@@ -1,0 +1,150 @@
+// Revises a small keeper's settings, between rounds and while one is in play.
+
+import challenge { Beat, Keeper, Outcome, Pace, Setting }
+import json
+import random
+
+const speed = Setting { name: "speed", values: [20, 30, 40, 50], level: 1 }
+const noise = Setting { name: "noise", values: [0, 1, 2] }
+const timer = Setting { name: "timer", values: [60, 45, 30], level: 1 }
+const wider_speed = Setting { name: "speed", values: [10, 20, 30, 35, 40, 50, 60], is_locked: true }
+
+fn small_keeper(pace: Pace = Pace {}) -> Keeper { Keeper.new([speed, noise], pace) }
+
+fn speeds(values: [Int]) -> Setting { Setting { name: "speed", values: copy values } }
+
+fn chances(keeper: Keeper, name: Text, values: [Int]) -> List<F64> {
+  values.map(value => keeper.chance_at(Map.of_pairs([(name, value)])))
+}
+
+fn expect_chances(keeper: Keeper, at_speeds: [Int], expected: [F64], tolerance: F64 = 0.001) {
+  for at, chance in chances(keeper, "speed", at_speeds) {
+    expect chance.is_near(expected[at], tolerance)
+  }
+}
+
+fn win_the_slow_rounds(edit keeper: Keeper, rounds: Int) {
+  for _ in 0..rounds {
+    keeper.report(if keeper.next_round().values["speed"] <= 30 { :success } else { :failure })
+  }
+}
+
+test "a setting gains values at both ends and between two" {
+  var keeper = small_keeper()
+  expect_chances(keeper, speed.values, [0.883, 0.750, 0.544, 0.321])
+  keeper.revise([wider_speed, noise])
+  expect keeper.settings[0].value() == 30 and not keeper.settings[0].is_locked
+  expect_chances(keeper, speed.values, [0.883, 0.750, 0.544, 0.321])
+  expect_chances(keeper, [10, 35, 60], [0.950, 0.654, 0.158])
+}
+
+test "a setting loses a value, and then gains others" {
+  var keeper = small_keeper()
+  keeper.revise([speeds([20, 30, 50]), noise])
+  expect_chances(keeper, [50], [0.321])
+  expect chances(keeper, "speed", [40]) fails :unknown_value("speed", 40)
+  keeper.revise([speeds([20, 30, 35, 50, 60]), noise])
+  expect_chances(keeper, [35, 50, 60], [0.544, 0.321, 0.106])
+}
+
+test "one setting is dropped and another added, around one that's locked" {
+  var keeper = small_keeper()
+  win_the_slow_rounds(edit keeper, 60)
+  keeper.lock("speed")
+  held = keeper.settings[0].value()
+  noted = chances(keeper, "speed", speed.values)
+
+  keeper.revise([timer, speed])
+  expect_chances(keeper, speed.values, noted, 0.0001)
+  expect chances(keeper, "noise", [0]) fails :unknown_setting("noise")
+  expect keeper.lock("noise") fails :unknown_setting("noise")
+  for _ in 0..20 {
+    values = keeper.next_round().values
+    expect values.keys() == ["timer", "speed"] and values["speed"] == held
+    win_the_slow_rounds(edit keeper, 1)
+  }
+}
+
+test "a refused revision changes nothing, and nor does the first declaration" {
+  var keeper = small_keeper()
+  win_the_slow_rounds(edit keeper, each(0, 60))
+  if each(false, true) { _ = keeper.next_round() }
+  saved = json.encode(keeper)
+
+  expect keeper.revise([speeds([20, 40, 50]), noise]) fails :present_value_dropped("speed", 30)
+  expect keeper.revise([speeds([20, 30, 50, 40]), noise]) fails :values_reordered("speed")
+  expect keeper.revise([speed, noise, noise]) fails :repeated_name("noise")
+  twice = Setting { name: "timer", values: [60, 45, 60] }
+  expect keeper.revise([wider_speed, noise, twice]) fails :repeated_value("timer")
+  expect json.encode(keeper) == saved
+
+  keeper.revise([Setting { ..speed, level: 3, is_locked: true }, Setting { ..noise, level: 1 }])
+  expect json.encode(keeper) == saved
+}
+
+test "a round in play goes on through a revision" {
+  var keeper = small_keeper(Pace { rhythm: [:easy, :normal, :hard] })
+  win_the_slow_rounds(edit keeper, 1)
+  round = keeper.next_round()
+  expect round.beat == :normal and round.chance.is_near(0.639, 0.001)
+  expect round.values == Map.of_pairs([("speed", 40), ("noise", 0)])
+
+  keeper.revise([speeds([10, 20, 30, 35, 40, 45, 50]), noise, timer])
+  again = keeper.next_round()
+  expect again.beat == :normal and again.chance == round.chance
+  expect again.values == Map.of_pairs([("speed", 40), ("noise", 0), ("timer", 45)])
+
+  keeper.report(:failure)
+  next = keeper.next_round()
+  expect next.beat == :hard and next.values["noise"] == 0
+  expect (next.values["speed"], next.values["timer"]) is (40, 45) | (35, 45) | (40, 60)
+}
+
+test "a new setting, or one that had a single value, gets a new keeper's guess" {
+  var keeper =
+    Keeper.new(each([speed], [speed, Setting { name: "timer", values: [45] }], [speed, timer]))
+  win_the_slow_rounds(edit keeper, 40)
+  if keeper.settings.size == 2 and keeper.settings[1].values.size > 1 {
+    keeper.revise([speed, Setting { name: "timer", values: [keeper.settings[1].value()] }])
+  }
+
+  present = keeper.settings.get(1).map(setting => setting.value()) else 45
+  longer = Setting { name: "timer", values: [90, 75, present, 20, 10], level: 2 }
+  keeper.revise([speed, longer])
+  fresh = Keeper.new([longer], Pace { target: keeper.chance_at(Map()) })
+  expected = chances(fresh, "timer", longer.values)
+  for at, chance in chances(keeper, "timer", longer.values) {
+    expect chance.is_near(expected[at], 1e-6)
+  }
+}
+
+// The release before revisions wrote this for the small keeper, after it had won the slow ones of
+// 60 rounds.
+const old_save = `{"settings":[{"name":"speed","values":[20,30,40,50],"level":1,"is_locked":false},`
+  + `{"name":"noise","values":[0,1,2],"level":2,"is_locked":false}],"stage":{"reported":"success"},`
+  + `"pacer":{"pace":{"target":0.75,"rhythm":["normal"],"swing":0.1},"beat":"normal","next_beat":0,`
+  + `"correction":-0.25000000000000017,"is_restarted":false},"model":{"skill":6.285761270785601,`
+  + `"terms":[{"steps":3,"step_cost":3.2930469187303135},{"steps":2,"step_cost":0.25}],`
+  + `"covariance":[[1.7706788509023512,0.4201397708145726,0.4870308702750425],`
+  + `[0.4201397708145726,0.34421989354225785,-0.015659314706316044],`
+  + `[0.4870308702750425,-0.015659314706316044,0.27268394900188286]]}}`
+
+test "a keeper that's never revised writes the save that it did before" {
+  var keeper = small_keeper()
+  win_the_slow_rounds(edit keeper, 60)
+  expect json.encode(keeper) == old_save
+}
+
+test "an old save can be revised, and then saved and loaded" {
+  var keeper = json.decode_saved<Keeper>(old_save), rng = random.new(each(0..5))
+  keeper.revise([wider_speed, noise])
+  expect_chances(keeper, speed.values, [0.99694, 0.92363, 0.30995, 0.01641], 0.0001)
+
+  var restored = json.decode_saved<Keeper>(json.encode(keeper))
+  for _ in 0..100 {
+    expect restored.next_round() == keeper.next_round()
+    outcome: Outcome = if rng.chance(0.75) { :success } else { :failure }
+    restored.report(outcome)
+    keeper.report(outcome)
+  }
+}
