@@ -14,6 +14,9 @@ type Swing = Int where 0 <= it <= 30
 type Rhythm = List<Beat> where 1 <= it.size <= 4
 data Mode { target: Percent, rhythm: Rhythm, swing: Swing }
 
+// A revision lists the multiples of this, so it thins out or fills in the values of the last one.
+type Stride = Int where 1 <= it <= 8
+
 type Call =
   | play(Outcome, u8)
   | next_round
@@ -22,6 +25,7 @@ type Call =
   | unlock(Name)
   | set_pace(Pace)
   | set_mode(Mode)
+  | revise(Shapes, Stride)
   | reload
 
 fn Mode.pace(self) -> Pace {
@@ -67,6 +71,24 @@ fn change_pace(edit keeper: Keeper, pace: Pace) {
   expect keeper.pace() == Keeper.new([], pace).pace()
 }
 
+// A revision is only refused for leaving out a present value, and then changes nothing.
+fn revise(edit keeper: Keeper, shapes: Shapes, stride: Stride) {
+  before = copy keeper
+  declared = declare(shapes).map(setting => {
+    Setting { ..setting, values: setting.values.map(value => value * stride) }
+  })
+
+  keeper.revise(declared) catch problem {
+    expect problem is :present_value_dropped(name, value)
+      and before.settings.any(setting => setting.name == name and setting.value() == value)
+      and declared.any(setting => setting.name == name and not setting.values.has(value))
+
+    expect keeper == before
+  }
+
+  expect keeper.chance_at(Map()) == before.chance_at(Map())
+}
+
 fn make_call(edit keeper: Keeper, call: Call) {
   match call {
     :play(outcome, rounds) => play(edit keeper, outcome, rounds)
@@ -76,6 +98,7 @@ fn make_call(edit keeper: Keeper, call: Call) {
     :unlock(name) => keeper.unlock("{name}") catch _ { expect name >= keeper.settings.size }
     :set_pace(pace) => change_pace(edit keeper, pace)
     :set_mode(mode) => change_pace(edit keeper, mode.pace())
+    :revise(shapes, stride) => revise(edit keeper, shapes, stride)
     :reload => keeper = json.decode_saved<Keeper>(json.encode(keeper))
   }
 }

@@ -1,0 +1,116 @@
+// Plays on after a revision, as simulated people who share no code with the model.
+
+import challenge { Beat, Keeper, Pace, Setting }
+import random
+
+// `costs` has the log-odds that one unit of each setting's value takes away.
+data Person { skill: F64, costs: Map<Text, F64> }
+data Session { keeper: Keeper, person: Person, rng: random.Rng }
+data Played { true_chance: F64, is_won: Bool }
+
+fn Session.new(declared: [Setting], person: Person, seed: Int, pace: Pace = Pace {}) -> Session {
+  Session { keeper: Keeper.new(copy declared, pace), person, rng: random.new(seed) }
+}
+
+fn Session.play(edit self, rounds: Int) -> List<Played> {
+  var played = List<Played>()
+  for _ in 0..rounds {
+    var log_odds = @person.skill
+    for name, value in @keeper.next_round().values { log_odds -= @person.costs[name] * F64(value) }
+
+    true_chance = 1.0 / (1.0 + (-log_odds).exp())
+    is_won = @rng.chance(true_chance)
+    @keeper.report(if is_won { :success } else { :failure })
+    played.push(Played { true_chance, is_won })
+  }
+
+  played
+}
+
+fn success_rate(played: [Played]) -> F64 {
+  F64(played.count(each => each.is_won)) / F64(played.size)
+}
+
+// A setting whose values go from 0 to `last`.
+fn up_to(name: Text, last: Int, step: Int = 1) -> Setting {
+  Setting { name, values: List.filled_by(last / step + 1, level => level * step) }
+}
+
+fn speeder(skill: F64, cost: F64) -> Person {
+  Person { skill, costs: Map.of_pairs([("speed", cost)]) }
+}
+
+test "people keep their trouble and their level when a setting gains harder values" {
+  person = Person { skill: 6.0, costs: Map.of_pairs([("a", 0.4), ("b", 1.125), ("c", 0.5)]) }
+  var named = 0, played = List<Played>()
+  for seed in 0..100 {
+    var session = Session.new([up_to("a", 10), up_to("b", 8), up_to("c", 5)], person, seed)
+    _ = session.play(300)
+    session.keeper.revise([up_to("a", 10), up_to("b", 10), up_to("c", 5)])
+    if session.keeper.trouble() == "b" { named += 1 }
+    played.extend(session.play(30))
+  }
+
+  expect named >= 75
+  expect played.count(each => each.true_chance < 0.5) <= played.size * 5 / 100
+}
+
+test "experts are brought back to the target by harder values" {
+  var played = List<Played>()
+  for seed in 0..50 {
+    var session = Session.new([up_to("speed", 5)], speeder(8.0, 1.0), seed)
+    _ = session.play(200)
+    session.keeper.revise([up_to("speed", 9)])
+    played.extend(session.play(300)[50..])
+  }
+
+  expect 0.72 <= success_rate(played) <= 0.78
+}
+
+test "a new setting is learned, and can turn out to be the trouble" {
+  person = Person { skill: 6.0, costs: Map.of_pairs([("a", 0.3), ("b", 0.3), ("c", 1.5)]) }
+  var named = 0
+  for seed in 0..30 {
+    var session = Session.new([up_to("a", 6), up_to("b", 6)], person, seed)
+    _ = session.play(100)
+    session.keeper.revise([up_to("c", 6), up_to("a", 6), up_to("b", 6)])
+    _ = session.play(300)
+    if session.keeper.trouble() == "c" { named += 1 }
+  }
+
+  expect named >= 21
+}
+
+const in_fours: List<Beat> = [:easy, :easy, :easy, :easy, :hard, :hard, :hard, :hard]
+
+// Twenty people play at `before` for `warm_up` rounds. This is their rate in rounds 101 to 400
+// after the speed is revised to `after`, to which each one's present value is added.
+fn rate_after(before: Setting, after: Setting, person: Person, warm_up: Int, pace: Pace) -> F64 {
+  var played = List<Played>()
+  for seed in 0..20 {
+    var session = Session.new([before], person, seed, pace)
+    _ = session.play(warm_up)
+    var values = copy after.values
+    values.push_unique(session.keeper.settings[0].value())
+    session.keeper.revise([Setting { ..after, values: values.sorted() }])
+    played.extend(session.play(400)[100..])
+  }
+
+  success_rate(played)
+}
+
+fn speeds(values: [Int]) -> Setting { Setting { name: "speed", values: copy values } }
+
+test "the success rate is held near the target when a setting's steps change" {
+  (before, after, person) = each(
+    (up_to("speed", 1), up_to("speed", 40), speeder(6.0, 0.2)),
+    (up_to("speed", 20, 20), up_to("speed", 20), speeder(4.0, 0.3)),
+    (up_to("speed", 20), up_to("speed", 20, 5), speeder(4.0, 0.3)),
+    (up_to("speed", 20), speeds(up_to("speed", 20).values + [30, 40, 50]), speeder(6.5, 0.15)),
+    (up_to("speed", 30), speeds([0, 1, 2, 3, 10, 20, 21, 22, 30]), speeder(5.6, 0.3)),
+    (up_to("speed", 100), speeds([200, 400, 600, 800, 1000]), speeder(4.0, 0.005)),
+  )
+
+  pace = each(Pace {}, Pace { rhythm: in_fours, swing: 0.15 })
+  expect rate_after(before, after, person, each(0, 200), pace).is_near(0.75, 0.035)
+}
