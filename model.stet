@@ -32,6 +32,15 @@ const min_range_cost = 0.5
 // How many standard deviations one of two settings has to stand out by to be called the trouble.
 const trouble_evidence = 1.7
 
+// These are for steps that a revision has merged: the standard deviation of a step's cost, and the
+// variance of a round's log-odds, past which the estimate isn't taken at its word. They were tuned
+// on simulated people.
+const usual_step_spread = 1.5
+const usual_doubt = 4.0
+
+// A step that a revision has made shorter than this could be lost in rounding.
+const min_distance = 1e-3
+
 // A step this costly takes certain success to certain failure, so a larger one would look the same.
 const max_step_cost = 40.0
 
@@ -200,6 +209,11 @@ fn Term.span(self) -> Distance { @distance(0, @last_level()) }
 // The distance that a step covers on average.
 fn Term.stride(self) -> Distance { @span() / F64(@last_level()) }
 
+// Whether a revision has left a step that's longer than the first ones.
+fn Term.has_long_step(self) -> Bool {
+  @places is some(places) and any at in 1..places.size { places[at] - places[at - 1] > 1.0 }
+}
+
 // The log-odds that are lost from the easiest value to the hardest.
 fn Term.range_cost(self) -> F64 { @step_cost * @span() }
 
@@ -270,6 +284,18 @@ pub fn Model.step_cost(self, at: Size, from: Size, to: Size) -> StepCost {
   min(@terms[at].step_cost * @terms[at].distance(from, to), max_step_cost)
 }
 
+// The log-odds to take off a step's cost when deciding whether to try it. It's 0 for a step of the
+// first length. A long one gets the benefit of the doubt, or a poor guess would never be corrected.
+// A very short one is made to count for something, or it would bar the way to the values past it.
+pub fn Model.step_discount(self, at: Size, from: Size, to: Size) -> F64 {
+  proved require @has_level(at, from), @has_level(at, to)
+
+  distance = @terms[at].distance(from, to)
+  variance = @covariance.variance(at + 1)
+  trusted = if variance > 0.0 { max(usual_step_spread / variance.sqrt(), 1.0) } else { distance }
+  @terms[at].step_cost * (distance - max(min(distance, trusted), min_distance))
+}
+
 // The variance of the log-odds at these levels. The larger it is, the more a round there teaches.
 pub fn Model.doubt(self, levels: [Size]) -> F64 {
   proved require @has_levels(levels)
@@ -307,16 +333,30 @@ pub fn Model.learn(edit self, levels: [Size], outcome: Outcome) {
   claim @size() == (old self).size()
   claim every at, term in old @terms { @terms[at].last_level() == term.last_level() }
 
-  predicted = @chance(levels)
-  surprise = if outcome is :success { 1.0 - predicted } else { -predicted }
-  information = predicted * (1.0 - predicted)
-  damping = 1.0 + information * @doubt(levels)
+  doubt = @doubt(levels)
+  slope = @slope(doubt)
+  predicted = logistic.chance(slope * @log_odds(levels))
+  surprise = slope * if outcome is :success { 1.0 - predicted } else { -predicted }
+  information = slope * slope * predicted * (1.0 - predicted)
+  damping = 1.0 + information * doubt
   blame = @covariance.times(@gradient(levels))
 
   @skill = as_skill(@skill + blame[0] * surprise / damping)
   for at, level in levels { @change_cost(at, level, blame[at + 1] * surprise / damping) }
   @covariance.add_outer(blame, -information / damping)
   @drift(levels)
+}
+
+// A step that stands for many can lead to a round that looks hopeless, but is very doubtful. A win
+// there would carry the estimate far past the truth, and a loss would teach nothing. So the curve
+// is flattened to this share of its slope, which is about the same as averaging it over the extra
+// doubt.
+fn Model.slope(self, doubt: F64) -> F64 {
+  if doubt > usual_doubt and @terms.any(term => term.has_long_step()) {
+    1.0 / (1.0 + 0.4 * (doubt - usual_doubt)).sqrt()
+  } else {
+    1.0
+  }
 }
 
 // Whatever part of the change a cost's limits rule out goes to the skill, so that the prediction at

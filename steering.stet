@@ -106,7 +106,8 @@ fn weigh(model: Model, before: [Size], aim: F64, move: Move) -> Candidate {
   after[move.at] += move.direction.step
   gain = appeal(model, after) - appeal(model, before)
   preference = gain / (1.0 + gain.abs() / max_preference)
-  remaining = miss(model, after, aim)
+  discount = model.step_discount(move.at, before[move.at], after[move.at])
+  remaining = miss(model, after, aim - discount * F64(move.direction.step))
   Candidate { move, miss: remaining, score: remaining - preference }
 }
 

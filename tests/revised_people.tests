@@ -114,3 +114,44 @@ test "the success rate is held near the target when a setting's steps change" {
   pace = each(Pace {}, Pace { rhythm: in_fours, swing: 0.15 })
   expect rate_after(before, after, person, each(0, 200), pace).is_near(0.75, 0.035)
 }
+
+test "a fine setting that's thinned out before it's learned doesn't strand people at one value" {
+  (last, step, person) = each(
+    (20, 20, speeder(2.7, 0.15)),
+    (100, 100, speeder(2.7, 0.03)),
+    (1000, 200, speeder(4.0, 0.006)),
+  )
+
+  pace = each(Pace {}, Pace { rhythm: in_fours, swing: 0.15 })
+  rate = rate_after(up_to("speed", last), up_to("speed", last, step), person, 0, pace)
+  expect rate.is_near(0.75, 0.035)
+}
+
+test "a thinned step that really is hopeless is soon left alone" {
+  person = Person { skill: 4.0, costs: Map.of_pairs([("speed", 0.16), ("noise", 0.5)]) }
+  var played = List<Played>()
+  for seed in 0..20 {
+    pace = Pace { rhythm: in_fours, swing: 0.15 }
+    var session = Session.new([up_to("speed", 100), up_to("noise", 9)], person, seed, pace)
+    session.keeper.revise([up_to("speed", 100, 100), up_to("noise", 9)])
+    played.extend(session.play(400)[100..])
+  }
+
+  expect played.count(each => each.true_chance < 0.01) <= played.size * 3 / 100
+}
+
+test "a step that has been halved until it costs nothing is still taken" {
+  var played = List<Played>()
+  for seed in 0..20 {
+    var values: List<Int> = [0, 100]
+    var session = Session.new([speeds(values)], speeder(4.0, 0.06), seed)
+    while values.size <= 100 {
+      values.insert(1, values[1] - 1)
+      session.keeper.revise([speeds(values)])
+    }
+
+    played.extend(session.play(600)[300..])
+  }
+
+  expect success_rate(played).is_near(0.75, 0.035)
+}
