@@ -41,6 +41,10 @@ const usual_doubt = 4.0
 // A step that a revision has made shorter than this could be lost in rounding.
 const min_distance = 1e-3
 
+// How far revisions can stretch a setting, as the standard deviation of the first guess at its
+// range's cost. Each one can double it, and the covariance would soon be more than a save may have.
+const max_range_spread = 1e5
+
 // A step this costly takes certain success to certain failure, so a larger one would look the same.
 const max_step_cost = 40.0
 
@@ -170,11 +174,17 @@ fn Model.revised_term(self, revision: Revision) -> Term {
   if revision.source is some(at) {
     term = @terms[at]
     before = revision.old_levels.map(found => found.map(level => term.place(level)))
-    return Term { ..term, places: spacing.revised(before, term.stride(), revision.level) }
+    return term.respaced(before, revision.level)
   }
 
   fresh = Term.new(revision.old_levels.size - 1)
-  Term { ..fresh, places: spacing.revised(List.filled(fresh.steps + 1, none), 1.0, revision.level) }
+  fresh.respaced(List.filled(fresh.steps + 1, none), revision.level)
+}
+
+fn Term.respaced(self, before: [AnyPlace?], level: Size) -> Term {
+  require before.size >= 2, level < before.size
+
+  Term { ..self, places: spacing.revised(before, level, @stride(), max_range_spread / @spread()) }
 }
 
 // A setting with more steps tends to have smaller ones, but to cover more ground in all. A setting

@@ -2,8 +2,7 @@
 //
 // Distances are counted in the steps that the setting was first declared with.
 
-// Revisions that keep stretching a setting would otherwise overflow. A list that fits in memory
-// doesn't get this far in steps of 1.
+// This is far more than revisions can reach. Proofs about floats need some range.
 const max_place = 1e9
 
 pub type Place = F64 where -max_place <= it <= max_place
@@ -17,12 +16,13 @@ pub type AnyPlace = F64 where -1e17 <= it <= 1e17
 pub type Distance = F64 where 0.0 <= it <= 2e17
 
 // Places a revised list of values, with the one at `level` at 0. `before` has the old place of each
-// value that's kept. New values between two of those are evenly spaced, and each new step past the
-// first or last of them is `stride` long.
-pub fn revised(before: [AnyPlace?], stride: Distance, level: Size) -> Places {
+// value that's kept. New values between two of those are evenly spaced. Each new step past the
+// first or last of them is `stride` long, until that end has used its half of what's left of
+// `max_span`.
+pub fn revised(before: [AnyPlace?], level: Size, stride: Distance, max_span: Distance) -> Places {
   require before.size >= 2, level < before.size
 
-  var steps = List.filled(before.size - 1, stride)
+  var steps = List<Distance>.filled(before.size - 1, 0.0)
   var previous: (Size, AnyPlace)? = none
   for to, found in before {
     end = found else continue
@@ -33,7 +33,20 @@ pub fn revised(before: [AnyPlace?], stride: Distance, level: Size) -> Places {
     previous = (to, end)
   }
 
+  // In a setting that starts afresh, every step leads away from `level`.
+  first = before.find_where(found => found is not none) else level
+  last = before.find_last_where(found => found is not none) else level
+  room = (max_span - steps.sum()) / 2.0
+  for at in 0..first { steps[at] = outer_step(first - 1 - at, stride, room) }
+  for at in last..steps.size { steps[at] = outer_step(at - last, stride, room) }
+
   lay_out(steps, level)
+}
+
+// The length of a new step past an end, once `taken` others have been.
+fn outer_step(taken: Size, stride: Distance, room: F64) -> Distance {
+  left = room - stride * F64(taken)
+  if left > 0.0 { min(stride, left) } else { 0.0 }
 }
 
 // Walks outward from `level`, which is at 0.

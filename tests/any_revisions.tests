@@ -196,3 +196,53 @@ test "a revised keeper is as sure as one that wasn't, and so learns as much from
     expect keeper.chance_at(values).is_near(plain.chance_at(values), 1e-6)
   }
 }
+
+// Each time, the setting gains a value at each end, and then keeps only those and its present one.
+// Or it gains one on each side of its present one, and keeps only those.
+test "a setting that's stretched or shrunk again and again still plays and saves" {
+  is_stretched = each(true, false)
+  var rng = random.new(each(0..5))
+  var keeper = Keeper.new([Setting { name: "a", values: [-1, 0, 1], level: 1 }])
+  for round in 2..2500 {
+    present = keeper.settings[0].value()
+    before = copy keeper.settings[0].values
+    after: List<Int> = [-round, present, round]
+    both = if is_stretched {
+      [-round] + before + [round]
+    } else {
+      before.flat_map(value => if value == present { copy after } else { [value] })
+    }
+
+    chances = before.map(value => keeper.chance_at(Map.of_pairs([("a", value)])))
+    keeper.revise([Setting { name: "a", values: both }])
+    for at, value in before {
+      expect keeper.chance_at(Map.of_pairs([("a", value)])).is_near(chances[at], 1e-9)
+    }
+
+    keeper.revise([Setting { name: "a", values: after }])
+    expect json.decode_saved<Keeper>(json.encode(keeper)) == keeper
+    if round % 50 == 0 { play_at_random(edit keeper, edit rng, 20) }
+  }
+}
+
+fn play_at_random(edit keeper: Keeper, edit rng: Rng, rounds: Int) {
+  for _ in 0..rounds {
+    _ = keeper.next_round()
+    keeper.report(if rng.chance(0.75) { :success } else { :failure })
+  }
+}
+
+test "very fine settings can be revised" {
+  fine = Setting { name: "fine", values: List.filled_by(100_000, at => 2 * at), level: 50_000 }
+  var keeper = Keeper.new([fine]), rng = random.new(0)
+  play_at_random(edit keeper, edit rng, 100)
+  before = copy keeper
+  keeper.revise([Setting { ..fine, values: List.filled_by(300_000, at => at - 50_000) }])
+  for value in 99_000..101_000 by 100 {
+    values: Map<Text, Int> = Map.of_pairs([("fine", value)])
+    expect keeper.chance_at(values).is_near(before.chance_at(values), 1e-9)
+  }
+
+  play_at_random(edit keeper, edit rng, 100)
+  expect json.decode_saved<Keeper>(json.encode(keeper)) == keeper
+}

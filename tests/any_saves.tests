@@ -4,11 +4,11 @@ import challenge { Beat, Keeper, Pace, Setting, Stage }
 import json { Json }
 import random { Rng }
 
-// The first release's layout, with none of its checks.
+// The layout of a save, with none of its checks.
 data Save is Json { settings: List<Setting>, stage: Stage, pacer: Pacer, model: Model }
 data Pacer { pace: Pace, beat: Beat, next_beat: Int = 0, correction: F64 }
 data Model { skill: F64, terms: List<Term>, covariance: List<List<F64>> }
-data Term { steps: Int, step_cost: F64 }
+data Term { steps: Int, step_cost: F64, places: List<F64>? = none }
 
 const tiny = 5e-324
 
@@ -48,10 +48,9 @@ fn reloaded(keeper: Keeper) -> Keeper {
   restored
 }
 
-test "a save at the limits of what's accepted plays on, and can be saved again" {
-  var rng = random.new(each(0..300))
+fn extreme_save(edit rng: Rng) -> Save {
   steps = List.filled_by(rng.below(4), _ => pick(edit rng, [1, 4, 1000]))
-  save = Save {
+  Save {
     settings: List.filled_by(steps.size, at => {
       values = List.filled_by(steps[at] + 1, level => level)
       Setting { name: "{at}", values, level: pick(edit rng, [0, 1, steps[at]]) }
@@ -60,14 +59,45 @@ test "a save at the limits of what's accepted plays on, and can be saved again" 
     pacer: extreme_pacer(edit rng),
     model: extreme_model(edit rng, steps),
   }
+}
 
-  var keeper = json.decode_saved<Keeper>(json.encode(save))
+fn play_on(edit keeper: Keeper, edit rng: Rng) {
   share_won = rng.float()
   for round in 0..200 {
     expect 0.0 <= keeper.next_round().chance <= 1.0
     keeper.report(if rng.chance(share_won) { :success } else { :failure })
     if round < 5 or round % 50 == 0 { _ = reloaded(keeper) }
   }
+}
+
+test "a save at the limits of what's accepted plays on, and can be saved again" {
+  var rng = random.new(each(0..300))
+  var keeper = json.decode_saved<Keeper>(json.encode(extreme_save(edit rng)))
+  play_on(edit keeper, edit rng)
+}
+
+test "such a save plays on with extreme steps too, and after a revision" {
+  var rng = random.new(each(0..300))
+  var save = extreme_save(edit rng)
+  for edit term in save.model.terms {
+    if rng.chance(0.3) { continue }
+    places = List.filled_by(term.steps + 1, _ => pick(edit rng, [-1e9, -1.0, 0.0, tiny, 1e4, 1e9]))
+    term.places = places.sorted()
+  }
+
+  var keeper = json.decode_saved<Keeper>(json.encode(save))
+  if rng.chance(0.5) { play_on(edit keeper, edit rng) }
+  var declared: List<Setting> = [Setting { name: "new", values: [0, 1] }]
+  for setting in keeper.settings {
+    if rng.chance(0.2) { continue }
+    kept = setting.values.filter(value => value == setting.value() or value % 1000 == 0)
+    declared.push(Setting { name: setting.name, values: [-2, -1] + kept + [2000] })
+  }
+
+  chance = keeper.chance_at(Map())
+  keeper.revise(declared)
+  expect keeper.chance_at(Map()) == chance
+  play_on(edit keeper, edit rng)
 }
 
 test "a save that's almost certain of its estimates can be played, saved again and learned from" {
