@@ -420,7 +420,9 @@ fn Model.doubt_cost(edit self, at: Size, place: F64, deviation: F64) {
 fn Model.gradient(self, levels: [Size]) -> List<F64> {
   proved require @has_levels(levels)
 
-  [1.0] + List.filled_by(levels.size, at => -@terms[at].place(levels[at]))
+  var gradient = List.filled(levels.size + 1, 1.0)
+  for at, term in @terms { gradient[at + 1] = -term.place(levels[at]) }
+  gradient
 }
 
 fn difficulty(terms: [Term], levels: [Size]) -> F64 {

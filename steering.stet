@@ -32,10 +32,11 @@ pub fn choose(model: Model, current: [Setting], aim: F64, last: Outcome) -> Move
   direction = direction_of_aim(model, levels, aim)
   if direction is :harder and last is :failure { return none }
 
+  present_appeal = appeal(model, levels)
   var candidates = List<Candidate>()
   for at, setting in current {
     if settings.can_move(setting, direction) {
-      candidates.push(weigh(model, levels, aim, Move { at, direction }))
+      candidates.push(weigh(model, levels, present_appeal, aim, Move { at, direction }))
     }
   }
 
@@ -96,7 +97,7 @@ fn direction_of_aim(model: Model, levels: [Size], aim: F64) -> Direction {
 // A lower score is better.
 type Candidate { move: Move, miss: F64, score: F64 }
 
-fn weigh(model: Model, before: [Size], aim: F64, move: Move) -> Candidate {
+fn weigh(model: Model, before: [Size], appeal_before: F64, aim: F64, move: Move) -> Candidate {
   proved require model.has_levels(before), move.at < before.size
   proved require model.has_level(move.at, before[move.at] + move.direction.step)
 
@@ -104,7 +105,7 @@ fn weigh(model: Model, before: [Size], aim: F64, move: Move) -> Candidate {
 
   var after = copy before
   after[move.at] += move.direction.step
-  gain = appeal(model, after) - appeal(model, before)
+  gain = appeal(model, after) - appeal_before
   preference = gain / (1.0 + gain.abs() / max_preference)
   discount = model.step_discount(move.at, before[move.at], after[move.at])
   remaining = miss(model, after, aim - discount * F64(move.direction.step))
