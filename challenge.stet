@@ -178,17 +178,38 @@ pub fn Keeper.set_pace(edit self, take pace: Pace) fails Problem {
 // kept, by its name, stays at its present value and keeps its lock. A round that's in play goes on.
 // Declaring the same names and values again changes nothing.
 pub fn Keeper.revise(edit self, declared: [Setting]) fails Problem {
+  claim never panics except [model.diverged]
+  claim succeeds == settings.can_revise(old @settings, declared)
+  claim if fails { identical(self, old self) }
+  claim if succeeds { settings.was_revised(old @settings, declared, @settings) }
+  claim if settings.are_valid(declared) and settings.same_lists(old @settings, declared) {
+    succeeds and identical(self, old self)
+  }
+
+  claim identical(@pacer, old @pacer)
+  claim @present_chance() == (old self).present_chance()
+
   revised = settings.revised(@settings, declared)
   if revised == @settings { return }
 
   revisions = revised.map(setting => revision_of(setting, @settings))
+  prove identical(revisions.map(revision => revision.level), settings.levels(revised))
   @model = @model.revised(settings.levels(@settings), revisions)
   @settings = revised
+  proof logistic.equal_odds(
+    @model.log_odds(settings.levels(@settings)),
+    (old @model).log_odds(settings.levels(old @settings)),
+  )
 }
+
+// The chance of success if no setting moved.
+internal spec fn Keeper.present_chance(self) -> F64 { @model.chance(settings.levels(@settings)) }
 
 // A setting that had one value has taught nothing, and one that's left with one mustn't count
 // toward the trouble, so both start afresh.
 fn revision_of(setting: Setting, before: [Setting]) -> Revision {
+  proved require settings.are_valid(before)
+
   if settings.find(before, setting.name) is some(at)
       and before[at].values.size > 1
       and setting.values.size > 1 {

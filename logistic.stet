@@ -73,3 +73,13 @@ pub proof fn chance_rises(low: F64, high: F64) {
     halves_meet(decay(-low), decay(high))
   }
 }
+
+// This isn't trivial, since 0 equals -0.
+pub proof fn equal_odds(one: F64, other: F64) {
+  require one == other
+
+  claim chance(one) == chance(other)
+
+  chance_rises(one, other)
+  chance_rises(other, one)
+}

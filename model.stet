@@ -110,7 +110,7 @@ fn Model.exact(self) -> SavedModel {
 // The guess before any play, which is that the person has `log_odds` at the `start` levels. `steps`
 // has the number of steps from each setting's easiest value to its hardest.
 pub fn Model.new(steps: [Size], start: [Size], log_odds: LogOdds) -> Model {
-  require start.size == steps.size and every at, level in start { level <= steps[at] }
+  proved require start.size == steps.size and every at, level in start { level <= steps[at] }
 
   claim result.size() == steps.size
   claim every at, count in steps { result.has_steps(at, count) }
@@ -143,6 +143,12 @@ pub fn Model.revised(self, present: [Size], revisions: [Revision]) -> Model {
   proved require @has_levels(present)
   proved require every revision in revisions { @can_take(revision) }
 
+  claim never panics except [diverged]
+  claim result.size() == revisions.size
+  claim every at, revision in revisions { result.has_steps(at, revision.old_levels.size - 1) }
+  claim result.has_levels(revisions.map(revision => revision.level))
+  claim result.log_odds(revisions.map(revision => revision.level)) == @log_odds(present)
+
   picks = revisions.map(revision => revision.source.map(at => Size(at + 1)))
   var model = Model {
     skill: as_skill(@log_odds(present)),
@@ -154,6 +160,11 @@ pub fn Model.revised(self, present: [Size], revisions: [Revision]) -> Model {
     if revision.source is none { model.doubt_cost(at, 0.0, model.terms[at].spread()) }
   }
 
+  spec levels = revisions.map(revision => revision.level)
+  proof no_difficulty_at_zero(model.size(), model.terms, levels)
+  prove difficulty(model.terms, levels) == 0.0
+  prove model.skill == @log_odds(present)
+  prove model.log_odds(levels) == model.skill
   model
 }
 
@@ -170,6 +181,9 @@ pub spec fn Model.can_take(self, revision: Revision) -> Bool {
 
 fn Model.revised_term(self, revision: Revision) -> Term {
   proved require @can_take(revision)
+
+  claim result.last_level() == max(revision.old_levels.size - 1, 1)
+  claim result.place(revision.level) == 0.0
 
   if revision.source is some(at) {
     term = @terms[at]
@@ -204,20 +218,23 @@ fn Term.last_level(self) -> Size {
 fn Term.place(self, level: Size) -> AnyPlace {
   require level <= @last_level()
 
+  claim never panics
+
+  prove 0.0 <= F64(level) <= 1e17
   if @places is some(places) { places[level] } else { F64(level) }
 }
 
 fn Term.distance(self, from: Size, to: Size) -> Distance {
   require from <= @last_level(), to <= @last_level()
 
-  (@place(to) - @place(from)).abs()
+  spacing.distance(@place(from), @place(to))
 }
 
 // The distance from the easiest value to the hardest.
 fn Term.span(self) -> Distance { @distance(0, @last_level()) }
 
 // The distance that a step covers on average.
-fn Term.stride(self) -> Distance { @span() / F64(@last_level()) }
+fn Term.stride(self) -> Distance { spacing.share(@span(), @last_level()) }
 
 // Whether a revision has left a step that's longer than the first ones.
 fn Term.has_long_step(self) -> Bool {
@@ -270,6 +287,8 @@ spec fn are_levels_of(terms: [Term], levels: [Size]) -> Bool {
 
 pub fn Model.log_odds(self, levels: [Size]) -> F64 {
   proved require @has_levels(levels)
+
+  claim result.abs() <= 1e41
 
   @skill - difficulty(@terms, levels)
 }
@@ -345,6 +364,7 @@ pub fn Model.learn(edit self, levels: [Size], outcome: Outcome) {
 
   doubt = @doubt(levels)
   slope = @slope(doubt)
+  prove (slope * @log_odds(levels)).abs() <= 1e42
   predicted = logistic.chance(slope * @log_odds(levels))
   surprise = slope * if outcome is :success { 1.0 - predicted } else { -predicted }
   information = slope * slope * predicted * (1.0 - predicted)
@@ -362,7 +382,11 @@ pub fn Model.learn(edit self, levels: [Size], outcome: Outcome) {
 // is flattened to this share of its slope, which is about the same as averaging it over the extra
 // doubt.
 fn Model.slope(self, doubt: F64) -> F64 {
+  claim 0.0 <= result <= 1.0
+
   if doubt > usual_doubt and @terms.any(term => term.has_long_step()) {
+    prove 0.0 <= 0.4 * (doubt - usual_doubt)
+    prove 1.0 <= (1.0 + 0.4 * (doubt - usual_doubt)).sqrt()
     1.0 / (1.0 + 0.4 * (doubt - usual_doubt)).sqrt()
   } else {
     1.0

@@ -92,6 +92,10 @@ pub fn check(settings: [Setting]) fails Problem {
 pub fn revised(current: [Setting], declared: [Setting]) -> List<Setting> fails Problem {
   proved require are_valid(current)
 
+  claim succeeds == can_revise(current, declared)
+  claim if succeeds { are_valid(result) and was_revised(current, declared, result) }
+  claim if are_valid(declared) and same_lists(current, declared) { succeeds and result == current }
+
   check(declared)
   declared.map(setting => {
     if find(current, setting.name) is some(at) {
@@ -103,16 +107,50 @@ pub fn revised(current: [Setting], declared: [Setting]) -> List<Setting> fails P
 }
 
 fn Setting.with_values(self, values: [Int]) -> Setting fails Problem {
-  require @level < @values.size
+  proved require @level < @values.size and @values.all_distinct(value => value)
+
+  claim succeeds == can_take_values(self, values)
 
   level = values.find(@value()) else fail :present_value_dropped(@name, @value())
-  kept_levels = @levels_of(values).filter_map(found => found)
-  if not kept_levels.is_sorted() { fail :values_reordered(@name) }
+  if not are_in_order(@levels_of(values)) { fail :values_reordered(@name) }
   Setting { ..self, values: copy values, level }
+}
+
+fn are_in_order(found: [Size?]) -> Bool {
+  claim result == never_fall(found, found.size)
+
+  var highest: Size = 0
+  for at, each in found {
+    invariant never_fall(found, at)
+    invariant every done in 0..at {
+      if found[done] is some(level) { level <= highest }
+    }
+
+    invariant highest == 0 or any done in 0..at { found[done] == highest }
+
+    level = each else continue
+    if level < highest { return false }
+    highest = level
+  }
+
+  true
+}
+
+spec fn never_fall(found: [Size?], count: Int) -> Bool {
+  every second in 0..min(count, found.size) {
+    every first in 0..second {
+      if found[first] is some(low) and found[second] is some(high) { low <= high }
+    }
+  }
 }
 
 // The level that this setting has for each of these values, if any.
 pub fn Setting.levels_of(self, values: [Int]) -> List<Size?> {
+  proved require @values.all_distinct(value => value)
+
+  claim result.size == values.size
+    and every at, value in values { result[at] == @values.find(value) }
+
   var by_value = Map<Int, Size>()
   for level, value in @values { by_value[value] = level }
   values.map(value => by_value.get(value))
@@ -121,6 +159,50 @@ pub fn Setting.levels_of(self, values: [Int]) -> List<Size?> {
 pub spec fn are_valid(settings: [Setting]) -> Bool {
   settings.all_distinct(setting => setting.name) and every setting in settings {
     setting.level < setting.values.size and setting.values.all_distinct(value => value)
+  }
+}
+
+// The declaration is valid, and each setting that it keeps can take its new values.
+pub spec fn can_revise(before: [Setting], declared: [Setting]) -> Bool {
+  are_valid(declared) and every setting in declared {
+    every earlier in before {
+      earlier.name != setting.name or can_take_values(earlier, setting.values)
+    }
+  }
+}
+
+// The list has the setting's present value, and no two of its values in the other order.
+spec fn can_take_values(setting: Setting, values: [Int]) -> Bool {
+  setting.values.get(setting.level) is some(present)
+    and values.has(present)
+    and every second in 0..values.size {
+      every first in 0..second {
+        if setting.values.find(values[first]) is some(low)
+            and setting.values.find(values[second]) is some(high) {
+          low <= high
+        }
+      }
+    }
+}
+
+// The settings are as declared, except that each one that's kept has the value and lock that it
+// had.
+pub spec fn was_revised(before: [Setting], declared: [Setting], after: [Setting]) -> Bool {
+  same_lists(declared, after) and every at, setting in after {
+    (setting == declared[at] or before.any(earlier => earlier.name == setting.name))
+      and every earlier in before {
+        if earlier.name == setting.name {
+          setting.values.get(setting.level) == earlier.values.get(earlier.level)
+            and setting.is_locked == earlier.is_locked
+        }
+      }
+  }
+}
+
+// The same names and values, in the same order.
+pub spec fn same_lists(before: [Setting], after: [Setting]) -> Bool {
+  after.size == before.size and every at, setting in before {
+    after[at].name == setting.name and after[at].values == setting.values
   }
 }
 

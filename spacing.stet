@@ -15,6 +15,24 @@ pub type AnyPlace = F64 where -1e17 <= it <= 1e17
 
 pub type Distance = F64 where 0.0 <= it <= 2e17
 
+pub fn distance(from: AnyPlace, to: AnyPlace) -> Distance {
+  claim never panics
+
+  prove -2e17 <= to - from <= 2e17
+  (to - from).abs()
+}
+
+// The length of each of `count` even steps.
+pub fn share(whole: Distance, count: Size) -> Distance {
+  require count >= 1
+
+  claim never panics
+
+  prove 1.0 <= F64(count) <= 1e17
+  prove 0.0 <= whole / F64(count) <= 2e17
+  whole / F64(count)
+}
+
 // Places a revised list of values, with the one at `level` at 0. `before` has the old place of each
 // value that's kept. New values between two of those are evenly spaced. Each new step past the
 // first or last of them is `stride` long, until that end has used its half of what's left of
@@ -22,12 +40,14 @@ pub type Distance = F64 where 0.0 <= it <= 2e17
 pub fn revised(before: [AnyPlace?], level: Size, stride: Distance, max_span: Distance) -> Places {
   require before.size >= 2, level < before.size
 
+  claim result.size == before.size and result[level] == 0.0
+
   var steps = List<Distance>.filled(before.size - 1, 0.0)
   var previous: (Size, AnyPlace)? = none
   for to, found in before {
     end = found else continue
     if previous is some((from, start)) {
-      for at in from..to { steps[at] = (end - start).abs() / F64(to - from) }
+      for at in from..to { steps[at] = share(distance(start, end), to - from) }
     }
 
     previous = (to, end)
@@ -53,8 +73,21 @@ fn outer_step(taken: Size, stride: Distance, room: F64) -> Distance {
 fn lay_out(steps: [Distance], level: Size) -> Places {
   require steps.size >= 1, level <= steps.size
 
+  claim result.size == steps.size + 1 and result[level] == 0.0
+
   var places = List<Place>.filled(steps.size + 1, 0.0)
-  for at in level..steps.size { places[at + 1] = min(places[at] + steps[at], max_place) }
-  for at in reverse 0..level { places[at] = max(places[at + 1] - steps[at], -max_place) }
+  for at in level..steps.size {
+    invariant places[level] == 0.0 and every done in level..at { places[done] <= places[done + 1] }
+
+    places[at + 1] = min(places[at] + steps[at], max_place)
+  }
+
+  for at in reverse 0..level {
+    invariant places[level] == 0.0
+    invariant every done in at..steps.size { places[done] <= places[done + 1] }
+
+    places[at] = max(places[at + 1] - steps[at], -max_place)
+  }
+
   places
 }

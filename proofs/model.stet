@@ -50,3 +50,12 @@ spec fn has_first_doubt(saved: SavedModel) -> Bool {
     and rows[0][0] == skill_spread * skill_spread
     and every at, term in saved.terms { rows[at + 1][at + 1] == term.first_variance() }
 }
+
+proof fn no_difficulty_at_zero(count: Int, terms: [Term], levels: [Size]) {
+  require are_levels_of(terms, levels), 0 <= count <= terms.size
+  require every at, term in terms { term.place(levels[at]) == 0.0 }
+
+  claim difficulty_of_first(count, terms, levels) == 0.0
+
+  if count > 0 { no_difficulty_at_zero(count - 1, terms, levels) }
+}
