@@ -120,6 +120,96 @@ pub fn a_change_of_pace_can_wait(
   (during, after)
 }
 
+// Across a revision, a kept setting takes at most one step in its new list, and no other moves
+// with it. A new one's step is counted from its declared level.
+pub fn one_step_across_a_revision(
+  edit keeper: Keeper,
+  earlier: [Call],
+  declared: [Setting],
+  later: [Call],
+) -> Rounds {
+  claim if succeeds {
+    every setting in declared { revised_rise(setting, result) is some(-1..=1) }
+  }
+
+  claim if succeeds {
+    every one in declared {
+      every other in declared {
+        one.name == other.name or revised_rise(one, result) == 0 or revised_rise(other, result) == 0
+      }
+    }
+  }
+
+  first = keeper.next_round()
+  make_calls(edit keeper, earlier)
+  keeper.revise(declared)
+  make_calls(edit keeper, later)
+  Rounds { first, second: keeper.next_round() }
+}
+
+// A lock holds through a revision that keeps its setting, whatever that declares.
+pub fn a_lock_holds_across_a_revision(
+  edit keeper: Keeper,
+  name: Text,
+  declared: [Setting],
+  later: [Call],
+) -> Rounds {
+  claim if succeeds
+      and declared.any(setting => setting.name == name)
+      and not later.has(:unlock(name)) {
+    result.first.values.get(name) is some(value) and result.second.values.get(name) == value
+  }
+
+  first = keeper.next_round()
+  keeper.lock(name)
+  keeper.revise(declared)
+  make_calls(edit keeper, later)
+  Rounds { first, second: keeper.next_round() }
+}
+
+// A failure is remembered through a revision, so no value is then later in its new list.
+pub fn no_harder_across_a_revision(
+  edit keeper: Keeper,
+  earlier: [Call],
+  declared: [Setting],
+  later: [Call],
+) -> Rounds {
+  claim if succeeds {
+    every setting in declared { revised_rise(setting, result) is some(-1..=0) }
+  }
+
+  first = keeper.next_round()
+  keeper.report(:failure)
+  make_calls(edit keeper, earlier)
+  keeper.revise(declared)
+  make_calls(edit keeper, later)
+  Rounds { first, second: keeper.next_round() }
+}
+
+// A round in play goes on with its chance, its beat and its kept values, and can be reported.
+pub fn a_round_outlasts_a_revision(
+  edit keeper: Keeper,
+  declared: [Setting],
+  outcome: Outcome,
+) -> Rounds {
+  require keeper.stage is :playing
+
+  claim succeeds == settings.can_revise(old keeper.settings, declared)
+  claim if succeeds {
+    result.first.chance == result.second.chance and result.first.beat == result.second.beat
+  }
+
+  claim if succeeds {
+    every setting in declared { revised_rise(setting, result) == 0 }
+  }
+
+  first = keeper.next_round()
+  keeper.revise(declared)
+  second = keeper.next_round()
+  keeper.report(outcome)
+  Rounds { first, second }
+}
+
 type Unreadable {}
 
 // Every keeper's save can be read back, and has all that it had. Only the model's doubt can differ,
@@ -210,6 +300,13 @@ spec fn follows(beats: [Beat], rhythm: [Beat]) -> Bool {
 // How many places further on in its list the setting's value is in the second round.
 spec fn rise(setting: Setting, rounds: Rounds) -> Int? {
   from = try setting.values.find(try rounds.first.values.get(setting.name))
+  to = try setting.values.find(try rounds.second.values.get(setting.name))
+  to - from
+}
+
+// The same in a revised setting's list, where a new setting starts from its declared level.
+spec fn revised_rise(setting: Setting, rounds: Rounds) -> Int? {
+  from = try settings.chosen_level(setting, rounds.first.values)
   to = try setting.values.find(try rounds.second.values.get(setting.name))
   to - from
 }
