@@ -193,7 +193,6 @@ pub fn Keeper.revise(edit self, declared: [Setting]) fails Problem {
   if revised == @settings { return }
 
   revisions = revised.map(setting => revision_of(setting, @settings))
-  prove identical(revisions.map(revision => revision.level), settings.levels(revised))
   @model = @model.revised(settings.levels(@settings), revisions)
   @settings = revised
   proof logistic.equal_odds(

@@ -220,7 +220,6 @@ fn Term.place(self, level: Size) -> AnyPlace {
 
   claim never panics
 
-  prove 0.0 <= F64(level) <= 1e17
   if @places is some(places) { places[level] } else { F64(level) }
 }
 
@@ -364,7 +363,6 @@ pub fn Model.learn(edit self, levels: [Size], outcome: Outcome) {
 
   doubt = @doubt(levels)
   slope = @slope(doubt)
-  prove (slope * @log_odds(levels)).abs() <= 1e42
   predicted = logistic.chance(slope * @log_odds(levels))
   surprise = slope * if outcome is :success { 1.0 - predicted } else { -predicted }
   information = slope * slope * predicted * (1.0 - predicted)

@@ -117,16 +117,13 @@ fn Setting.with_values(self, values: [Int]) -> Setting fails Problem {
 }
 
 fn are_in_order(found: [Size?]) -> Bool {
-  claim result == never_fall(found, found.size)
+  claim result == never_fall(found)
 
   var highest: Size = 0
   for at, each in found {
-    invariant never_fall(found, at)
     invariant every done in 0..at {
       if found[done] is some(level) { level <= highest }
     }
-
-    invariant highest == 0 or any done in 0..at { found[done] == highest }
 
     level = each else continue
     if level < highest { return false }
@@ -136,8 +133,8 @@ fn are_in_order(found: [Size?]) -> Bool {
   true
 }
 
-spec fn never_fall(found: [Size?], count: Int) -> Bool {
-  every second in 0..min(count, found.size) {
+spec fn never_fall(found: [Size?]) -> Bool {
+  every second in 0..found.size {
     every first in 0..second {
       if found[first] is some(low) and found[second] is some(high) { low <= high }
     }

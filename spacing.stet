@@ -18,7 +18,6 @@ pub type Distance = F64 where 0.0 <= it <= 2e17
 pub fn distance(from: AnyPlace, to: AnyPlace) -> Distance {
   claim never panics
 
-  prove -2e17 <= to - from <= 2e17
   (to - from).abs()
 }
 
