@@ -155,3 +155,44 @@ test "a step that has been halved until it costs nothing is still taken" {
 
   expect success_rate(played).is_near(0.75, 0.035)
 }
+
+// Some of the speeds from 0 to 60, with both ends and the present one.
+fn any_speeds(edit rng: random.Rng, present: Int) -> Setting {
+  share = [0.15, 0.5, 1.0][rng.below(3)]
+  var values = List<Int>()
+  for value in 0..=60 {
+    if value is 0 | 60 or value == present or rng.chance(share) { values.push(value) }
+  }
+
+  speeds(values)
+}
+
+// The mean chance of ten people in the long run, after three revisions that are drawn from `seed`.
+fn chance_after_revisions(person: Person, pace: Pace, seed: Int) -> F64 {
+  var total = 0.0
+  for luck in 0..10 {
+    var rng = random.new(seed)
+    var session = Session.new([any_speeds(edit rng, 0)], person, luck, pace)
+    for _ in 0..3 {
+      _ = session.play([0, 5, 100][rng.below(3)])
+      session.keeper.revise([any_speeds(edit rng, session.keeper.settings[0].value())])
+    }
+
+    total += session.play(800)[200..].sum(each => each.true_chance)
+  }
+
+  total / 6000.0
+}
+
+test "uneven steps keep people near the target, and no rhythm takes them much further" {
+  seed = each(0..30)
+  var rng = random.new(5000 + seed)
+  target = 0.3 + 0.5 * rng.float()
+  person = speeder((target / (1.0 - target)).ln() + 0.3 + 5.4 * rng.float(), 0.1)
+  rhythm: List<Beat> = if rng.chance(0.5) { in_fours } else { [:easy, :hard] }
+  pace = Pace { target, rhythm, swing: min(target, 1.0 - target) * rng.float() }
+
+  steady_miss = (chance_after_revisions(person, Pace { target }, seed) - target).abs()
+  expect steady_miss <= 0.03
+  expect (chance_after_revisions(person, pace, seed) - target).abs() <= steady_miss + 0.03
+}

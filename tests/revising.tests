@@ -148,3 +148,26 @@ test "an old save can be revised, and then saved and loaded" {
     keeper.report(outcome)
   }
 }
+
+// This is README.md's way to retire a value.
+fn retire_30(edit keeper: Keeper) {
+  var values: List<Int> = [20, 40, 50, 60]
+  for setting in keeper.settings {
+    if setting.name == "speed" { values.push_unique(setting.value()) }
+  }
+
+  keeper.revise([Setting { name: "speed", values: values.sorted() }])
+}
+
+test "a retired value stays in one player's list until they've moved off it" {
+  var keeper = small_keeper()
+  retire_30(edit keeper)
+  expect keeper.settings[0].values == [20, 30, 40, 50, 60]
+  for _ in 0..3 {
+    _ = keeper.next_round()
+    keeper.report(:failure)
+  }
+
+  retire_30(edit keeper)
+  expect keeper.settings[0].values == [20, 40, 50, 60]
+}
