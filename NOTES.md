@@ -77,9 +77,17 @@ They all hold across a revision and after it, for the settings then in force.
   kept value costs the setting's average step before the revision.
 - A new setting, or one that had a single value, gets a new keeper's guess at its steps. One that's cut
   down to a single value is forgotten in the same way.
-- The keeper stays as sure of the player as it was, and goes on learning.
+- The keeper stays as sure of the player as it was, and goes on learning. It learns one cost for each
+  setting, so a setting's steps keep the proportions that the revision gave them. No step is learned to
+  cost more than 40 log-odds for each of the first declaration's steps that it covers.
+- A step that stands for several earlier ones is tried sooner than its predicted chance suggests, for as
+  long as its cost is very doubtful. Otherwise a poor first guess could strand a player.
+- Revisions can't stretch a setting without end. Its range stops growing at 33,000 of its first steps
+  if it was first a switch, and at more if it had more values, with half of the room that's left going to
+  each end. New values past that are taken to be no easier or harder than their neighbors.
 - With two or more settings, adding a setting, adding values between kept ones or reordering the settings
-  leaves the trouble as it was.
+  leaves the trouble as it was. A keeper with one setting has no trouble once it gains a second, until
+  both have moved.
 - A revision is refused if a new keeper would refuse the declaration, even for a kept setting's level,
   which is otherwise ignored. It's also refused if it leaves out a kept setting's present value, or lists
   its kept values in another order. A refusal names the setting, and changes nothing.

@@ -47,6 +47,7 @@ fn main() {
 | `trouble()` | Names the setting that the person finds hardest, or returns none if none stands out. |
 | `chance_at(values)` | Predicts the chance of success at a Map of values. Settings that it leaves out stay as they are. |
 | `set_pace(pace)`, `pace()` | Changes or reads the target and the rhythm. A change may come at any moment, and takes effect from the next round. Setting the pace that's already in force changes nothing, so you can do that every round. To restart your rhythm, set another pace and then your own again. |
+| `revise(settings)` | Replaces the settings with a whole new declaration, and keeps what has been learned (below). |
 | `settings` | A field with each setting's present `level`, `value()` and lock. |
 
 A `Pace` has a `target` (0.75 by default), a `rhythm` of `:easy`, `:normal` and `:hard` beats (all
@@ -63,9 +64,40 @@ beats.
 demo/main.stet is a typing tutor with a simulated pupil. Build it with
 `stet build demo/main.stet -o tmp/demo`, and run `tmp/demo`.
 
+## Revising the settings
+When an update changes your settings, give `revise` the whole new declaration, as you would
+`Keeper.new`. It may come at any moment, even during a round. Declaring the same names and values in the
+same order changes nothing, so you can do it at every launch.
+
+- Settings are matched by name. One that's left out is forgotten, and a new one starts at its declared
+  level and lock.
+- A kept setting stays at its present value and keeps its lock, whatever is declared. It may gain and
+  lose values anywhere in its list, but the ones that it keeps have to stay in the same order
+  (`:values_reordered`).
+- The chances at the values that you keep are as before. New values between them are taken to be evenly
+  spaced, and each new step past an end to cost the setting's average step.
+
+**A revision can't leave out the value that a kept setting is at,** since that would move the player.
+It's refused with `:present_value_dropped(name, value)`, and nothing changes. So to retire a value, keep
+it in the list of any player who's at it. The first revision after they've moved off it drops it.
+
+```stet
+var values: List<Int> = [20, 40, 50, 60]  // This update retires 30.
+for setting in keeper.settings {
+  if setting.name == "speed" { values.push_unique(setting.value()) }
+}
+
+// Put the extra value where it belongs, from the easiest to the hardest.
+keeper.revise([Setting { name: "speed", values: values.sorted() }])
+```
+
+Saves from earlier releases load, and can be revised. Don't give a revised keeper's save to an earlier
+release, which would refuse it or misread it.
+
 ## How it works
 The log-odds of success are the person's skill, less a cost for each step that each setting is above
-its easiest. A Kalman filter fits the skill and the costs, and lets them drift (model.stet). Each
+its easiest. A Kalman filter fits the skill and the costs, and lets them drift (model.stet). A
+revision can make some of a setting's steps count for more or less than others (spacing.stet). Each
 round's aim comes from the target, the beat, the room that the settings have left and the recent
 outcomes (pacing.stet). The keeper takes a step toward that aim. It prefers one that eases the setting
 that's hurting most, that raises one that's hurting least, or that it would learn from, so settings
@@ -76,7 +108,8 @@ with 10 settings, a millisecond with 100, and a second with 1,000.
 
 ## What's proved
 These hold for every declaration and every history, for calls that return. Between two rounds, a
-program may lock, unlock, change the pace, and save and load the keeper, in any order.
+program may lock, unlock, change the pace, and save and load the keeper, in any order. Revisions may
+have come before those rounds, and one that comes between them is covered under Revisions.
 - From one round to the next, at most one setting changes, and only to a value that's listed beside
   its last one.
 - A locked setting keeps its value until it's unlocked.
@@ -90,13 +123,27 @@ program may lock, unlock, change the pace, and save and load the keeper, in any 
   easier is only tested.
 - Setting a pace with the same target, swing and list of beats as the one in force is accepted, and
   changes nothing, between rounds or during one.
-- Only a report changes the chance that's predicted for a value of every setting, so a change of pace
-  keeps what has been learned. The same goes for `trouble()`, except across a save that resets the doubt
-  (below). A Map that leaves a setting out can get another answer once that setting has moved.
+- Of those calls, only a report changes the chance that's predicted for a value of every setting, so a
+  change of pace keeps what has been learned. The same goes for `trouble()`, except across a save that
+  resets the doubt (below). A Map that leaves a setting out can get another answer once that setting
+  has moved.
 - `Keeper.new` and `set_pace` accept just the paces that have a target between 0 and 1, a rhythm, a
   swing of 0 or more, and a chance between 0 and 1 on each beat. Working out that chance is only tested.
 - A change of pace during a round leaves the keeper just as one after the report would. A `set_pace`,
   `report`, `lock` or `unlock` that's refused changes nothing.
+
+**Revisions.**
+- `revise` accepts just the declarations that a new keeper would, and that list each kept setting's
+  present value, with its kept values in their order. One that's refused changes nothing. What a refusal
+  names is only tested.
+- The settings are then as declared, except that each kept one has the value and the lock that it had.
+- The same names and values, in the same order, change nothing.
+- The pace, the place in the rhythm and the last outcome are kept. A round in play keeps its beat, its
+  chance and its kept settings' values, and can be reported.
+- The chance at the present values is exactly as before. That it is at other values is only tested.
+- With a revision between two rounds, at most one setting moves, by one step in its new list. A locked
+  one that's kept doesn't, and after a failure none gets harder. A new setting counts from its declared
+  level.
 
 The claims are in proved.stet and challenge.stet.
 
@@ -110,8 +157,8 @@ place in the rhythm and estimates. The proof stops in two places:
 
 **Panics.** For any keeper, new or loaded, `next_round`, `lock`, `unlock`, `set_pace`, `chance_at`,
 `trouble` and `json.encode` never panic. Nor does `json.decode_saved`, whatever it's given. That leaves
-out running out of memory. Two calls have one panic each, which is checked for on every call:
-- `report` panics if the model's estimates overflow or stop being numbers.
+out running out of memory. Three calls have one panic each, which is checked for on every call:
+- `report` and `revise` panic if the model's estimates overflow or stop being numbers.
 - `Keeper.new` panics if the target's log-odds are beyond 1,000. They can't be, but the prover can't
   follow a logarithm.
 
@@ -134,9 +181,15 @@ out running out of memory. Two calls have one panic each, which is checked for o
 - Easy beats are won more often than hard ones.
 - `trouble()` usually finds a clear weakness within 300 rounds among up to 6 settings, and within 600
   among 12. With up to 20 settings, it seldom names one that isn't there.
-- Neither of those two panics happens, over long play, generated calls, extreme targets and saves with
-  extreme numbers.
-- Play from a new keeper never spoils the doubt, so a restored keeper plays the same rounds as one that
+- A revision keeps the chance at every value that both declarations have, in 1,200 drawn revisions, and
+  gives new values the chances that a plain model of the rules does. The keeper learns as much from the
+  round in play as it would have. Adding a setting, adding values between kept ones or reordering leaves
+  the trouble as it was.
+- After a revision, the success rate is within 3.5 points of the target once the keeper has settled, with
+  steps that were added, split or merged. In 30 drawn cases with uneven steps, a rhythm adds at most 3.
+- None of those panics happens, over long play, generated calls, extreme targets, saves with extreme
+  numbers and thousands of revisions that stretch or shrink a setting.
+- Playing and revising a new keeper never spoils the doubt, so a restored keeper plays the same rounds as one that
   was never saved. Only edited saves have been seen to need the reset.
 - A save in the first release's layout still loads, and one whose variances are negative or huge is
   refused.
