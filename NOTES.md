@@ -1,7 +1,9 @@
 # Notes
 
 ## Open questions
-None.
+- Should bounds that are set before the very first round override the declared levels? I took it that
+  they do, since they "take effect from the next round to begin", and there's no earlier round to step
+  from. Otherwise a new pupil's first rounds would pass the teacher's bound.
 
 ## Rules that always hold
 1. From one round to the next, at most one of my settings changes, and by exactly one step.
@@ -20,8 +22,12 @@ None.
 11. A revision doesn't change what I'm told about my chance at values that I could already play. That's
     to within 0.0001, taking a dropped setting to stay at its present value, and a new one to have been
     at its starting value all along.
+12. Once a setting is inside its bounds, it stays inside until I change them.
+13. Setting bounds doesn't change what I'm told about my chance or my trouble.
+14. Setting the bounds that I already have changes nothing at all.
 
-They all hold across a revision and after it, for the settings then in force.
+They all hold across a revision and after it, for the settings then in force. They hold with bounds
+too, and for rules 5 and 8 a bound is the end of its setting's values.
 
 ## Other rules
 - "The long run" in rule 8 means once the keeper has settled, which is usually within 200 rounds. That
@@ -34,13 +40,14 @@ They all hold across a revision and after it, for the settings then in force.
 - A failure may be followed by a round that's just as hard. At a target of 75%, one round in four is
   meant to fail, so a failure doesn't always ease a setting.
 - A success may be followed by an easier round, as when the rhythm asks for one.
-- The first round is at the declared levels, and has the rhythm's first beat.
+- The first round has the rhythm's first beat. It's at the declared levels, except that each unlocked
+  setting that's outside its bounds starts at the nearer one.
 - The beats' chances are shifted so that a whole rhythm averages out to the target. A pace is refused
   if that would put a beat's chance at or beyond 0 or 1.
 - The target comes before the rhythm. While the person is winning more than the target, the easy beats
   get fainter, and while they're winning less, the hard ones do. The rounds still name their beats.
-- Near an end of what can move, counting locks, all the beats get fainter together, and at or past
-  the end they're all alike. They start to fade sooner at the hardest end. The keeper goes by its own
+- Near an end of what can move, counting locks and bounds, all the beats get fainter together, and at or
+  past the end they're all alike. They start to fade sooner at the hardest end. The keeper goes by its own
   estimate of the ends, so one that starts at the easiest levels doesn't swing until its first wins.
 - No beat aims more than nine tenths of the way from the target to a certain success or failure.
 - A pace is new unless it has the same target, the same swing and the same list of beats as the one in
@@ -55,8 +62,8 @@ They all hold across a revision and after it, for the settings then in force.
   numeric order.
 - A setting with one value is accepted, and so is a keeper with no settings.
 - The trouble is the setting whose whole range costs the most, wherever it stands now and whether or
-  not it's locked. Nothing is learned about a setting that has never moved, so it's left out of the
-  comparison. There's no trouble until two settings have moved, unless the keeper has only one.
+  not it's locked or bounded. Nothing is learned about a setting that has never moved, so it's left out of
+  the comparison. There's no trouble until two settings have moved, unless the keeper has only one.
 - Naming the trouble is careful rather than quick, since a false weakness does more harm than a late
   one. Among 12 settings a real one is found only about half the time in 300 rounds, and among 20 it's
   usually missed in 600.
@@ -88,6 +95,24 @@ They all hold across a revision and after it, for the settings then in force.
 - With two or more settings, adding a setting, adding values between kept ones or reordering the settings
   leaves the trouble as it was. A keeper with one setting has no trouble once it gains a second, until
   both have moved.
+- A kept setting's bounds stay at their values, even one at the end of a list that then grows. A setting
+  that's left out loses its bounds, and a new one has none.
 - A revision is refused if a new keeper would refuse the declaration, even for a kept setting's level,
-  which is otherwise ignored. It's also refused if it leaves out a kept setting's present value, or lists
-  its kept values in another order. A refusal names the setting, and changes nothing.
+  which is otherwise ignored. It's also refused if it leaves out a kept setting's present value or the
+  value of one of its bounds, or lists its kept values in another order. A refusal names the setting and
+  any value that's missing, and changes nothing.
+
+## Bounds
+- A setting may have an easiest value allowed, a hardest, or both, and those values are allowed. It
+  starts with none, and so does each setting of a save from before there were bounds. New bounds replace
+  both of its earlier ones.
+- Bounds are refused for an unknown setting, for a value that the setting doesn't have, or if the easiest
+  is listed after the hardest. A refusal names the setting, and changes nothing.
+- Bounds take effect from the next round to begin. A round in play keeps its values, and counts toward
+  the target as it would have without the change.
+- A setting that's outside its bounds takes the round's one step, whatever the target and the beat say.
+  Rules 1 to 3 come first: it comes in a step a round, not while it's locked, and from below its easiest
+  value only after a success. While it waits it gets no further out, and the others move as usual.
+- If several are outside, those that are too hard come in first, and then those that are too easy. Among
+  each kind, they go in the declared order.
+- I can ask about the chance at any declared value, inside the bounds or not.
