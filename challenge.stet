@@ -6,6 +6,7 @@ pub module
 must only panic explicitly
 
 import json { Json }
+import ./bounding { Limits }
 import ./logistic { LogOdds }
 import ./model { Model, Revision, SavedModel }
 import ./pacing { Pacer, Strength }
@@ -14,6 +15,7 @@ import ./settings
 import ./steering
 
 pub type Beat = pacing.Beat
+pub type Bounds = bounding.Bounds
 pub type Outcome = model.Outcome
 pub type Pace = pacing.Pace
 pub type Problem = problem.Problem
@@ -35,10 +37,13 @@ pub type Stage = not_started | playing | reported(Outcome)
 pub type Keeper {
   pub readonly settings: List<Setting>,
   pub readonly stage: Stage,
+  // Each setting's bounds, in the same order.
+  internal readonly limits: List<Limits>,
   internal readonly pacer: Pacer,
   internal readonly model: Model,
 }
   claim settings.are_valid(@settings)
+  claim bounding.all_fit(@limits, @settings)
   claim @model.size() == @settings.size
   // The limits that keep the model stable depend on how many steps each setting has.
   claim every at, setting in @settings { @model.has_steps(at, setting.values.size - 1) }
@@ -68,7 +73,8 @@ pub fn Keeper.new(take declared: List<Setting>, take pace: Pace = Pace {}) -> Ke
   steps = declared.map(setting => Size(setting.values.size - 1))
   log_odds = LogOdds.of(logistic.log_odds(pace.target)) else logistic.logarithm_out_of_range()
   first_guess = Model.new(steps, settings.levels(declared), log_odds)
-  Keeper { settings: declared, stage: :not_started, pacer, model: first_guess }
+  limits = List.filled(declared.size, Limits {})
+  Keeper { settings: declared, stage: :not_started, limits, pacer, model: first_guess }
 }
 
 // Begins a round. Until that round is reported, asking again returns the same one.
@@ -158,6 +164,21 @@ pub fn Keeper.unlock(edit self, name: Str) fails Problem {
   settings.set_lock(edit @settings, name, false)
 }
 
+pub fn Keeper.bounds(self, name: Str) -> Bounds fails Problem {
+  claim never panics
+
+  at = settings.position(@settings, name)
+  @limits[at].bounds(@settings[at])
+}
+
+// Replaces a setting's bounds, so `Bounds {}` lifts them.
+pub fn Keeper.set_bounds(edit self, name: Str, bounds: Bounds) fails Problem {
+  claim never panics
+
+  at = settings.position(@settings, name)
+  @limits[at] = Limits.of(bounds, @settings[at])
+}
+
 pub fn Keeper.pace(self) -> Pace { @pacer.pace }
 
 // Keeps what has been learned. The next round to begin is the new rhythm's first. Setting the pace
@@ -175,8 +196,8 @@ pub fn Keeper.set_pace(edit self, take pace: Pace) fails Problem {
 }
 
 // Replaces the settings with those declared, and keeps what has been learned. A setting that's
-// kept, by its name, stays at its present value and keeps its lock. A round that's in play goes on.
-// Declaring the same names and values again changes nothing.
+// kept, by its name, stays at its present value and keeps its lock and its bounds. A round that's
+// in play goes on. Declaring the same names and values again changes nothing.
 pub fn Keeper.revise(edit self, declared: [Setting]) fails Problem {
   claim never panics except [model.diverged]
   claim succeeds == settings.can_revise(old @settings, declared)
@@ -192,6 +213,7 @@ pub fn Keeper.revise(edit self, declared: [Setting]) fails Problem {
   revised = settings.revised(@settings, declared)
   if revised == @settings { return }
 
+  @limits = bounding.revised(@limits, @settings, revised)
   revisions = revised.map(setting => revision_of(setting, @settings))
   @model = @model.revised(settings.levels(@settings), revisions)
   @settings = revised
@@ -240,7 +262,14 @@ pub fn Keeper.trouble(self) -> Text? {
   @settings[try @model.trouble()].name
 }
 
-internal data SavedKeeper { settings: List<Setting>, stage: Stage, pacer: Pacer, model: SavedModel }
+internal data SavedKeeper {
+  settings: List<Setting>,
+  stage: Stage,
+  // None if no setting has bounds.
+  limits: List<Limits>? = none,
+  pacer: Pacer,
+  model: SavedModel,
+}
 
 pub SavedKeeper is Json { is_saved = true }
 
@@ -251,22 +280,32 @@ pub Keeper is StandIn {
     SavedKeeper {
       settings: copy @settings,
       stage: @stage,
+      limits: if @limits.all(each => each == Limits {}) { none } else { copy @limits },
       pacer: copy @pacer,
       model: @model.to_saved(),
     }
   }
 
-  rejection = "must have valid settings, and a model that play with them could have led to"
+  rejection =
+    "must have valid settings and bounds, and a model that play with them could have led to"
 
   fn from_stand_in(take saved: SavedKeeper) -> Keeper? {
     settings.check(saved.settings) catch _ { return none }
+    limits = saved.limits else List.filled(saved.settings.size, Limits {})
+    if not bounding.all_fit(limits, saved.settings) { return none }
     restored = try Model.from_saved(saved.model)
     if restored.size() != saved.settings.size { return none }
     for at, setting in saved.settings {
       if not restored.has_steps(at, setting.values.size - 1) { return none }
     }
 
-    Keeper { settings: saved.settings, stage: saved.stage, pacer: saved.pacer, model: restored }
+    Keeper {
+      settings: saved.settings,
+      stage: saved.stage,
+      limits,
+      pacer: saved.pacer,
+      model: restored,
+    }
   }
 }
 

@@ -11,6 +11,8 @@ pub type Problem =
   | no_round_in_play
   | present_value_dropped(Text, Int)
   | values_reordered(Text)
+  | bounds_reversed(Text)
+  | bound_dropped(Text, Int)
 
 pub Problem is Shown {
   fn text(self) -> Text {
@@ -28,6 +30,9 @@ pub Problem is Shown {
         "the setting \"{name}\" must keep its present value, {value}"
       :values_reordered(name) =>
         "the setting \"{name}\" lists the values that it keeps in another order"
+      :bounds_reversed(name) =>
+        "the setting \"{name}\" lists the easiest value allowed after the hardest"
+      :bound_dropped(name, value) => "the setting \"{name}\" must keep its bound, {value}"
     }
   }
 }

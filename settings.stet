@@ -46,6 +46,10 @@ pub fn values(settings: [Setting]) -> Map<Text, Int> {
 // The level of the value that `chosen` has for this setting, or else its present level.
 fn Setting.level_in(self, chosen: Map<Text, Int>) -> Size fails Problem {
   value = chosen.get(@name) else return @level
+  @level_of(value)
+}
+
+pub fn Setting.level_of(self, value: Int) -> Size fails Problem {
   @values.find(value) else fail :unknown_value(@name, value)
 }
 
@@ -64,7 +68,7 @@ pub fn find(settings: [Setting], name: Str) -> Size? {
   settings.find_where(setting => setting.name == name)
 }
 
-fn position(settings: [Setting], name: Str) -> Size fails Problem {
+pub fn position(settings: [Setting], name: Str) -> Size fails Problem {
   find(settings, name) else fail :unknown_setting(name)
 }
 

@@ -1,7 +1,15 @@
 // Bounds a small keeper's settings.
 
-import challenge { Keeper, Outcome, Round }
+import challenge { Bounds, Keeper, Outcome, Problem, Round, Setting }
 import json
+
+const speed = Setting { name: "speed", values: [20, 30, 40, 50], level: 1 }
+const noise = Setting { name: "noise", values: [0, 1, 2] }
+const timer = Setting { name: "timer", values: [60, 45, 30] }
+
+fn small_keeper() -> Keeper { Keeper.new([speed, noise]) }
+
+fn speeds(values: [Int]) -> Setting { Setting { name: "speed", values: copy values } }
 
 fn play(edit keeper: Keeper, outcome: Outcome, rounds: Size) -> List<Round> {
   List.filled_by(rounds, _ => {
@@ -9,6 +17,75 @@ fn play(edit keeper: Keeper, outcome: Outcome, rounds: Size) -> List<Round> {
     keeper.report(outcome)
     round
   })
+}
+
+test "a setting starts with no bounds, and new ones replace both of the last" {
+  var keeper = small_keeper()
+  expect keeper.bounds("speed") == Bounds {}
+  for bounds in [
+    Bounds { hardest: 40 },
+    Bounds { easiest: 30 },
+    Bounds { easiest: 20, hardest: 50 },
+    Bounds {},
+  ] {
+    keeper.set_bounds("speed", bounds)
+    expect keeper.bounds("speed") == bounds and keeper.bounds("noise") == Bounds {}
+    expect json.decode_saved<Keeper>(json.encode(keeper)) == keeper
+  }
+
+  expect json.encode(keeper) == json.encode(small_keeper())
+}
+
+test "refused bounds change nothing, and nor do the ones in force" {
+  var keeper = small_keeper()
+  if each(false, true) { _ = keeper.next_round() }
+  if each(false, true) {
+    keeper.set_bounds("speed", Bounds { easiest: 30, hardest: 30 })
+  }
+
+  saved = json.encode(keeper)
+
+  expect keeper.bounds("timer") fails :unknown_setting("timer")
+  expect keeper.set_bounds("timer", Bounds {}) fails :unknown_setting("timer")
+  expect keeper.set_bounds("speed", Bounds { hardest: 35 }) fails :unknown_value("speed", 35)
+  expect keeper.set_bounds("speed", Bounds { easiest: 0 }) fails :unknown_value("speed", 0)
+  reversed = Bounds { easiest: 40, hardest: 30 }
+  expect keeper.set_bounds("speed", reversed) fails :bounds_reversed("speed")
+  keeper.set_bounds("speed", keeper.bounds("speed"))
+  expect json.encode(keeper) == saved
+}
+
+test "bounds go by the order of the list, and not of the numbers" {
+  var keeper = Keeper.new([timer])
+  keeper.set_bounds("timer", Bounds { easiest: 60, hardest: 45 })
+  reversed = Bounds { easiest: 45, hardest: 60 }
+  expect keeper.set_bounds("timer", reversed) fails :bounds_reversed("timer")
+}
+
+test "a refusal's message names the setting, and any bound that it must keep" {
+  reversed = Problem.bounds_reversed("speed")
+  expect "{reversed}" == `the setting "speed" lists the easiest value allowed after the hardest`
+  expect "{Problem.bound_dropped("speed", 40)}" == `the setting "speed" must keep its bound, 40`
+}
+
+test "a revision can't leave out a bound" {
+  var keeper = small_keeper()
+  keeper.set_bounds("speed", Bounds { easiest: 20, hardest: 40 })
+  saved = json.encode(keeper)
+  expect keeper.revise([speeds([20, 30, 50]), noise]) fails :bound_dropped("speed", 40)
+  expect keeper.revise([noise, speeds([30, 40, 50])]) fails :bound_dropped("speed", 20)
+  expect json.encode(keeper) == saved
+}
+
+test "bounds stay at their values through a revision, and go when their setting does" {
+  var keeper = small_keeper()
+  bounds = Bounds { easiest: 20, hardest: 50 }
+  keeper.set_bounds("speed", bounds)
+  keeper.set_bounds("noise", Bounds { hardest: 1 })
+  keeper.revise([timer, speeds([10, 20, 25, 30, 35, 50, 60])])
+  expect keeper.bounds("speed") == bounds and keeper.bounds("timer") == Bounds {}
+  keeper.revise([noise, speed])
+  expect keeper.bounds("speed") == bounds and keeper.bounds("noise") == Bounds {}
 }
 
 // The release before bounds wrote this for the small keeper, after it had won the slow ones of 60
@@ -24,6 +101,7 @@ const old_save = `{"settings":[{"name":"speed","values":[20,30,40,50],"level":1,
 
 test "a save from before bounds plays the rounds that it did then" {
   var keeper = json.decode_saved<Keeper>(old_save), rounds = List<Round>()
+  expect keeper.bounds("speed") == Bounds {} and keeper.bounds("noise") == Bounds {}
   for at in 0..100 {
     is_won = at < 30 or (at >= 55 and at % 4 != 0)
     rounds.extend(play(edit keeper, if is_won { :success } else { :failure }, 1))

@@ -1,4 +1,4 @@
-import challenge { Keeper, Outcome, Pace, Setting }
+import challenge { Bounds, Keeper, Outcome, Pace, Setting }
 import json { Json }
 
 fn new_keeper() -> Keeper {
@@ -106,4 +106,21 @@ test "a save keeps uneven steps, and is refused unless it has them all, in order
 
   bad = each("", "0", "-1,0", "-1,0,1,2", "-1,2.5,0", "-1,0,1e300", `-1,0,"NaN"`)
   expect json.decode_saved<Keeper>(with_places.replace("-1,0,2.5", bad)) fails json.Error { .. }
+}
+
+test "a save keeps bounds, and is refused unless they fit its settings" {
+  bounded = sample.replace(`"pacer"`, `"limits":[{"easiest":1,"hardest":2}],"pacer"`)
+  expect json.decode_saved<Keeper>(bounded).bounds("speed") == Bounds { easiest: 25, hardest: 30 }
+
+  bad = each(
+    "",
+    "\{},\{}",
+    `{"easiest":-1}`,
+    `{"easiest":3}`,
+    `{"hardest":3}`,
+    `{"easiest":2,"hardest":1}`,
+  )
+
+  edited = bounded.replace(`{"easiest":1,"hardest":2}`, bad)
+  expect json.decode_saved<Keeper>(edited) fails json.Error { .. }
 }
