@@ -1,7 +1,7 @@
 // The part of a setting's values that a game allows.
 
 import ./problem { Problem }
-import ./settings { Setting }
+import ./settings { Direction, Setting }
 
 // The easiest and the hardest of a setting's values that are allowed. An end that's none is open.
 pub data Bounds { easiest: Int? = none, hardest: Int? = none }
@@ -35,6 +35,22 @@ pub fn Limits.fit(self, setting: Setting) -> Bool {
 fn Limits.lowest(self) -> Size { @easiest else 0 }
 
 fn Limits.highest(self, setting: Setting) -> Int { @hardest else (setting.values.size - 1) }
+
+// A setting that's outside its limits can only move toward them.
+pub fn Limits.can_move(self, setting: Setting, direction: Direction) -> Bool {
+  proved require @fit(setting)
+
+  end = @last_level(setting, direction)
+  if direction is :easier { end < setting.level } else { end > setting.level }
+}
+
+// Where the setting's values end, counting its lock and its limits.
+pub fn Limits.last_level(self, setting: Setting, direction: Direction) -> Size {
+  proved require @fit(setting)
+
+  if setting.is_locked { return setting.level }
+  if direction is :easier { @lowest() } else { @highest(setting) }
+}
 
 // The limits for the settings `after` a revision, which leave each kept one's bounds at their
 // values.

@@ -101,8 +101,8 @@ pub fn Keeper.next_round(edit self) -> Round {
 
   if @stage is not :playing { @pacer.begin_round() }
   if @stage is :reported(outcome) {
-    aim = @pacer.aim(@rhythm_strength(), steering.largest_step(@model, @settings))
-    if steering.choose(@model, @settings, aim, outcome) is some(move) {
+    aim = @pacer.aim(@rhythm_strength(), steering.largest_step(@model, @settings, @limits))
+    if steering.choose(@model, @settings, @limits, aim, outcome) is some(move) {
       @settings[move.at].level += move.direction.step
     }
   }
@@ -128,10 +128,10 @@ pub fn Keeper.report(edit self, outcome: Outcome) fails Problem {
   if @pacer.has_aim() {
     // While the rhythm swings, the rounds at an end have to count, to make up for the others.
     strength = @rhythm_strength()
-    if strength == 0.0 and steering.is_out_of_reach(@model, @settings, @pacer.center()) {
+    if strength == 0.0 and steering.is_out_of_reach(@model, @settings, @limits, @pacer.center()) {
       @pacer.relax()
     } else {
-      @pacer.record(outcome, strength, steering.largest_step(@model, @settings))
+      @pacer.record(outcome, strength, steering.largest_step(@model, @settings, @limits))
     }
   }
 
@@ -140,8 +140,8 @@ pub fn Keeper.report(edit self, outcome: Outcome) fails Problem {
 }
 
 fn Keeper.rhythm_strength(self) -> Strength {
-  easiest = steering.log_odds_at_end(@model, @settings, :easier)
-  hardest = steering.log_odds_at_end(@model, @settings, :harder)
+  easiest = steering.log_odds_at_end(@model, @settings, @limits, :easier)
+  hardest = steering.log_odds_at_end(@model, @settings, @limits, :harder)
   @pacer.strength(easiest, hardest)
 }
 

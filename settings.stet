@@ -23,16 +23,6 @@ pub fn Setting.value(self) -> Int {
   @values[@level]
 }
 
-pub fn can_move(setting: Setting, direction: Direction) -> Bool {
-  not setting.is_locked and 0 <= setting.level + direction.step < setting.values.size
-}
-
-// The furthest that the setting can move.
-pub fn last_level(setting: Setting, direction: Direction) -> Size {
-  if not can_move(setting, direction) { return setting.level }
-  if direction is :easier { 0 } else { setting.values.size - 1 }
-}
-
 pub fn levels(settings: [Setting]) -> List<Size> { settings.map(setting => setting.level) }
 
 pub fn values(settings: [Setting]) -> Map<Text, Int> {

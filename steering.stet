@@ -6,6 +6,7 @@
 // setting that's hurting most or raises one that's hurting least, and by trying something
 // uncertain.
 
+import ./bounding { Limits }
 import ./model { Model, Outcome, StepCost }
 import ./settings { Direction, Setting }
 
@@ -19,11 +20,17 @@ const max_preference = 2.0
 pub data Move { at: Size, direction: Direction }
 
 // `aim` is the log-odds of success that the next round should have.
-pub fn choose(model: Model, current: [Setting], aim: F64, last: Outcome) -> Move? {
-  proved require fits(model, current)
+pub fn choose(
+  model: Model,
+  current: [Setting],
+  limits: [Limits],
+  aim: F64,
+  last: Outcome,
+) -> Move? {
+  proved require fits(model, current, limits)
 
   claim if result is some(move) {
-    move.at < current.size and settings.can_move(current[move.at], move.direction)
+    move.at < current.size and limits[move.at].can_move(current[move.at], move.direction)
   }
 
   claim if result is some(move) and last is :failure { move.direction is :easier }
@@ -35,7 +42,7 @@ pub fn choose(model: Model, current: [Setting], aim: F64, last: Outcome) -> Move
   present_appeal = appeal(model, levels)
   var candidates = List<Candidate>()
   for at, setting in current {
-    if settings.can_move(setting, direction) {
+    if limits[at].can_move(setting, direction) {
       candidates.push(weigh(model, levels, present_appeal, aim, Move { at, direction }))
     }
   }
@@ -51,28 +58,33 @@ pub fn choose(model: Model, current: [Setting], aim: F64, last: Outcome) -> Move
 }
 
 // Whether every setting is locked, or has gone as far toward the aim as it can.
-pub fn is_out_of_reach(model: Model, current: [Setting], aim: F64) -> Bool {
-  proved require fits(model, current)
+pub fn is_out_of_reach(model: Model, current: [Setting], limits: [Limits], aim: F64) -> Bool {
+  proved require fits(model, current, limits)
 
   direction = direction_of_aim(model, settings.levels(current), aim)
-  not current.any(setting => settings.can_move(setting, direction))
+  every at, setting in current { not limits[at].can_move(setting, direction) }
 }
 
 // The log-odds of success once every setting that isn't locked has gone as far as it can.
-pub fn log_odds_at_end(model: Model, current: [Setting], direction: Direction) -> F64 {
-  proved require fits(model, current)
+pub fn log_odds_at_end(
+  model: Model,
+  current: [Setting],
+  limits: [Limits],
+  direction: Direction,
+) -> F64 {
+  proved require fits(model, current, limits)
 
-  model.log_odds(current.map(setting => settings.last_level(setting, direction)))
+  model.log_odds(List.filled_by(current.size, at => limits[at].last_level(current[at], direction)))
 }
 
 // The cost of the costliest step that could be taken, or 0 if no setting can move.
-pub fn largest_step(model: Model, current: [Setting]) -> StepCost {
-  proved require fits(model, current)
+pub fn largest_step(model: Model, current: [Setting], limits: [Limits]) -> StepCost {
+  proved require fits(model, current, limits)
 
   var largest: StepCost = 0.0
   for at, setting in current {
     for direction in Direction.all {
-      if not settings.can_move(setting, direction) { continue }
+      if not limits[at].can_move(setting, direction) { continue }
       cost = model.step_cost(at, setting.level, setting.level + direction.step)
       if cost > largest { largest = cost }
     }
@@ -81,11 +93,13 @@ pub fn largest_step(model: Model, current: [Setting]) -> StepCost {
   largest
 }
 
-// Whether the model was made for these settings.
-spec fn fits(model: Model, current: [Setting]) -> Bool {
-  current.size == model.size() and every at, setting in current {
-    model.has_steps(at, setting.values.size - 1) and setting.level < setting.values.size
-  }
+// Whether the model and the limits were made for these settings.
+spec fn fits(model: Model, current: [Setting], limits: [Limits]) -> Bool {
+  current.size == model.size()
+    and bounding.all_fit(limits, current)
+    and every at, setting in current {
+      model.has_steps(at, setting.values.size - 1) and setting.level < setting.values.size
+    }
 }
 
 fn direction_of_aim(model: Model, levels: [Size], aim: F64) -> Direction {

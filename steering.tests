@@ -1,7 +1,7 @@
 // The move for two like settings, whose steps each cost 0.8, from levels where the odds are even.
 fn move_from(levels: [Size; 2], aim: F64, last: Outcome) -> Move? {
   current = levels.map(level => Setting { name: "", values: [1, 2, 3, 4, 5], level })
-  choose(Model.new([4, 4], levels, 0.0), current, aim, last)
+  choose(Model.new([4, 4], levels, 0.0), current, [Limits {}; 2], aim, last)
 }
 
 test "the heaviest burden is eased, and the lightest is raised" {
@@ -27,5 +27,17 @@ test "a well-known round that's on its aim is left alone" {
   }
 
   current = [Setting { name: "", values: [1, 2, 3], level: 1 }]
-  expect choose(known, current, known.log_odds([1]) + each(-0.2, 0.2), :success) is none
+  expect choose(known, current, [Limits {}], known.log_odds([1]) + each(-0.2, 0.2), :success)
+    is none
+}
+
+test "a bound is an end, for the aim and for the size of a step" {
+  model = Model.new([4], [2], 0.0)
+  current = [Setting { name: "", values: [1, 2, 3, 4, 5], level: 2 }]
+  limits = [Limits { easiest: 1, hardest: 2 }]
+  expect log_odds_at_end(model, current, limits, :easier) == model.log_odds([1])
+  expect log_odds_at_end(model, current, limits, :harder) == model.log_odds([2])
+  expect is_out_of_reach(model, current, limits, -1.0)
+  expect not is_out_of_reach(model, current, limits, 1.0)
+  expect largest_step(model, current, [Limits { easiest: 2, hardest: 2 }]) == 0.0
 }

@@ -19,6 +19,8 @@ fn play(edit keeper: Keeper, outcome: Outcome, rounds: Size) -> List<Round> {
   })
 }
 
+fn Round.pair(self) -> (Int, Int) { (@values["speed"], @values["noise"]) }
+
 test "a setting starts with no bounds, and new ones replace both of the last" {
   var keeper = small_keeper()
   expect keeper.bounds("speed") == Bounds {}
@@ -86,6 +88,36 @@ test "bounds stay at their values through a revision, and go when their setting 
   expect keeper.bounds("speed") == bounds and keeper.bounds("timer") == Bounds {}
   keeper.revise([noise, speed])
   expect keeper.bounds("speed") == bounds and keeper.bounds("noise") == Bounds {}
+}
+
+test "a setting stops at its hardest value allowed, until that's lifted" {
+  var keeper = small_keeper()
+  keeper.set_bounds("speed", Bounds { hardest: 40 })
+  expect keeper.chance_at(Map.of_pairs([("speed", 50)])).is_near(0.321, 0.001)
+  rounds = play(edit keeper, :success, 50)
+  expect rounds.all(round => round.values["speed"] != 50)
+  expect rounds[40..].all(round => round.pair() == (40, 2))
+
+  keeper.set_bounds("speed", Bounds {})
+  expect play(edit keeper, :success, 10)[9].values["speed"] == 50
+}
+
+test "a setting stops at its easiest value allowed, until other bounds replace it" {
+  var keeper = small_keeper()
+  keeper.set_bounds("speed", Bounds { easiest: 30 })
+  expect play(edit keeper, :failure, 30).all(round => round.pair() == (30, 0))
+  keeper.set_bounds("speed", Bounds { hardest: 40 })
+  expect play(edit keeper, :failure, 10)[9].values["speed"] == 20
+}
+
+test "a bound holds after a revision and a save" {
+  var keeper = small_keeper()
+  keeper.set_bounds("speed", Bounds { hardest: 40 })
+  expect keeper.revise([speeds([20, 30, 50]), noise]) fails :bound_dropped("speed", 40)
+  keeper.revise([speeds([10, 20, 30, 35, 40, 45, 50]), noise])
+  keeper = json.decode_saved<Keeper>(json.encode(keeper))
+  rounds = play(edit keeper, :success, 50)
+  expect rounds.all(round => round.values["speed"] <= 40) and rounds[49].values["speed"] == 40
 }
 
 // The release before bounds wrote this for the small keeper, after it had won the slow ones of 60
