@@ -52,6 +52,13 @@ pub fn Limits.last_level(self, setting: Setting, direction: Direction) -> Size {
   if direction is :easier { @lowest() } else { @highest(setting) }
 }
 
+// The level that's nearest to the setting's own and is allowed, unless it's locked.
+pub fn Limits.nearest_level(self, setting: Setting) -> Size {
+  proved require @fit(setting)
+
+  setting.level.clamp(@last_level(setting, :easier), @last_level(setting, :harder))
+}
+
 // The limits for the settings `after` a revision, which leave each kept one's bounds at their
 // values.
 pub fn revised(limits: [Limits], before: [Setting], after: [Setting]) -> List<Limits>

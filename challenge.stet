@@ -89,8 +89,14 @@ pub fn Keeper.next_round(edit self) -> Round {
       and @pacer.next_beat == (old @pacer.next_beat + 1) % @pace().rhythm.size
   }
 
-  claim settings.at_most_one_step(old @settings, @settings)
-  claim if old @stage is not :reported(_) { settings.none_moved(old @settings, @settings) }
+  claim if old @stage is not :not_started { settings.at_most_one_step(old @settings, @settings) }
+  claim if old @stage is :playing { settings.none_moved(old @settings, @settings) }
+  claim if old @stage is :not_started {
+    settings.same_lists(old @settings, @settings) and every at, setting in old @settings {
+      @settings[at].level == @limits[at].nearest_level(setting)
+    }
+  }
+
   claim every at, setting in old @settings {
     if setting.is_locked { @settings[at].level == setting.level }
   }
@@ -100,6 +106,12 @@ pub fn Keeper.next_round(edit self) -> Round {
   }
 
   if @stage is not :playing { @pacer.begin_round() }
+
+  // The first round has no earlier one to step from, so it can start inside the bounds.
+  if @stage is :not_started {
+    for at, edit setting in @settings { setting.level = @limits[at].nearest_level(setting) }
+  }
+
   if @stage is :reported(outcome) {
     aim = @pacer.aim(@rhythm_strength(), steering.largest_step(@model, @settings, @limits))
     if steering.choose(@model, @settings, @limits, aim, outcome) is some(move) {
@@ -171,7 +183,9 @@ pub fn Keeper.bounds(self, name: Str) -> Bounds fails Problem {
   @limits[at].bounds(@settings[at])
 }
 
-// Replaces a setting's bounds, so `Bounds {}` lifts them.
+// Replaces a setting's bounds from the next round to begin, so `Bounds {}` lifts them. A setting
+// that's outside them is brought inside a step a round, unless it's locked, and never by a harder
+// step after a failure.
 pub fn Keeper.set_bounds(edit self, name: Str, bounds: Bounds) fails Problem {
   claim never panics
 

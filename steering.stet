@@ -35,6 +35,8 @@ pub fn choose(
 
   claim if result is some(move) and last is :failure { move.direction is :easier }
 
+  if step_inside(current, limits, last) is some(move) { return move }
+
   levels = settings.levels(current)
   direction = direction_of_aim(model, levels, aim)
   if direction is :harder and last is :failure { return none }
@@ -55,6 +57,21 @@ pub fn choose(
   } else {
     none
   }
+}
+
+// A step for a setting that's outside its bounds, if one can take it. Those that are too hard go
+// first, since they do the person more harm.
+fn step_inside(current: [Setting], limits: [Limits], last: Outcome) -> Move? {
+  proved require bounding.all_fit(limits, current)
+
+  var raise: Move? = none
+  for at, setting in current {
+    nearest = limits[at].nearest_level(setting)
+    if nearest < setting.level { return Move { at, direction: :easier } }
+    if nearest > setting.level and raise is none { raise = Move { at, direction: :harder } }
+  }
+
+  if last is :success { raise } else { none }
 }
 
 // Whether every setting is locked, or has gone as far toward the aim as it can.

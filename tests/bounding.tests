@@ -120,6 +120,62 @@ test "a bound holds after a revision and a save" {
   expect rounds.all(round => round.values["speed"] <= 40) and rounds[49].values["speed"] == 40
 }
 
+test "a setting that's too easy takes the round's step" {
+  var bounded = small_keeper()
+  _ = play(edit bounded, :success, 1)
+  var free = copy bounded
+  bounded.set_bounds("noise", Bounds { easiest: 1 })
+  round = bounded.next_round()
+  expect round.pair() == (30, 1) and round.chance.is_near(0.590, 0.001)
+  expect free.next_round().pair() == (40, 0)
+}
+
+test "a setting that's too hard comes down after the round in play, however well that goes" {
+  var keeper = small_keeper()
+  _ = play(edit keeper, :success, 50)
+  round = keeper.next_round()
+  expect round.pair() == (50, 2)
+  keeper.set_bounds("speed", Bounds { hardest: 40 })
+  expect play(edit keeper, :success, 1) == [round]
+  expect play(edit keeper, :success, 20).all(later => later.pair() == (40, 2))
+}
+
+test "a setting that's too easy waits for a success, and only the others are eased" {
+  var keeper = Keeper.new([speed, Setting { ..noise, level: 1 }])
+  _ = play(edit keeper, :failure, 1)
+  keeper.set_bounds("speed", Bounds { easiest: 50 })
+  expect play(edit keeper, :failure, 10).all(round => round.pair() == (30, 0))
+  expect play(edit keeper, :success, 3).map(round => round.pair()) == [(30, 0), (40, 0), (50, 0)]
+}
+
+test "a locked setting stays outside its bounds until it's unlocked" {
+  var keeper = Keeper.new([Setting { ..speed, is_locked: true }, noise])
+  (bounds, inside) = each((Bounds { hardest: 20 }, 20), (Bounds { easiest: 40 }, 40))
+  keeper.set_bounds("speed", bounds)
+  rounds = play(edit keeper, :success, 20)
+  expect rounds.all(round => round.values["speed"] == 30) and rounds[19].values["noise"] == 2
+  keeper.unlock("speed")
+  expect keeper.next_round().values["speed"] == inside
+}
+
+test "settings come inside one step a round, and those that are too hard go first" {
+  var keeper = Keeper.new([noise, timer, Setting { ..speed, level: 3 }])
+  _ = play(edit keeper, :success, 1)
+  keeper.set_bounds("timer", Bounds { easiest: 45 })
+  keeper.set_bounds("noise", Bounds { easiest: 1 })
+  keeper.set_bounds("speed", Bounds { hardest: 30 })
+  played = play(edit keeper, :success, 4).map(round => round.values.values())
+  expect played == [[0, 60, 40], [0, 60, 30], [1, 60, 30], [1, 45, 30]]
+}
+
+test "the first round is inside the bounds" {
+  var keeper = Keeper.new([Setting { ..speed, level: 3 }, noise])
+  keeper.set_bounds("speed", Bounds { hardest: 30 })
+  keeper.set_bounds("noise", Bounds { easiest: 2 })
+  expect keeper.chance_at(Map()).is_near(0.75, 1e-6)
+  expect keeper.next_round().pair() == (30, 2)
+}
+
 // The release before bounds wrote this for the small keeper, after it had won the slow ones of 60
 // rounds.
 const old_save = `{"settings":[{"name":"speed","values":[20,30,40,50],"level":1,"is_locked":false},`
