@@ -8,7 +8,7 @@ must only panic explicitly
 import json { Json }
 import ./bounding { Limits }
 import ./logistic { LogOdds }
-import ./model { Model, Revision, SavedModel }
+import ./model { Model, Revision, SavedModel, StepCost }
 import ./pacing { Pacer, Strength }
 import ./problem
 import ./settings
@@ -33,12 +33,17 @@ pub data Round {
 
 pub type Stage = not_started | playing | reported(Outcome)
 
+// What the settings can do about the target, which decides how a round counts toward it.
+internal type Room = out_of_reach | open(strength: Strength, largest_step: StepCost)
+
 // Keeps the level of challenge for one person. Call `next_round` and `report` in turn.
 pub type Keeper {
   pub readonly settings: List<Setting>,
   pub readonly stage: Stage,
   // Each setting's bounds, in the same order.
   internal readonly limits: List<Limits>,
+  // What the round in play had, if the bounds have changed since it began.
+  internal readonly earlier_room: Room? = none,
   internal readonly pacer: Pacer,
   internal readonly model: Model,
 }
@@ -138,17 +143,27 @@ pub fn Keeper.report(edit self, outcome: Outcome) fails Problem {
 
   // A round from an earlier pace says nothing about how well the present target is being met.
   if @pacer.has_aim() {
-    // While the rhythm swings, the rounds at an end have to count, to make up for the others.
-    strength = @rhythm_strength()
-    if strength == 0.0 and steering.is_out_of_reach(@model, @settings, @limits, @pacer.center()) {
-      @pacer.relax()
-    } else {
-      @pacer.record(outcome, strength, steering.largest_step(@model, @settings, @limits))
+    match @room() {
+      :out_of_reach => @pacer.relax()
+      :open(strength, largest_step) => @pacer.record(outcome, strength, largest_step)
     }
   }
 
+  @earlier_room = none
   @model.learn(settings.levels(@settings), outcome)
   @stage = :reported(outcome)
+}
+
+fn Keeper.room(self) -> Room {
+  if @earlier_room is some(earlier) { return earlier }
+
+  // While the rhythm swings, the rounds at an end have to count, to make up for the others.
+  strength = @rhythm_strength()
+  if strength == 0.0 and steering.is_out_of_reach(@model, @settings, @limits, @pacer.center()) {
+    :out_of_reach
+  } else {
+    :open(strength, steering.largest_step(@model, @settings, @limits))
+  }
 }
 
 fn Keeper.rhythm_strength(self) -> Strength {
@@ -190,7 +205,11 @@ pub fn Keeper.set_bounds(edit self, name: Str, bounds: Bounds) fails Problem {
   claim never panics
 
   at = settings.position(@settings, name)
-  @limits[at] = Limits.of(bounds, @settings[at])
+  limits = Limits.of(bounds, @settings[at])
+  if limits == @limits[at] { return }
+
+  if @stage is :playing { @earlier_room = @room() }
+  @limits[at] = limits
 }
 
 pub fn Keeper.pace(self) -> Pace { @pacer.pace }
@@ -281,6 +300,7 @@ internal data SavedKeeper {
   stage: Stage,
   // None if no setting has bounds.
   limits: List<Limits>? = none,
+  earlier_room: Room? = none,
   pacer: Pacer,
   model: SavedModel,
 }
@@ -295,6 +315,7 @@ pub Keeper is StandIn {
       settings: copy @settings,
       stage: @stage,
       limits: if @limits.all(each => each == Limits {}) { none } else { copy @limits },
+      earlier_room: @earlier_room,
       pacer: copy @pacer,
       model: @model.to_saved(),
     }
@@ -317,6 +338,7 @@ pub Keeper is StandIn {
       settings: saved.settings,
       stage: saved.stage,
       limits,
+      earlier_room: saved.earlier_room,
       pacer: saved.pacer,
       model: restored,
     }

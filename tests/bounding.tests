@@ -1,6 +1,6 @@
 // Bounds a small keeper's settings.
 
-import challenge { Bounds, Keeper, Outcome, Problem, Round, Setting }
+import challenge { Bounds, Keeper, Outcome, Pace, Problem, Round, Setting }
 import json
 
 const speed = Setting { name: "speed", values: [20, 30, 40, 50], level: 1 }
@@ -174,6 +174,26 @@ test "the first round is inside the bounds" {
   keeper.set_bounds("noise", Bounds { easiest: 2 })
   expect keeper.chance_at(Map()).is_near(0.75, 1e-6)
   expect keeper.next_round().pair() == (30, 2)
+}
+
+test "a change of bounds during a round is the same as one just after its report" {
+  choices = [Bounds {}, Bounds { hardest: 30 }, Bounds { easiest: 40, hardest: 40 }]
+  var during = Keeper.new([speed], Pace { rhythm: each([:normal], [:easy, :hard]) })
+  during.set_bounds("speed", each(choices))
+  _ = play(edit during, :success, each(0, 3))
+  round = during.next_round()
+  var after = copy during
+
+  second = each(choices)
+  during.set_bounds("speed", each(choices))
+  during = json.decode_saved<Keeper>(json.encode(during))
+  during.set_bounds("speed", second)
+  outcome = each(Outcome.all)
+  expect play(edit during, outcome, 1) == [round]
+
+  after.report(outcome)
+  after.set_bounds("speed", second)
+  expect json.encode(during) == json.encode(after)
 }
 
 // The release before bounds wrote this for the small keeper, after it had won the slow ones of 60
