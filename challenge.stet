@@ -44,6 +44,8 @@ pub type Keeper {
   internal readonly limits: List<Limits>,
   // What the round in play had, if the bounds have changed since it began.
   internal readonly earlier_room: Room? = none,
+  // Whether bounds moved the first round off the declared levels.
+  internal readonly has_jumped: Bool = false,
   internal readonly pacer: Pacer,
   internal readonly model: Model,
 }
@@ -114,7 +116,9 @@ pub fn Keeper.next_round(edit self) -> Round {
 
   // The first round has no earlier one to step from, so it can start inside the bounds.
   if @stage is :not_started {
+    declared = settings.levels(@settings)
     for at, edit setting in @settings { setting.level = @limits[at].nearest_level(setting) }
+    @has_jumped = settings.levels(@settings) != declared
   }
 
   if @stage is :reported(outcome) {
@@ -150,7 +154,7 @@ pub fn Keeper.report(edit self, outcome: Outcome) fails Problem {
   }
 
   @earlier_room = none
-  @model.learn(settings.levels(@settings), outcome)
+  @model.learn(settings.levels(@settings), outcome, @has_jumped)
   @stage = :reported(outcome)
 }
 
@@ -298,9 +302,10 @@ pub fn Keeper.trouble(self) -> Text? {
 internal data SavedKeeper {
   settings: List<Setting>,
   stage: Stage,
-  // None if no setting has bounds.
+  // These three are left out until bounds need them.
   limits: List<Limits>? = none,
   earlier_room: Room? = none,
+  has_jumped: Bool? = none,
   pacer: Pacer,
   model: SavedModel,
 }
@@ -316,6 +321,7 @@ pub Keeper is StandIn {
       stage: @stage,
       limits: if @limits.all(each => each == Limits {}) { none } else { copy @limits },
       earlier_room: @earlier_room,
+      has_jumped: if @has_jumped { true } else { none },
       pacer: copy @pacer,
       model: @model.to_saved(),
     }
@@ -339,6 +345,7 @@ pub Keeper is StandIn {
       stage: saved.stage,
       limits,
       earlier_room: saved.earlier_room,
+      has_jumped: saved.has_jumped else false,
       pacer: saved.pacer,
       model: restored,
     }

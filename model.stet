@@ -354,15 +354,16 @@ pub fn Model.trouble(self) -> Size? {
   if lead > evidence * @covariance.variance_along(direction).sqrt() { suspect } else { none }
 }
 
-// Learns from a round that was played at these levels.
-pub fn Model.learn(edit self, levels: [Size], outcome: Outcome) {
+// Learns from a round that was played at these levels. `has_jumped` says that play began at other
+// levels than the first guess was made for.
+pub fn Model.learn(edit self, levels: [Size], outcome: Outcome, has_jumped: Bool = false) {
   proved require @has_levels(levels)
 
   claim @size() == (old self).size()
   claim every at, term in old @terms { @terms[at].last_level() == term.last_level() }
 
   doubt = @doubt(levels)
-  slope = @slope(doubt)
+  slope = @slope(doubt, has_jumped)
   predicted = logistic.chance(slope * @log_odds(levels))
   surprise = slope * if outcome is :success { 1.0 - predicted } else { -predicted }
   information = slope * slope * predicted * (1.0 - predicted)
@@ -370,19 +371,31 @@ pub fn Model.learn(edit self, levels: [Size], outcome: Outcome) {
   blame = @covariance.times(@gradient(levels))
 
   @skill = as_skill(@skill + blame[0] * surprise / damping)
-  for at, level in levels { @change_cost(at, level, blame[at + 1] * surprise / damping) }
+  for at, level in levels {
+    // After a jump, the estimate swings widely for a few rounds. Making the skill take up each
+    // swing past a cost's limit would ratchet both upward, until the setting looked like the
+    // trouble.
+    anchor = if has_jumped and doubt > usual_doubt {
+      @surest_place(at)
+    } else {
+      @terms[at].place(level)
+    }
+
+    @change_cost(at, anchor, blame[at + 1] * surprise / damping)
+  }
+
   @covariance.add_outer(blame, -information / damping)
   @drift(levels)
 }
 
-// A step that stands for many can lead to a round that looks hopeless, but is very doubtful. A win
-// there would carry the estimate far past the truth, and a loss would teach nothing. So the curve
-// is flattened to this share of its slope, which is about the same as averaging it over the extra
-// doubt.
-fn Model.slope(self, doubt: F64) -> F64 {
+// A jump, or a step that stands for many, can lead to a round that looks hopeless, but is very
+// doubtful. A win there would carry the estimate far past the truth, and a loss would teach
+// nothing. So the curve is flattened to this share of its slope, which is about the same as
+// averaging it over the extra doubt.
+fn Model.slope(self, doubt: F64, has_jumped: Bool) -> F64 {
   claim 0.0 <= result <= 1.0
 
-  if doubt > usual_doubt and @terms.any(term => term.has_long_step()) {
+  if doubt > usual_doubt and (has_jumped or @terms.any(term => term.has_long_step())) {
     prove 0.0 <= 0.4 * (doubt - usual_doubt)
     prove 1.0 <= (1.0 + 0.4 * (doubt - usual_doubt)).sqrt()
     1.0 / (1.0 + 0.4 * (doubt - usual_doubt)).sqrt()
@@ -392,14 +405,24 @@ fn Model.slope(self, doubt: F64) -> F64 {
 }
 
 // Whatever part of the change a cost's limits rule out goes to the skill, so that the prediction at
-// `level` still changes by all of it.
-fn Model.change_cost(edit self, at: Size, level: Size, change: F64) {
-  proved require @has_level(at, level)
+// `place` still changes by all of it.
+fn Model.change_cost(edit self, at: Size, place: F64, change: F64) {
+  proved require at < @size()
 
   wanted = @terms[at].step_cost + change
   allowed = wanted.clamp(@terms[at].min_step_cost(), max_step_cost)
   @terms[at].step_cost = StepCost.of(allowed) else diverged()
-  @skill = as_skill(@skill + (allowed - wanted) * @terms[at].place(level))
+  @skill = as_skill(@skill + (allowed - wanted) * place)
+}
+
+// The place in a setting's range where the log-odds are least in doubt.
+fn Model.surest_place(self, at: Size) -> F64 {
+  proved require at < @size()
+
+  term = @terms[at]
+  variance = @covariance.variance(at + 1)
+  best = if variance > 0.0 { @covariance.rows[0][at + 1] / variance } else { 0.0 }
+  best.clamp(term.place(0), term.place(term.last_level()))
 }
 
 fn as_skill(estimate: F64) -> Skill { Skill.of(estimate) else diverged() }

@@ -174,6 +174,7 @@ test "the first round is inside the bounds" {
   keeper.set_bounds("noise", Bounds { easiest: 2 })
   expect keeper.chance_at(Map()).is_near(0.75, 1e-6)
   expect keeper.next_round().pair() == (30, 2)
+  expect json.decode_saved<Keeper>(json.encode(keeper)) == keeper
 }
 
 test "a change of bounds during a round is the same as one just after its report" {

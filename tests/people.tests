@@ -1,6 +1,6 @@
 // Plays whole sessions as simulated people, who share no code with the model.
 
-import challenge { Beat, Keeper, Pace, Round, Setting }
+import challenge { Beat, Bounds, Keeper, Pace, Round, Setting }
 import random
 
 // `costs` has the log-odds that each setting takes away at its hardest.
@@ -594,4 +594,22 @@ test "a setting that can't move makes no difference to the success rate at any s
   }
 
   for difference in differences { expect difference.is_near(0.0, 0.03) }
+}
+
+test "people whose first round is far from the declared levels are still held near the target" {
+  steps = each(19, 100, 1000)
+  (start, bounds, skill) = each(
+    (Start.easiest, Bounds { easiest: steps * 9 / 10 }, 6.8),
+    (Start.hardest, Bounds { hardest: steps / 10 }, 4.4),
+  )
+
+  var played = List<Played>()
+  for seed in 0..30 {
+    var session = Session.new([steps, 10], Person { skill, costs: [3.0, 6.0] }, seed, start: start)
+    session.keeper.set_bounds("0", bounds)
+    played.extend(session.play(200)[30..])
+    expect session.keeper.trouble() != "0"
+  }
+
+  expect success_rate(played).is_near(0.75, 0.03) and mean_miss(played, 0.75) < 0.14
 }
