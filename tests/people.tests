@@ -613,3 +613,87 @@ test "people whose first round is far from the declared levels are still held ne
 
   expect success_rate(played).is_near(0.75, 0.03) and mean_miss(played, 0.75) < 0.14
 }
+
+test "the other settings make up for a costly one that's bounded" {
+  pace = Pace { rhythm: each([:normal], [:easy, :normal, :hard]) }
+  var played = List<Played>()
+  for seed in 0..100 {
+    var session = Session.new([10, 8, 5], Person { skill: 6.0, costs: [4.0, 9.0, 2.5] }, seed, pace)
+    session.keeper.set_bounds("1", Bounds { hardest: 1 })
+    rounds = session.play(500)
+    expect rounds.all(each => each.round.values["1"] <= 1)
+    played.extend(rounds[200..])
+  }
+
+  expect 0.72 <= success_rate(played) <= 0.78
+}
+
+test "a bound brings experts off the top values, which can then be retired" {
+  var session = Session.new([9], Person { skill: 10.0, costs: [6.0] }, each(0..60))
+  _ = session.play(100)
+  session.keeper.set_bounds("0", Bounds { hardest: 7 })
+  _ = session.play(2)
+  session.keeper.revise([Setting { name: "0", values: [0, 1, 2, 3, 4, 5, 6, 7] }])
+  expect session.keeper.settings[0].value() == 7
+}
+
+// Bounds each setting to a drawn part of its values, and puts the target `room` log-odds inside an
+// end of those. If that's negative, the person is past the end.
+fn Session.stand_near_bounds(edit self, seed: Int, end: Start, room: F64) {
+  var rng = random.new(seed)
+  @person.skill = log_odds(@keeper.pace().target) + if end is :hardest { -room } else { room }
+  for at, setting in copy @keeper.settings {
+    steps = setting.values.size - 1
+    easiest = rng.below(steps / 2 + 1)
+    hardest = steps - rng.below(steps / 2 + 1)
+    @keeper.set_bounds(setting.name, Bounds { easiest, hardest })
+    level = if end is :hardest { hardest } else { easiest }
+    @person.skill += @person.costs[at] * F64(level) / F64(steps)
+  }
+}
+
+test "no rhythm takes people much further from the target near their bounds" {
+  drawn = 5000 + each(0..120)
+  var rng = random.new(drawn)
+  pace = any_pace(edit rng)
+  steps = List.filled_by(1 + rng.below(3), _ => 2 + rng.below(18))
+  costs = steps.map(_ => 2.0 + 6.0 * rng.float())
+  start = Start.all[rng.below(4)]
+  warm_up = [0, 20][rng.below(2)]
+  end = if rng.chance(0.5) { Start.easiest } else { Start.hardest }
+  room = -1.0 + 2.5 * rng.float()
+
+  miss = added_miss(pace, (seed, tried) => {
+    var session = Session.new(steps, Person { skill: costs.sum() / 2.0, costs }, seed, tried, start)
+    _ = session.play(warm_up)
+    session.stand_near_bounds(-drawn, end, room)
+    session
+  })
+
+  expect miss <= 0.03
+}
+
+test "a streak at a bound isn't paid back once it's lifted" {
+  pace = Pace { rhythm: each([:normal], in_turn, in_fours), swing: 0.2 }
+  bounds = each(Bounds { hardest: 3 }, Bounds { easiest: 7 })
+  var mean_rate = 0.0
+  for seed in 0..50 {
+    var session = Session.new([10], Person { skill: 6.1, costs: [10.0] }, seed, pace, :middle)
+    session.keeper.set_bounds("0", bounds)
+    _ = session.play(400)
+    session.keeper.set_bounds("0", Bounds {})
+    mean_rate += success_rate(session.play(120)[40..]) / 50.0
+  }
+
+  // Wins would be paid back with failures, and failures with wins.
+  expect if bounds.hardest is not none { mean_rate >= 0.71 } else { mean_rate <= 0.79 }
+}
+
+test "bounds that leave out no value make no difference to the rounds" {
+  pace = Pace { rhythm: in_fours }
+  person = Person { skill: each(0.0, 5.0, 12.0), costs: [6.0, 4.0] }
+  var free = Session.new([9, 4], person, each(0..3), pace, each(Start.all))
+  var bounded = copy free
+  bounded.keeper.set_bounds("0", Bounds { easiest: 0, hardest: 9 })
+  expect bounded.play(200) == free.play(200)
+}
