@@ -1,6 +1,6 @@
 // The proofs only cover calls that return, so this looks for a call that doesn't.
 
-import challenge { Beat, Keeper, Outcome, Pace, Setting }
+import challenge { Beat, Bounds, Keeper, Outcome, Pace, Setting }
 import json
 import random
 
@@ -23,6 +23,7 @@ type Call =
   | report(Outcome)
   | lock(Name)
   | unlock(Name)
+  | set_bounds(Name, Percent?, Percent?)
   | set_pace(Pace)
   | set_mode(Mode)
   | revise(Shapes, Stride)
@@ -71,7 +72,18 @@ fn change_pace(edit keeper: Keeper, pace: Pace) {
   expect keeper.pace() == Keeper.new([], pace).pace()
 }
 
-// A revision is only refused for leaving out a present value, and then changes nothing.
+// The bounds are at these shares of the way along the setting's list.
+fn set_bounds(edit keeper: Keeper, at: Name, easiest: Percent?, hardest: Percent?) {
+  values = copy (keeper.settings.get(at) else return).values
+  bounds = Bounds {
+    easiest: easiest.map(share => values[(values.size - 1) * share / 100]),
+    hardest: hardest.map(share => values[(values.size - 1) * share / 100]),
+  }
+
+  keeper.set_bounds("{at}", bounds) catch _ { expect (easiest else 0) > (hardest else 100) }
+}
+
+// A revision is only refused for leaving out a present value or a bound, and then changes nothing.
 fn revise(edit keeper: Keeper, shapes: Shapes, stride: Stride) {
   before = copy keeper
   declared = declare(shapes).map(setting => {
@@ -79,8 +91,14 @@ fn revise(edit keeper: Keeper, shapes: Shapes, stride: Stride) {
   })
 
   keeper.revise(declared) catch problem {
-    expect problem is :present_value_dropped(name, value)
-      and before.settings.any(setting => setting.name == name and setting.value() == value)
+    if problem is :bound_dropped(name, value) {
+      expect before.bounds(name).easiest == value or before.bounds(name).hardest == value
+    } else {
+      expect problem is :present_value_dropped(name, value)
+        and before.settings.any(setting => setting.name == name and setting.value() == value)
+    }
+
+    expect problem is :bound_dropped(name, value) | :present_value_dropped(name, value)
       and declared.any(setting => setting.name == name and not setting.values.has(value))
 
     expect keeper == before
@@ -96,6 +114,7 @@ fn make_call(edit keeper: Keeper, call: Call) {
     :report(outcome) => keeper.report(outcome) catch _ { expect keeper.stage is not :playing }
     :lock(name) => keeper.lock("{name}") catch _ { expect name >= keeper.settings.size }
     :unlock(name) => keeper.unlock("{name}") catch _ { expect name >= keeper.settings.size }
+    :set_bounds(name, easiest, hardest) => set_bounds(edit keeper, name, easiest, hardest)
     :set_pace(pace) => change_pace(edit keeper, pace)
     :set_mode(mode) => change_pace(edit keeper, mode.pace())
     :revise(shapes, stride) => revise(edit keeper, shapes, stride)

@@ -1,6 +1,6 @@
 // Loads saves that no play led to, since the proofs leave out whether the model stays stable.
 
-import challenge { Beat, Keeper, Pace, Setting, Stage }
+import challenge { Beat, Bounds, Keeper, Pace, Setting, Stage }
 import json { Json }
 import random { Rng }
 
@@ -97,6 +97,21 @@ test "such a save plays on with extreme steps too, and after a revision" {
   chance = keeper.chance_at(Map())
   keeper.revise(declared)
   expect keeper.chance_at(Map()) == chance
+  play_on(edit keeper, edit rng)
+}
+
+test "such a save plays on when bounds move its first round from one end to the other" {
+  var rng = random.new(each(0..300))
+  var keeper =
+    json.decode_saved<Keeper>(json.encode(Save { ..extreme_save(edit rng), stage: :not_started }))
+  for setting in copy keeper.settings {
+    last = setting.values.size - 1
+    keeper.set_bounds(setting.name, pick(edit rng, [
+      Bounds { easiest: last },
+      Bounds { hardest: 0 },
+    ]))
+  }
+
   play_on(edit keeper, edit rng)
 }
 
