@@ -59,6 +59,7 @@ pub type Keeper {
   // Nothing else forgets an outcome or a lock.
   claim every method except [next_round, report] { @stage == old @stage }
   claim every method except [lock, unlock, revise] { settings.same_locks(old @settings, @settings) }
+  claim every method except [set_bounds, revise] { @limits == old @limits }
   // Only a report changes what has been learned, and only a revision puts it in other terms.
   claim every method except [report, revise] { identical(@model, old @model) }
   // Only a change of pace changes the rhythm, and only a new round moves it on.
@@ -74,6 +75,9 @@ pub fn Keeper.new(take declared: List<Setting>, take pace: Pace = Pace {}) -> Ke
   }
 
   claim if succeeds { result.stage is :not_started and result.pacer.next_beat == 0 }
+  claim if succeeds {
+    every setting in result.settings { result.bounds(setting.name) == Bounds {} }
+  }
 
   settings.check(declared)
   pacer = Pacer.new(pace)
@@ -96,12 +100,29 @@ pub fn Keeper.next_round(edit self) -> Round {
       and @pacer.next_beat == (old @pacer.next_beat + 1) % @pace().rhythm.size
   }
 
+  claim settings.same_lists(old @settings, @settings)
   claim if old @stage is not :not_started { settings.at_most_one_step(old @settings, @settings) }
   claim if old @stage is :playing { settings.none_moved(old @settings, @settings) }
   claim if old @stage is :not_started {
-    settings.same_lists(old @settings, @settings) and every at, setting in old @settings {
-      @settings[at].level == @limits[at].nearest_level(setting)
+    every at, setting in old @settings {
+      if not setting.is_locked and @limits[at].is_too_easy(setting.level) {
+        @settings[at].level == @limits[at].easiest
+      } else if not setting.is_locked and @limits[at].is_too_hard(setting.level) {
+        @settings[at].level == @limits[at].hardest
+      } else {
+        @settings[at].level == setting.level
+      }
     }
+  }
+
+  // No setting leaves its bounds or gets further from them, and one comes closer if any can.
+  claim every at, setting in old @settings {
+    not @limits[at].is_outward(setting.level, @settings[at].level)
+  }
+
+  claim if old @stage is :reported(last)
+      and any at, setting in old @settings { @limits[at].can_pull(setting, last is :failure) } {
+    any at, setting in old @settings { @limits[at].is_inward(setting.level, @settings[at].level) }
   }
 
   claim every at, setting in old @settings {
@@ -197,6 +218,10 @@ pub fn Keeper.unlock(edit self, name: Str) fails Problem {
 
 pub fn Keeper.bounds(self, name: Str) -> Bounds fails Problem {
   claim never panics
+  claim succeeds == @settings.any(setting => setting.name == name)
+  claim every at, setting in @settings {
+    if setting.name == name { succeeds and @limits[at].stand_for(result, setting) }
+  }
 
   at = settings.position(@settings, name)
   @limits[at].bounds(@settings[at])
@@ -207,6 +232,16 @@ pub fn Keeper.bounds(self, name: Str) -> Bounds fails Problem {
 // step after a failure.
 pub fn Keeper.set_bounds(edit self, name: Str, bounds: Bounds) fails Problem {
   claim never panics
+  claim succeeds
+    == any setting in old @settings { setting.name == name and bounding.can_bound(setting, bounds) }
+  claim if fails { identical(self, old self) }
+  claim if succeeds { @bounds(name) == bounds }
+  claim every at, setting in @settings { setting.name == name or @limits[at] == (old @limits)[at] }
+  claim if (old self).bounds(name) returns earlier and earlier == bounds {
+    succeeds and identical(self, old self)
+  }
+
+  claim identical(@settings, old @settings) and identical(@pacer, old @pacer)
 
   at = settings.position(@settings, name)
   limits = Limits.of(bounds, @settings[at])
@@ -237,9 +272,21 @@ pub fn Keeper.set_pace(edit self, take pace: Pace) fails Problem {
 // in play goes on. Declaring the same names and values again changes nothing.
 pub fn Keeper.revise(edit self, declared: [Setting]) fails Problem {
   claim never panics except [model.diverged]
-  claim succeeds == settings.can_revise(old @settings, declared)
+  claim succeeds == (old self).can_revise(declared)
   claim if fails { identical(self, old self) }
   claim if succeeds { settings.was_revised(old @settings, declared, @settings) }
+  claim if succeeds {
+    bounding.were_revised(old @limits, old @settings, @limits, @settings)
+  }
+
+  claim every at, setting in @settings {
+    every from, earlier in old @settings {
+      if earlier.name == setting.name and (old @limits)[from].allow(earlier.level) {
+        @limits[at].allow(setting.level)
+      }
+    }
+  }
+
   claim if settings.are_valid(declared) and settings.same_lists(old @settings, declared) {
     succeeds and identical(self, old self)
   }
@@ -258,6 +305,10 @@ pub fn Keeper.revise(edit self, declared: [Setting]) fails Problem {
     @model.log_odds(settings.levels(@settings)),
     (old @model).log_odds(settings.levels(old @settings)),
   )
+}
+
+internal spec fn Keeper.can_revise(self, declared: [Setting]) -> Bool {
+  settings.can_revise(@settings, declared) and bounding.keeps_bounds(@limits, @settings, declared)
 }
 
 // The chance of success if no setting moved.

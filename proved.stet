@@ -2,10 +2,16 @@
 // calls in between. This file is only here for its proofs.
 
 import json
-import ./challenge { Beat, Keeper, Outcome, Pace, Round, SavedKeeper, Setting }
+import ./challenge { Beat, Bounds, Keeper, Outcome, Pace, Round, SavedKeeper, Setting }
 import ./settings
 
-pub type Call = report(Outcome) | lock(Text) | unlock(Text) | set_pace(Pace) | reload
+pub type Call =
+  | report(Outcome)
+  | lock(Text)
+  | unlock(Text)
+  | set_bounds(Text, Bounds)
+  | set_pace(Pace)
+  | reload
 
 // The calls that are made between the start of one round and the next.
 pub type Turn = List<Call>
@@ -120,6 +126,103 @@ pub fn a_change_of_pace_can_wait(
   (during, after)
 }
 
+// So does a change of bounds.
+pub fn a_change_of_bounds_can_wait(
+  take during: Keeper,
+  name: Text,
+  bounds: Bounds,
+  outcome: Outcome,
+) -> (Keeper, Keeper) {
+  claim if succeeds { identical(result.0, result.1) }
+
+  _ = during.next_round()
+  var after = copy during
+
+  during.set_bounds(name, bounds)
+  during.report(outcome)
+
+  after.report(outcome)
+  after.set_bounds(name, bounds)
+  (during, after)
+}
+
+// A value that's inside its setting's bounds is followed by another, until they're set again.
+pub fn a_bound_holds(edit keeper: Keeper, calls: [Call]) -> Rounds {
+  claim every setting in old keeper.settings {
+    if (old keeper).bounds(setting.name) returns bounds
+        and is_inside(result.first, setting, bounds)
+        and not changes_bounds(calls, setting.name) {
+      is_inside(result.second, setting, bounds)
+    }
+  }
+
+  first = keeper.next_round()
+  make_calls(edit keeper, calls)
+  Rounds { first, second: keeper.next_round() }
+}
+
+// A revision leaves a kept setting inside its bounds, if it was.
+pub fn a_bound_holds_across_a_revision(
+  edit keeper: Keeper,
+  name: Text,
+  declared: [Setting],
+  later: [Call],
+) -> Rounds {
+  claim if succeeds
+      and (old keeper).bounds(name) returns bounds
+      and not changes_bounds(later, name) {
+    every earlier in old keeper.settings {
+      every setting in declared {
+        if earlier.name == name
+            and setting.name == name
+            and is_inside(result.first, earlier, bounds) {
+          is_inside(result.second, setting, bounds)
+        }
+      }
+    }
+  }
+
+  spec start = keeper
+  first = keeper.next_round()
+  prove every at, setting in keeper.settings {
+    if setting.name == name and start.bounds(name) returns bounds {
+      keeper.limits[at].bounds(setting) == bounds
+        and is_inside(first, setting, bounds) == keeper.limits[at].allow(setting.level)
+    }
+  }
+
+  keeper.revise(declared)
+  prove every at, setting in keeper.settings {
+    every earlier in start.settings {
+      if setting.name == name and earlier.name == name and start.bounds(name) returns bounds {
+        keeper.limits[at].stand_for(bounds, setting)
+          and if is_inside(first, earlier, bounds) { keeper.limits[at].allow(setting.level) }
+      }
+    }
+  }
+
+  spec revised = keeper
+  make_calls(edit keeper, later)
+  second = keeper.next_round()
+  prove every at, setting in revised.settings {
+    if setting.name == name
+        and not changes_bounds(later, name)
+        and revised.limits[at].allow(setting.level) {
+      revised.limits[at].allow(keeper.settings[at].level)
+    }
+  }
+
+  prove every at, setting in declared {
+    if start.bounds(name) returns bounds
+        and revised.limits[at].stand_for(bounds, revised.settings[at])
+        and revised.limits[at].allow(keeper.settings[at].level) {
+      is_inside(second, setting, bounds)
+    }
+  }
+
+  Rounds { first, second }
+}
+
 // Across a revision, a kept setting takes at most one step in its new list, and no other moves
 // with it. A new one's step is counted from its declared level.
 pub fn one_step_across_a_revision(
@@ -143,8 +246,19 @@ pub fn one_step_across_a_revision(
   first = keeper.next_round()
   make_calls(edit keeper, earlier)
   keeper.revise(declared)
+  spec revised = keeper.settings
+  prove every at, setting in declared {
+    settings.chosen_level(setting, first.values) == revised[at].level
+  }
+
   make_calls(edit keeper, later)
-  Rounds { first, second: keeper.next_round() }
+  second = keeper.next_round()
+  prove settings.at_most_one_step(revised, keeper.settings)
+  prove every at, setting in declared {
+    revised_rise(setting, Rounds { first, second }) == keeper.settings[at].level - revised[at].level
+  }
+
+  Rounds { first, second }
 }
 
 // A lock holds through a revision that keeps its setting, whatever that declares.
@@ -194,7 +308,7 @@ pub fn a_round_outlasts_a_revision(
 ) -> Rounds {
   require keeper.stage is :playing
 
-  claim succeeds == settings.can_revise(old keeper.settings, declared)
+  claim succeeds == (old keeper).can_revise(declared)
   claim if succeeds {
     result.first.chance == result.second.chance and result.first.beat == result.second.beat
   }
@@ -219,7 +333,7 @@ type Unreadable {}
 // json's own claims only cover a type that always reads back exactly.
 pub fn reloaded(keeper: Keeper) -> Keeper {
   claim succeeds and identical(result.settings, keeper.settings) and result.stage == keeper.stage
-  claim succeeds and identical(result.pacer, keeper.pacer)
+  claim succeeds and identical(result.pacer, keeper.pacer) and result.limits == keeper.limits
   claim succeeds and result.model.has_estimates_of(keeper.model)
   claim if keeper.model.is_stable() { succeeds and identical(result, keeper) }
 
@@ -257,6 +371,7 @@ fn make_calls(edit keeper: Keeper, calls: [Call]) {
     keeper.stage == old keeper.stage
   }
 
+  claim old keeper.stage is :not_started or keeper.stage is not :not_started
   claim if not has_report(calls) { keeper.model.has_estimates_of(old keeper.model) }
   claim if keeps_doubt(old keeper, calls) { identical(keeper.model, old keeper.model) }
   claim keeper.pacer.beat == old keeper.pacer.beat
@@ -267,6 +382,9 @@ fn make_calls(edit keeper: Keeper, calls: [Call]) {
   }
 
   claim keeps_locks(old keeper.settings, keeper.settings, calls)
+  claim every at, setting in old keeper.settings {
+    changes_bounds(calls, setting.name) or keeper.limits[at] == (old keeper.limits)[at]
+  }
 
   for call in calls {
     {
@@ -274,6 +392,7 @@ fn make_calls(edit keeper: Keeper, calls: [Call]) {
         :report(outcome) => keeper.report(outcome)
         :lock(name) => keeper.lock(name)
         :unlock(name) => keeper.unlock(name)
+        :set_bounds(name, bounds) => keeper.set_bounds(name, bounds)
         :set_pace(pace) => keeper.set_pace(pace)
         :reload => keeper = reloaded(keeper)
       }
@@ -287,6 +406,10 @@ fn has_report(calls: [Call]) -> Bool { calls.any(call => call is :report(_)) }
 
 fn changes_pace(calls: [Call], pace: Pace) -> Bool {
   calls.any(call => call is :set_pace(other) and other != pace)
+}
+
+fn changes_bounds(calls: [Call], name: Str) -> Bool {
+  calls.any(call => call is :set_bounds(other, _) and other == name)
 }
 
 fn keeps_doubt(keeper: Keeper, calls: [Call]) -> Bool {
@@ -309,6 +432,20 @@ spec fn revised_rise(setting: Setting, rounds: Rounds) -> Int? {
   from = try settings.chosen_level(setting, rounds.first.values)
   to = try setting.values.find(try rounds.second.values.get(setting.name))
   to - from
+}
+
+// The setting lists the round's value no earlier than the easiest allowed, and no later than the
+// hardest.
+spec fn is_inside(round: Round, setting: Setting, bounds: Bounds) -> Bool {
+  round.values.get(setting.name) is some(value)
+    and is_in_order(setting, bounds.easiest else value, value)
+    and is_in_order(setting, value, bounds.hardest else value)
+}
+
+spec fn is_in_order(setting: Setting, first: Int, second: Int) -> Bool {
+  setting.values.find(first) is some(low)
+    and setting.values.find(second) is some(high)
+    and low <= high
 }
 
 spec fn keeps_locks(before: [Setting], after: [Setting], calls: [Call]) -> Bool {

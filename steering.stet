@@ -34,6 +34,13 @@ pub fn choose(
   }
 
   claim if result is some(move) and last is :failure { move.direction is :easier }
+  claim if any at, setting in current { limits[at].can_pull(setting, last is :failure) } {
+    result is some(move)
+      and limits[move.at].is_inward(
+        current[move.at].level,
+        current[move.at].level + move.direction.step,
+      )
+  }
 
   if step_inside(current, limits, last) is some(move) { return move }
 
