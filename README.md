@@ -44,6 +44,7 @@ fn main() {
 | `next_round()` | Begins a round, and returns its `values`, its `beat` and the predicted `chance` of success. Until you report that round, it returns the same one. |
 | `report(outcome)` | Ends the round with `:success` or `:failure`. A second report is refused. |
 | `lock(name)`, `unlock(name)` | Holds a setting at the value of the latest round, or lets it move again. |
+| `set_bounds(name, bounds)`, `bounds(name)` | Changes or reads the easiest and the hardest value that a setting may have. It goes on adapting between them (below). |
 | `trouble()` | Names the setting that the person finds hardest, or returns none if none stands out. |
 | `chance_at(values)` | Predicts the chance of success at a Map of values. Settings that it leaves out stay as they are. |
 | `set_pace(pace)`, `pace()` | Changes or reads the target and the rhythm. A change may come at any moment, and takes effect from the next round. Setting the pace that's already in force changes nothing, so you can do that every round. To restart your rhythm, set another pace and then your own again. |
@@ -58,11 +59,30 @@ Values are integers. For anything else, such as a list of word sets, use positio
 Only one step is taken each round, so 5 to 20 values for a setting work well. With many more, the
 keeper is slow to find a person's level, and the rhythm is faint. The keeper gives up swing to hold
 the target, so for a strong rhythm, use coarse steps or several easy and hard beats in a row. Near the
-easiest or hardest settings that the locks allow, the rhythm fades away, though rounds still name their
-beats.
+easiest or hardest settings that the locks and bounds allow, the rhythm fades away, though rounds still
+name their beats.
 
 demo/main.stet is a typing tutor with a simulated pupil. Build it with
 `stet build demo/main.stet -o tmp/demo`, and run `tmp/demo`.
+
+## Bounding a setting
+Import `Bounds`, and give it the easiest value allowed, the hardest, or both. Those values are allowed
+too. Each call replaces both of the setting's earlier bounds, and a setting starts with none.
+
+```stet
+keeper.set_bounds("speed", Bounds { hardest: 40 })
+keeper.set_bounds("seconds", Bounds { easiest: 45, hardest: 30 })  // By the list's order.
+keeper.set_bounds("speed", Bounds {})  // This lifts them.
+```
+
+Bounds take effect from the next round to begin, and are saved. For the target and the rhythm, a bound
+is the end of the setting's values, but `chance_at` and `trouble()` still cover them all. The call is
+refused with `:unknown_setting`, `:unknown_value` or `:bounds_reversed`.
+
+**A setting that's outside its new bounds may take some rounds to come inside.** It takes a step each
+round, whatever the target says, but only one setting moves at a time, a locked one doesn't, and none
+gets harder after a failure. Before a keeper's first round there's nothing to step from, so that round
+starts with each unlocked setting inside its bounds.
 
 ## Revising the settings
 When an update changes your settings, give `revise` the whole new declaration, as you would
@@ -74,6 +94,8 @@ same order changes nothing, so you can do it at every launch.
 - A kept setting stays at its present value and keeps its lock, whatever is declared. It may gain and
   lose values anywhere in its list, but the ones that it keeps have to stay in the same order
   (`:values_reordered`).
+- Its bounds stay at their values, so the list has to keep those (`:bound_dropped(name, value)`). To drop
+  one, change the bounds first.
 - The chances at the values that you keep are as before. New values between them are taken to be evenly
   spaced, and each new step past an end to cost the setting's average step.
 
@@ -91,25 +113,29 @@ for setting in keeper.settings {
 keeper.revise([Setting { name: "speed", values: values.sorted() }])
 ```
 
-Saves from earlier releases load, and can be revised. Don't give a revised keeper's save to an earlier
-release, which would refuse it or misread it.
+An expert may never move off your top values by themselves. To retire those, first set the hardest value
+that you'll keep as a bound. It stays after the revision, so lift it if you later add harder values.
+
+Saves from earlier releases load with no bounds, and can be revised. Don't give a revised or bounded
+keeper's save to an earlier release, which would refuse it, misread it or drop its bounds.
 
 ## How it works
 The log-odds of success are the person's skill, less a cost for each step that each setting is above
 its easiest. A Kalman filter fits the skill and the costs, and lets them drift (model.stet). A
 revision can make some of a setting's steps count for more or less than others (spacing.stet). Each
 round's aim comes from the target, the beat, the room that the settings have left and the recent
-outcomes (pacing.stet). The keeper takes a step toward that aim. It prefers one that eases the setting
-that's hurting most, that raises one that's hurting least, or that it would learn from, so settings
-keep moving a little even for a steady player (steering.stet).
+outcomes (pacing.stet). Unless a setting has to come inside its bounds (bounding.stet), the keeper takes
+a step toward that aim. It prefers one that eases the setting that's hurting most, that raises one
+that's hurting least, or that it would learn from, so settings keep moving a little even for a steady
+player (steering.stet).
 
 It uses no clock, files or random numbers, and keeps no history. A round takes about 5 microseconds
 with 10 settings, a millisecond with 100, and a second with 1,000.
 
 ## What's proved
 These hold for every declaration and every history, for calls that return. Between two rounds, a
-program may lock, unlock, change the pace, and save and load the keeper, in any order. Revisions may
-have come before those rounds, and one that comes between them is covered under Revisions.
+program may lock, unlock, set bounds, change the pace, and save and load the keeper, in any order.
+Revisions may have come before those rounds, and one that comes between them is covered under Revisions.
 - From one round to the next, at most one setting changes, and only to a value that's listed beside
   its last one.
 - A locked setting keeps its value until it's unlocked.
@@ -124,19 +150,33 @@ have come before those rounds, and one that comes between them is covered under 
 - Setting a pace with the same target, swing and list of beats as the one in force is accepted, and
   changes nothing, between rounds or during one.
 - Of those calls, only a report changes the chance that's predicted for a value of every setting, so a
-  change of pace keeps what has been learned. The same goes for `trouble()`, except across a save that
-  resets the doubt (below). A Map that leaves a setting out can get another answer once that setting
-  has moved.
+  change of pace or bounds keeps what has been learned. The same goes for `trouble()`, except across a
+  save that resets the doubt (below). A Map that leaves a setting out can get another answer once that
+  setting has moved.
 - `Keeper.new` and `set_pace` accept just the paces that have a target between 0 and 1, a rhythm, a
   swing of 0 or more, and a chance between 0 and 1 on each beat. Working out that chance is only tested.
 - A change of pace during a round leaves the keeper just as one after the report would. A `set_pace`,
   `report`, `lock` or `unlock` that's refused changes nothing.
 
+**Bounds.**
+- A new keeper has none. `set_bounds` accepts just those whose values the named setting lists, with the
+  easiest no later than the hardest. They then read back as given, no other setting's change, and no
+  setting moves until a round begins. What a refusal names is only tested.
+- Bounds that are refused change nothing, and nor do the ones that a setting already has.
+- A setting that's inside its bounds stays inside until they're set again. One that's outside never gets
+  further out.
+- If any unlocked setting is too hard, or is too easy after a success, the next round moves one that's
+  outside toward its bounds. Which one is only tested.
+- In the first round, each unlocked setting that was outside its bounds is at the nearer one, and the
+  others haven't moved.
+- A change of bounds during a round leaves the keeper just as one after the report would.
+
 **Revisions.**
 - `revise` accepts just the declarations that a new keeper would, and that list each kept setting's
-  present value, with its kept values in their order. One that's refused changes nothing. What a refusal
-  names is only tested.
+  present value and bounds, with its kept values in their order. One that's refused changes nothing. What
+  a refusal names is only tested.
 - The settings are then as declared, except that each kept one has the value and the lock that it had.
+- A kept setting has the bounds that it had, and stays inside them if it was. A new one has none.
 - The same names and values, in the same order, change nothing.
 - The pace, the place in the rhythm and the last outcome are kept. A round in play keeps its beat, its
   chance and its kept settings' values, and can be reported.
@@ -147,17 +187,18 @@ have come before those rounds, and one that comes between them is covered under 
 
 The claims are in proved.stet and challenge.stet.
 
-**Saves.** Every keeper's save can be read back, with the same settings, locks, last outcome, pace,
-place in the rhythm and estimates. The proof stops in two places:
+**Saves.** Every keeper's save can be read back, with the same settings, locks, bounds, last outcome,
+pace, place in the rhythm and estimates. The proof stops in two places:
 - It converts the keeper to its saved form, writes that as JSON, reads it and converts it back. That
   `json.encode` and `json.decode_saved` take those same steps for a Keeper is Stet's rule, and is only
   tested here.
 - The model's doubt about its estimates is checked on every save. If it passes, the restored keeper is
   identical. If rounding has spoiled it, the save resets the doubt, so that it can still be read.
 
-**Panics.** For any keeper, new or loaded, `next_round`, `lock`, `unlock`, `set_pace`, `chance_at`,
-`trouble` and `json.encode` never panic. Nor does `json.decode_saved`, whatever it's given. That leaves
-out running out of memory. Three calls have one panic each, which is checked for on every call:
+**Panics.** For any keeper, new or loaded, `next_round`, `lock`, `unlock`, `set_pace`, `set_bounds`,
+`bounds`, `chance_at`, `trouble` and `json.encode` never panic. Nor does `json.decode_saved`, whatever
+it's given. That leaves out running out of memory. Three calls have one panic each, which is checked for
+on every call:
 - `report` and `revise` panic if the model's estimates overflow or stop being numbers.
 - `Keeper.new` panics if the target's log-odds are beyond 1,000. They can't be, but the prover can't
   follow a logarithm.
@@ -177,7 +218,11 @@ out running out of memory. Three calls have one panic each, which is checked for
 - Away from the ends a rhythm keeps its swing, and a long streak at an end isn't paid back.
 - A setting that has one value, or is locked from the start, makes no difference to the success rate or
   to the trouble.
-- That a setting moves at all, and which one. A keeper that never moved would pass the proofs.
+- A bound acts as an end. The other settings make up for a bounded one, to within 3 points of the target,
+  a rhythm adds at most 3 points to the miss in 120 drawn cases near bounds, and a streak at a bound isn't
+  paid back. The target is also held when bounds move the first round by up to 900 steps.
+- That a setting moves at all within its bounds, and which one. A keeper that only moved when its bounds
+  made it would pass the proofs.
 - Easy beats are won more often than hard ones.
 - `trouble()` usually finds a clear weakness within 300 rounds among up to 6 settings, and within 600
   among 12. With up to 20 settings, it seldom names one that isn't there.
@@ -191,5 +236,5 @@ out running out of memory. Three calls have one panic each, which is checked for
   numbers and thousands of revisions that stretch or shrink a setting.
 - Playing and revising a new keeper never spoils the doubt, so a restored keeper plays the same rounds as one that
   was never saved. Only edited saves have been seen to need the reset.
-- A save in the first release's layout still loads, and one whose variances are negative or huge is
-  refused.
+- A save in the first release's layout still loads, and one whose variances are negative or huge, or whose
+  bounds don't fit its settings, is refused. One from before bounds plays the 100 rounds that it did then.

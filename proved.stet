@@ -67,7 +67,7 @@ pub fn a_round_stays_the_same(edit keeper: Keeper, calls: [Call]) -> Rounds {
   Rounds { first, second: keeper.next_round() }
 }
 
-// Only a report changes a prediction or the trouble. A change of pace doesn't.
+// Only a report changes a prediction or the trouble. A change of pace or bounds doesn't.
 pub fn learning_is_kept(edit keeper: Keeper, calls: [Call], values: Map<Text, Int>) {
   claim if keeps_doubt(old keeper, calls) { keeper.trouble() == (old keeper).trouble() }
   claim if not has_report(calls) and (old keeper).chance_at(values) returns chance {

@@ -1,9 +1,10 @@
-// Chooses which setting to move between two rounds, if any.
+// Chooses which setting to move between two rounds, if any. One that's outside its bounds goes
+// first.
 //
-// A move is scored by how far it would leave the round from its aim, in squared log-odds. By that
-// alone, the setting with the smallest steps would do all the moving, and nothing would be learned
-// about the others. So a move also gains by evening out the settings' burdens, which eases the
-// setting that's hurting most or raises one that's hurting least, and by trying something
+// Any other move is scored by how far it would leave the round from its aim, in squared log-odds.
+// By that alone, the setting with the smallest steps would do all the moving, and nothing would be
+// learned about the others. So a move also gains by evening out the settings' burdens, which eases
+// the setting that's hurting most or raises one that's hurting least, and by trying something
 // uncertain.
 
 import ./bounding { Limits }
