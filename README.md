@@ -133,9 +133,12 @@ It uses no clock, files or random numbers, and keeps no history. A round takes a
 with 10 settings, a millisecond with 100, and a second with 1,000.
 
 ## What's proved
-These hold for every declaration and every history, for calls that return. Between two rounds, a
-program may lock, unlock, set bounds, change the pace, and save and load the keeper, in any order.
-Revisions may have come before those rounds, and one that comes between them is covered under Revisions.
+These rules hold for any settings and any history of play, unless a call panics (see Panics). None of
+them says that the target is met, that a predicted chance is accurate, or that `trouble()` is right.
+REVIEWS.md has cases where it names the wrong setting.
+
+**Rounds.** Between two rounds, you may lock, unlock, set bounds, change the pace, and save and load the
+keeper, in any order. For a revision between them, see Revisions.
 - From one round to the next, at most one setting changes, and only to a value that's listed beside
   its last one.
 - A locked setting keeps its value until it's unlocked.
@@ -149,27 +152,28 @@ Revisions may have come before those rounds, and one that comes between them is 
   easier is only tested.
 - Setting a pace with the same target, swing and list of beats as the one in force is accepted, and
   changes nothing, between rounds or during one.
-- Of those calls, only a report changes the chance that's predicted for a value of every setting, so a
-  change of pace or bounds keeps what has been learned. The same goes for `trouble()`, except across a
-  save that resets the doubt (below). A Map that leaves a setting out can get another answer once that
-  setting has moved.
+- Locking, unlocking, and changing the pace or the bounds don't change what `chance_at` or `trouble()`
+  answers. Nor does saving and loading, except that a save that resets the doubt (see Saves) can change
+  the trouble. Beginning a round doesn't change them either, unless your Map leaves out a setting that
+  moves.
 - `Keeper.new` and `set_pace` accept just the paces that have a target between 0 and 1, a rhythm, a
   swing of 0 or more, and a chance between 0 and 1 on each beat. Working out that chance is only tested.
-- A change of pace during a round leaves the keeper just as one after the report would. A `set_pace`,
-  `report`, `lock` or `unlock` that's refused changes nothing.
+- Changing the pace or the bounds just before a report leaves the keeper as changing them just after it
+  would. That's with no other call between the two.
+- A `set_pace`, `report`, `lock` or `unlock` that's refused changes nothing.
 
 **Bounds.**
 - A new keeper has none. `set_bounds` accepts just those whose values the named setting lists, with the
-  easiest no later than the hardest. They then read back as given, no other setting's change, and no
-  setting moves until a round begins. What a refusal names is only tested.
+  easiest no later than the hardest. They then read back as given, and the other settings keep their
+  bounds. No setting moves until a round begins. What a refusal names is only tested.
 - Bounds that are refused change nothing, and nor do the ones that a setting already has.
 - A setting that's inside its bounds stays inside until they're set again. One that's outside never gets
   further out.
-- If any unlocked setting is too hard, or is too easy after a success, the next round moves one that's
-  outside toward its bounds. Which one is only tested.
+- If an unlocked setting is harder than its bounds allow, the next round moves some setting that's
+  outside its bounds a step toward them. After a success, the same goes for one that's easier than they
+  allow. Which setting moves is only tested.
 - In the first round, each unlocked setting that was outside its bounds is at the nearer one, and the
   others haven't moved.
-- A change of bounds during a round leaves the keeper just as one after the report would.
 
 **Revisions.**
 - `revise` accepts just the declarations that a new keeper would, and that list each kept setting's
@@ -177,10 +181,10 @@ Revisions may have come before those rounds, and one that comes between them is 
   a refusal names is only tested.
 - The settings are then as declared, except that each kept one has the value and the lock that it had.
 - A kept setting has the bounds that it had, and stays inside them if it was. A new one has none.
-- The same names and values, in the same order, change nothing.
+- Declaring the same names and values again, in the same order, changes nothing.
 - The pace, the place in the rhythm and the last outcome are kept. A round in play keeps its beat, its
   chance and its kept settings' values, and can be reported.
-- The chance at the present values is exactly as before. That it is at other values is only tested.
+- The chance at the present values is exactly as before. For other values, that's only tested.
 - With a revision between two rounds, at most one setting moves, by one step in its new list. A locked
   one that's kept doesn't, and after a failure none gets harder. A new setting counts from its declared
   level.
@@ -189,11 +193,12 @@ The claims are in proved.stet and challenge.stet.
 
 **Saves.** Every keeper's save can be read back, with the same settings, locks, bounds, last outcome,
 pace, place in the rhythm and estimates. The proof stops in two places:
-- It converts the keeper to its saved form, writes that as JSON, reads it and converts it back. That
-  `json.encode` and `json.decode_saved` take those same steps for a Keeper is Stet's rule, and is only
-  tested here.
-- The model's doubt about its estimates is checked on every save. If it passes, the restored keeper is
-  identical. If rounding has spoiled it, the save resets the doubt, so that it can still be read.
+- It covers converting the keeper to its saved form, writing that as JSON, reading it and converting it
+  back. Stet says that `json.encode` and `json.decode_saved` take those same steps, which is only tested
+  here.
+- The keeper also records its doubt, which is how unsure it is of its estimates. That's checked on every
+  save. If it passes, the restored keeper is identical. If rounding has spoiled it, the save resets the
+  doubt, so that it can still be read.
 
 **Panics.** For any keeper, new or loaded, `next_round`, `lock`, `unlock`, `set_pace`, `set_bounds`,
 `bounds`, `chance_at`, `trouble` and `json.encode` never panic. Nor does `json.decode_saved`, whatever
