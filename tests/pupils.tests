@@ -58,3 +58,22 @@ pub fn log_odds(chance: F64) -> F64 { (chance / (1.0 - chance)).ln() }
 pub fn beats(letters: Str) -> List<Beat> {
   letters.bytes.map(letter => match letter { 'e' => Beat.easy; 'h' => Beat.hard; else => Beat.normal })
 }
+
+// A pace with a swing from none to the most that's accepted.
+pub fn with_any_swing(edit rng: random.Rng, target: F64, rhythm: [Beat]) -> Pace {
+  loop {
+    pace = Pace { target, rhythm: copy rhythm, swing: rng.float() }
+    _ = Keeper.new([], pace) catch _ { continue }
+    return pace
+  }
+}
+
+// Up to three settings, from coarse to very fine, whose ranges each cost 5 to 9.
+pub fn any_dials(edit rng: random.Rng) -> List<Dial> {
+  List.filled_by(1 + rng.below(3), _ => {
+    last = [2, 4, 6, 9, 14, 19, 40][rng.below(7)]
+    dial(last, (5.0 + 4.0 * rng.float()) / F64(last))
+  })
+}
+
+pub fn Dial.range_cost(self) -> F64 { @cost * F64(@last) }

@@ -1,7 +1,8 @@
 // Restarts the rhythm, or changes the pace, again and again.
 
-import challenge { Pace }
-import ./pupils { Lesson, Played, Pupil, beats, dial, rate }
+import challenge { Beat, Pace }
+import random
+import ./pupils { Lesson, Played, Pupil, any_dials, beats, dial, log_odds, rate, with_any_swing }
 
 // The rounds of a person whose rhythm is restarted after every 20.
 fn with_restarts(pupil: Pupil, seed: Int, pace: Pace, rounds: Int) -> List<Played> {
@@ -56,4 +57,64 @@ test "people whose target keeps changing win as often as their targets say, on a
   }
 
   expect 0.72 <= rate(played) <= 0.78
+}
+
+// A pace, and the rounds that are played before the next is set.
+data Level { pace: Pace, rounds: Int }
+
+fn any_level(edit rng: random.Rng) -> Level {
+  longest = [1, 4, 30][rng.below(3)]
+  var rhythm = List<Beat>()
+  for _ in 0..=rng.below(4) {
+    rhythm.grow_by(1 + rng.below(longest), Beat.all[rng.below(3)])
+  }
+
+  target = 0.3 + 0.6 * rng.float()
+  pace = with_any_swing(edit rng, target, rhythm)
+  Level { pace, rounds: [1, 2, 3, 5, 10, 20, 50, 100][rng.below(8)] }
+}
+
+// The levels are played in turn, over and over, and may end anywhere in their rhythms.
+test "however often the pace changes, people win as often as their targets say" {
+  set_time_limit(120s)
+  var rng = random.new(6000 + each(0..300))
+  levels = List.filled_by(1 + rng.below(3), _ => any_level(edit rng))
+  dials = any_dials(edit rng)
+
+  // Each target is at least 0.7 log-odds from each end of the settings' range.
+  lowest = log_odds(0.9) + 0.7
+  highest = log_odds(0.3) - 0.7 + dials.sum(each => each.range_cost())
+  pupil = Pupil { skill: lowest + (highest - lowest) * rng.float(), dials }
+
+  var played = List<Played>()
+  for seed in 0..10 {
+    var lesson = Lesson.new(pupil, seed), rounds = List<Played>()
+    while rounds.size < 1000 {
+      for level in levels {
+        lesson.keeper.set_pace(level.pace)
+        lesson.restart()
+        rounds.extend(lesson.play(level.rounds))
+      }
+    }
+
+    played.extend(rounds[200..])
+  }
+
+  expect rate(played).is_near(played.sum(each => each.target) / F64(played.size), 0.03)
+}
+
+test "a restart where the rhythm begins anyway makes no difference to the rounds" {
+  var rng = random.new(7000 + each(0..50))
+  pace = any_level(edit rng).pace
+  pupil = Pupil { skill: 12.0 * rng.float(), dials: any_dials(edit rng) }
+  var restarted = Lesson.new(pupil, 0, pace), untouched = Lesson.new(pupil, 0, pace)
+  for _ in 0..30 {
+    if rng.chance(0.5) { restarted.restart() }
+    expect restarted.play(pace.rhythm.size - 1) == untouched.play(pace.rhythm.size - 1)
+    expect restarted.keeper.next_round() == untouched.keeper.next_round()
+
+    // That may be while the rhythm's last round is in play.
+    if rng.chance(0.5) { restarted.restart() }
+    expect restarted.play(1) == untouched.play(1)
+  }
 }
