@@ -25,6 +25,8 @@
 12. Once a setting is inside its bounds, it stays inside until I change them.
 13. Setting bounds doesn't change what I'm told about my chance or my trouble.
 14. Setting the bounds that I already have changes nothing at all.
+15. However often I restart or change my pace, I succeed about as often as the targets that I played
+    under say, on average.
 
 They all hold across a revision and after it, for the settings then in force. They hold with bounds
 too, and for rules 5 and 8 a bound is the end of its setting's values.
@@ -53,7 +55,11 @@ too, and for rules 5 and 8 a bound is the end of its setting's values.
 - A pace is new unless it has the same target, the same swing and the same list of beats as the one in
   force. A new pace starts from its first beat at the next round, and keeps what has been learned.
 - A change of pace during a round is the same as one just after its report. The round keeps its
-  values and its beat, and the keeper learns from it, but it doesn't count toward the new target.
+  values and its beat, and counts toward the target that it began with.
+- A surplus or a shortage of wins is carried from one pace to the next. That includes what a rhythm was
+  ahead or behind by when it was cut short, so a game that only ever reaches its easy beats gets them at
+  the target's chance. A restart where the rhythm begins anyway makes no difference.
+- Targets that change faster than one step a round can follow are met on average, and not one by one.
 - With 12 to 20 settings, a person who improves very quickly (0.05 log-odds a round) can win 6 points
   more often than the target on average, and up to 9, for a few hundred rounds. That's near enough for
   rule 5.

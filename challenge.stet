@@ -133,7 +133,10 @@ pub fn Keeper.next_round(edit self) -> Round {
     every at, setting in old @settings { @settings[at].level <= setting.level }
   }
 
-  if @stage is not :playing { @pacer.begin_round() }
+  if @stage is not :playing {
+    if @pacer.is_restarted() { @pacer.hand_over(@rhythm_strength()) }
+    @pacer.begin_round()
+  }
 
   // The first round has no earlier one to step from, so it can start inside the bounds.
   if @stage is :not_started {
@@ -166,7 +169,6 @@ pub fn Keeper.report(edit self, outcome: Outcome) fails Problem {
 
   if @stage is not :playing { fail :no_round_in_play }
 
-  // A round from an earlier pace says nothing about how well the present target is being met.
   if @pacer.has_aim() {
     match @room() {
       :out_of_reach => @pacer.relax()
@@ -264,7 +266,7 @@ pub fn Keeper.set_pace(edit self, take pace: Pace) fails Problem {
     identical(@pace(), old pace) and @pacer.next_beat == 0
   }
 
-  if pace != @pacer.pace { @pacer.restart(pace) }
+  if pace != @pacer.pace { @pacer.restart(pace, @stage is not :not_started) }
 }
 
 // Replaces the settings with those declared, and keeps what has been learned. A setting that's

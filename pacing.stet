@@ -18,6 +18,12 @@ const spare_outcomes = 4.0
 // The share of the correction that's left after a round where the center was out of reach.
 const correction_decay = 0.95
 
+// The share of the leeway that's left after a round.
+const leeway_decay = 0.995
+
+// The log-odds from a chance of 1% to one of 99%. A longer move adds next to nothing to the miss.
+const max_leeway = 9.2
+
 // The share of the room between the target and an end of the settings that a beat may use. A beat
 // that aimed at a certain outcome would move the settings a long way for nothing.
 const room_used = 0.9
@@ -79,6 +85,25 @@ fn Pace.extra_wins_on(self, beat: Beat) -> F64 {
   F64(@rhythm.count(each => each == beat)) * max(@chance_on(beat) - @target, 0.0)
 }
 
+// The wins beyond the target's share that the rhythm's first beats ask for, which the rest of it
+// would have made up for.
+fn Pace.wins_ahead(self, played: Size) -> F64 {
+  proved require @is_playable(), played <= @rhythm.size
+
+  claim result.abs() <= 1e18
+
+  @wins_ahead_on(:easy, played) + @wins_ahead_on(:normal, played) + @wins_ahead_on(:hard, played)
+}
+
+fn Pace.wins_ahead_on(self, beat: Beat, played: Size) -> F64 {
+  proved require @is_playable(), played <= @rhythm.size
+
+  claim result.abs() <= 1e17
+
+  if not @rhythm.has(beat) { return 0.0 }
+  F64(@rhythm[..played].count(each => each == beat)) * (@chance_on(beat) - @target)
+}
+
 fn Pace.problem(self) -> Problem? {
   claim (result is none) == @is_playable()
 
@@ -97,44 +122,86 @@ pub spec fn Pace.is_playable(self) -> Bool {
 
 type Correction = F64 where it.is_finite()
 
+// Only an edited save can have more than this. Proofs about floats need some range.
+const max_correction = 1e19
+
+type Leeway = F64 where 0.0 <= it <= max_leeway
+
+// A pace that has been replaced, and how far its rhythm had got.
+type Replaced { pace: Pace, next_beat: Size }
+  claim @pace.problem() is none
+  claim @next_beat < @pace.rhythm.size
+
+pub Replaced is Json
+
 // The model alone can miss the target for good: it lags behind a person who keeps improving, and
 // the target may fall between two coarse steps. So the aim is corrected by the outcomes themselves.
+// That takes many rounds, so the correction is kept from one pace to the next.
 pub type Pacer {
   pub readonly pace: Pace,
   // The latest round's beat, and the position of the next one in the rhythm.
   pub readonly beat: Beat,
   pub readonly next_beat: Size,
   correction: Correction,
-  // Whether the pace has changed since the latest round began.
-  is_restarted: Bool = false,
+  // How much further the correction can go, because the target has lately moved by that much.
+  leeway: Leeway = 0.0,
+  // The latest round's pace, if that has changed since the round began.
+  replaced: Replaced? = none,
 }
   claim @pace.problem() is none
   claim @next_beat < @pace.rhythm.size
 
-pub Pacer is Json
+pub Pacer is Json { removed = ["is_restarted"] }
 
 pub fn Pacer.new(take pace: Pace) -> Pacer fails Problem {
   if pace.problem() is some(found) { fail found }
   Pacer { pace, beat: :normal, next_beat: 0, correction: 0.0 }
 }
 
-// Starts afresh from the next round. A round that's in play keeps its beat.
-pub fn Pacer.restart(edit self, take pace: Pace) fails Problem {
-  self = Pacer { ..Pacer.new(pace), beat: @beat, is_restarted: true }
+// Starts the pace's rhythm at the next round. One that has begun keeps its beat, and counts toward
+// the target that it began with.
+pub fn Pacer.restart(edit self, take pace: Pace, has_begun: Bool) fails Problem {
+  if pace.problem() is some(found) { fail found }
+  if has_begun and @replaced is none { @replaced = Replaced { pace: @pace, next_beat: @next_beat } }
+  @pace = pace
+  @next_beat = 0
+}
+
+// Whether the next round is the first of a new pace, which `hand_over` has to prepare for.
+pub fn Pacer.is_restarted(self) -> Bool { @replaced is not none }
+
+// Leaves the correction to make up for what the change of pace would cost. `strength` is the
+// earlier rhythm's.
+pub fn Pacer.hand_over(edit self, strength: Strength) {
+  earlier = @replaced.take() else return
+
+  // A rhythm only averages out to the target if it's played to its end.
+  ahead = strength * earlier.pace.wins_ahead(earlier.next_beat)
+  prove ahead.abs() <= 1e18
+  @correction = @correction.clamp(-max_correction, max_correction) - correction_gain * ahead
+
+  // Settings that lag behind a moving target can miss it by as much as it moved.
+  moved = (logistic.log_odds(@pace.target) - logistic.log_odds(earlier.pace.target)).abs()
+  @leeway = max(@leeway, Leeway.of(moved) else max_leeway)
 }
 
 pub fn Pacer.begin_round(edit self) {
   @beat = @pace.rhythm[@next_beat]
   @next_beat = (@next_beat + 1) % @pace.rhythm.size
-  @is_restarted = false
+  @leeway *= leeway_decay
 }
 
-// A round that began under an earlier pace has no aim under this one, which may not even have a
-// chance for its beat. In a save that has no `is_restarted`, only the beat can show that.
-pub fn Pacer.has_aim(self) -> Bool { not @is_restarted and @pace.rhythm.has(@beat) }
+// The pace that the latest round began under.
+fn Pacer.round_pace(self) -> read Pace {
+  if @replaced is some(earlier) { earlier.pace } else { @pace }
+}
+
+// An earlier release's save doesn't have the pace that was replaced during its round, and the new
+// one may not even have a chance for that round's beat.
+pub fn Pacer.has_aim(self) -> Bool { @round_pace().rhythm.has(@beat) }
 
 // The log-odds of success that the rhythm swings around.
-pub fn Pacer.center(self) -> F64 { logistic.log_odds(@pace.target) + @correction }
+pub fn Pacer.center(self) -> F64 { logistic.log_odds(@round_pace().target) + @correction }
 
 // The most that the rhythm can swing, given the log-odds of success at the two ends of what can
 // move. A beat that fell short at one end would leave its opposites to pull the rate off the
@@ -142,16 +209,17 @@ pub fn Pacer.center(self) -> F64 { logistic.log_odds(@pace.target) + @correction
 pub fn Pacer.strength(self, easiest: F64, hardest: F64) -> Strength {
   require not easiest.is_nan(), not hardest.is_nan()
 
+  pace = @round_pace()
   var rise = 0.0, fall = 0.0
   for beat in Beat.all {
-    if not @pace.rhythm.has(beat) { continue }
-    lift = @pace.chance_on(beat) - @pace.target
+    if not pace.rhythm.has(beat) { continue }
+    lift = pace.chance_on(beat) - pace.target
     rise = max(rise, lift)
     fall = max(fall, -lift)
   }
 
-  above = logistic.chance(easiest) - @pace.target
-  below = @pace.target - logistic.chance(hardest + hardest_margin)
+  above = logistic.chance(easiest) - pace.target
+  below = pace.target - logistic.chance(hardest + hardest_margin)
   if rise > 0.0 and fall > 0.0 and above > 0.0 and below > 0.0 {
     min(room_used * min(above / rise, below / fall), 1.0)
   } else {
@@ -167,21 +235,23 @@ pub fn Pacer.strength(self, easiest: F64, hardest: F64) -> Strength {
 pub fn Pacer.aim(self, strength: Strength, largest_step: StepCost) -> F64 {
   proved require @has_aim()
 
-  lift = @pace.chance_on(@beat) - @pace.target
+  pace = @round_pace()
+  lift = pace.chance_on(@beat) - pace.target
   strain = min(@correction.abs() / correction_limit(largest_step), 1.0)
   share = if lift * @correction < 0.0 { 1.0 - strain * strain } else { 1.0 }
-  logistic.log_odds(@pace.faded_chance_on(@beat, share * strength)) + @correction
+  logistic.log_odds(pace.faded_chance_on(@beat, share * strength)) + @correction
 }
 
 pub fn Pacer.record(edit self, outcome: Outcome, strength: Strength, largest_step: StepCost) {
   proved require @has_aim()
 
-  surplus = (if outcome is :success { 1.0 } else { 0.0 }) - @pace.faded_chance_on(@beat, strength)
+  pace = @round_pace()
+  surplus = (if outcome is :success { 1.0 } else { 0.0 }) - pace.faded_chance_on(@beat, strength)
 
   // Settings that lag behind a rhythm push the correction back and forth. That only cancels out if
   // the limit cuts none of it off.
-  overrun = strength * correction_gain * (@pace.extra_wins() + spare_outcomes)
-  limit = correction_limit(largest_step) + overrun
+  overrun = strength * correction_gain * (pace.extra_wins() + spare_outcomes)
+  limit = correction_limit(largest_step) + overrun + @leeway
   prove -1.0 <= surplus <= 1.0 and 0.0 <= overrun <= 1e18 and 0.0 <= limit <= 2e18
   prove (@correction - correction_gain * surplus).clamp(-limit, limit).is_finite()
   @correction = (@correction - correction_gain * surplus).clamp(-limit, limit)

@@ -56,7 +56,11 @@ pub fn log_odds(chance: F64) -> F64 { (chance / (1.0 - chance)).ln() }
 
 // Each letter is a beat's first.
 pub fn beats(letters: Str) -> List<Beat> {
-  letters.bytes.map(letter => match letter { 'e' => Beat.easy; 'h' => Beat.hard; else => Beat.normal })
+  letters.bytes.map(letter => match letter {
+    'e' => Beat.easy
+    'h' => Beat.hard
+    else => Beat.normal
+  })
 }
 
 // A pace with a swing from none to the most that's accepted.

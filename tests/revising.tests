@@ -129,10 +129,10 @@ const old_save = `{"settings":[{"name":"speed","values":[20,30,40,50],"level":1,
   + `[0.4201397708145726,0.34421989354225785,-0.015659314706316044],`
   + `[0.4870308702750425,-0.015659314706316044,0.27268394900188286]]}}`
 
-test "a keeper that's never revised writes the save that it did before" {
+test "a keeper that's never revised learns what it did before" {
   var keeper = small_keeper()
   win_the_slow_rounds(edit keeper, 60)
-  expect json.encode(keeper) == old_save
+  expect json.encode(keeper) == json.encode(json.decode_saved<Keeper>(old_save))
 }
 
 test "an old save can be revised, and then saved and loaded" {
