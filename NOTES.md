@@ -27,6 +27,8 @@
 14. Setting the bounds that I already have changes nothing at all.
 15. However often I restart or change my pace, I succeed about as often as the targets that I played
     under say, on average.
+16. On average, my hard rounds are no easier than my normal ones, and my easy rounds are no harder.
+    That's to within a point in the long run, over many people like me.
 
 They all hold across a revision and after it, for the settings then in force. They hold with bounds
 too, and for rules 5 and 8 a bound is the end of its setting's values.
@@ -51,6 +53,10 @@ too, and for rules 5 and 8 a bound is the end of its setting's values.
 - Near an end of what can move, counting locks and bounds, all the beats get fainter together, and at or
   past the end they're all alike. They start to fade sooner at the hardest end. The keeper goes by its own
   estimate of the ends, so one that starts at the easiest levels doesn't swing until its first wins.
+- A rhythm with all three beats is faded as a whole, perhaps to nothing, for as long as its hard rounds
+  come out easier than its normal ones, or its easy ones harder. The keeper goes by the chances that it
+  predicted, each time through the rhythm. So it takes a few times through to fade, or to come back after
+  a change of pace, which is more than 200 rounds for a rhythm of dozens of beats.
 - No beat aims more than nine tenths of the way from the target to a certain success or failure.
 - A pace is new unless it has the same target, the same swing and the same list of beats as the one in
   force. A new pace starts from its first beat at the next round, and keeps what has been learned.

@@ -176,8 +176,10 @@ pub fn Keeper.report(edit self, outcome: Outcome) fails Problem {
     }
   }
 
+  levels = settings.levels(@settings)
   @earlier_room = none
-  @model.learn(settings.levels(@settings), outcome, @has_jumped)
+  @pacer.watch(@model.chance(levels))
+  @model.learn(levels, outcome, @has_jumped)
   @stage = :reported(outcome)
 }
 

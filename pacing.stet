@@ -1,8 +1,9 @@
 // Decides what chance of success each round should aim for.
 
 import json { Json }
-import ./logistic
+import ./logistic { Chance }
 import ./model { Outcome, StepCost }
+import ./ordering { Order }
 import ./problem { Problem }
 
 // The log-odds by which each success beyond its beat's share lowers the aim.
@@ -104,6 +105,9 @@ fn Pace.wins_ahead_on(self, beat: Beat, played: Size) -> F64 {
   F64(@rhythm[..played].count(each => each == beat)) * (@chance_on(beat) - @target)
 }
 
+// With only two beats, settings that lag are still easier on the easier one, on average.
+fn Pace.can_run_backward(self) -> Bool { Beat.all.all(beat => @rhythm.has(beat)) }
+
 fn Pace.problem(self) -> Problem? {
   claim (result is none) == @is_playable()
 
@@ -145,6 +149,8 @@ pub type Pacer {
   correction: Correction,
   // How much further the correction can go, because the target has lately moved by that much.
   leeway: Leeway = 0.0,
+  // It's kept from one pace to the next, or a game that often restarts would never be faded.
+  order: Order = Order.new(),
   // The latest round's pace, if that has changed since the round began.
   replaced: Replaced? = none,
 }
@@ -186,6 +192,7 @@ pub fn Pacer.hand_over(edit self, strength: Strength) {
 }
 
 pub fn Pacer.begin_round(edit self) {
+  if @next_beat == 0 { @order.review() }
   @beat = @pace.rhythm[@next_beat]
   @next_beat = (@next_beat + 1) % @pace.rhythm.size
   @leeway *= leeway_decay
@@ -206,6 +213,7 @@ pub fn Pacer.center(self) -> F64 { logistic.log_odds(@round_pace().target) + @co
 // The most that the rhythm can swing, given the log-odds of success at the two ends of what can
 // move. A beat that fell short at one end would leave its opposites to pull the rate off the
 // target, so they all fade together. It's 0 at an end or past it, and for beats that are all alike.
+// A rhythm that has been running backward is faded further.
 pub fn Pacer.strength(self, easiest: F64, hardest: F64) -> Strength {
   require not easiest.is_nan(), not hardest.is_nan()
 
@@ -221,7 +229,8 @@ pub fn Pacer.strength(self, easiest: F64, hardest: F64) -> Strength {
   above = logistic.chance(easiest) - pace.target
   below = pace.target - logistic.chance(hardest + hardest_margin)
   if rise > 0.0 and fall > 0.0 and above > 0.0 and below > 0.0 {
-    min(room_used * min(above / rise, below / fall), 1.0)
+    fitting = min(room_used * min(above / rise, below / fall), 1.0)
+    if pace.can_run_backward() { fitting * @order.share() } else { fitting }
   } else {
     0.0
   }
@@ -240,6 +249,17 @@ pub fn Pacer.aim(self, strength: Strength, largest_step: StepCost) -> F64 {
   strain = min(@correction.abs() / correction_limit(largest_step), 1.0)
   share = if lift * @correction < 0.0 { 1.0 - strain * strain } else { 1.0 }
   logistic.log_odds(pace.faded_chance_on(@beat, share * strength)) + @correction
+}
+
+// Notes the chance that the round really had, which one step may have left far from its aim.
+pub fn Pacer.watch(edit self, chance: Chance) {
+  if not @round_pace().can_run_backward() { return }
+
+  match @beat {
+    :easy => @order.easy.add(chance)
+    :normal => @order.normal.add(chance)
+    :hard => @order.hard.add(chance)
+  }
 }
 
 pub fn Pacer.record(edit self, outcome: Outcome, strength: Strength, largest_step: StepCost) {

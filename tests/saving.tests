@@ -57,7 +57,12 @@ const sample = `{"settings":[{"name":"speed","values":[20,25,30],"level":1,"is_l
   + `"model":{"skill":1.1,"terms":[{"steps":2,"step_cost":1.2}],"covariance":[[3.8,2.2],[2.2,2.3]]}}`
 
 test "a save is written in the layout that it's read in" {
-  expected = sample.replace("0.04}", `0.04,"leeway":0}`)
+  tally = `{"rounds":0,"chance":0}`
+  order = `{"easy":` + tally + `,"normal":` + tally + `,"hard":` + tally
+  expected = sample.replace(
+    "0.04}",
+    `0.04,"leeway":0,"order":` + order + `,"easy_credit":1.5,"hard_credit":1.5}}`,
+  )
   expect json.encode(json.decode_saved<Keeper>(sample)) == expected
 }
 
