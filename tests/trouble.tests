@@ -1,0 +1,114 @@
+// Asks for the trouble of people whose true costs are known.
+
+import challenge { Bounds }
+import ./pupils { Lesson, Pupil, dial }
+
+// How many of some people alike had each trouble, at one time.
+data Told { counts: Map<Text, Int> = Map() }
+
+fn Told.of(self, name: Text) -> Int { @counts.get(name) else 0 }
+
+fn Told.anything(self) -> Int { @counts.values().sum() }
+
+// What's told after each of these numbers of rounds, which are counted from the end of `prepare`.
+fn told(pupil: Pupil, checks: [Int], prepare: fn(edit Lesson), people: Int = 100) -> List<Told> {
+  var all = List.filled(checks.size, Told {})
+  for seed in 0..people {
+    var lesson = Lesson.new(pupil, seed), done = 0
+    prepare(edit lesson)
+    for at, rounds in checks {
+      _ = lesson.play(rounds - done)
+      done = rounds
+      if lesson.keeper.trouble() is some(name) { all[at].counts.increment(name) }
+    }
+  }
+
+  all
+}
+
+fn told_plainly(pupil: Pupil, checks: [Int]) -> List<Told> {
+  told(pupil, checks, _ => {})
+}
+
+test "locking the costliest setting during play doesn't make another the trouble" {
+  set_time_limit(120s)
+  (pupil, before_lock) = each(
+    (Pupil { skill: 7.5, dials: [dial(4, 2.5), dial(14, 0.45)] }, 3),
+    (Pupil { skill: 8.0, dials: [dial(9, 1.2), dial(9, 0.8)] }, 5),
+    (Pupil { skill: 11.0, dials: [dial(9, 1.4), dial(9, 0.9), dial(9, 0.2)] }, 300),
+  )
+
+  all = told(pupil, [300, 1000, 3000], lesson => {
+    _ = lesson.play(before_lock)
+    lesson.keeper.lock("a")
+  })
+
+  for answers in all { expect answers.anything() - answers.of("a") <= 10 }
+}
+
+test "nor does bounding it to one value" {
+  all = told(Pupil { skill: 7.5, dials: [dial(4, 2.5), dial(14, 0.45)] }, [300, 1000], lesson => {
+    _ = lesson.play(3)
+    lesson.keeper.set_bounds("a", Bounds { easiest: 2, hardest: 2 })
+  })
+
+  for answers in all { expect answers.of("b") <= 10 }
+}
+
+test "beginners and experts are seldom told the wrong trouble" {
+  set_time_limit(120s)
+  (pupil, right) = each(
+    (Pupil { skill: 3.0, dials: [dial(9, 0.8), dial(1, 12.0)] }, "b"),
+    (Pupil { skill: 2.0, dials: [dial(9, 0.7), dial(1, 6.3)] }, "neither"),
+    (Pupil { skill: 14.0, dials: [dial(3, 2.0, start: 1), dial(2, 4.0)] }, "b"),
+    (Pupil { skill: 18.0, dials: [dial(4, 2.25), dial(4, 2.25)] }, "neither"),
+    (Pupil { skill: 29.0, dials: [dial(10, 1.1), dial(8, 1.125), dial(5, 1.8)] }, "a"),
+    (Pupil { skill: 11.6, dials: [dial(4, 3.0), dial(19, 0.4), dial(4, 0.5)] }, "a"),
+  )
+
+  for answers in told_plainly(pupil, [300, 1000, 3000]) {
+    expect answers.anything() - answers.of(right) <= 10
+  }
+}
+
+fn told_with_bounds(pupil: Pupil, checks: [Int], name: Text, bounds: Bounds) -> List<Told> {
+  told(pupil, checks, lesson => lesson.keeper.set_bounds(name, bounds))
+}
+
+test "a bound that moves the first round doesn't make another setting the trouble" {
+  held = Pupil { skill: 5.0, dials: [dial(9, 1.5, start: 5), dial(9, 0.9, start: 5)] }
+  for answers in told_with_bounds(held, [300, 1000], "a", Bounds { hardest: 0 }) {
+    expect answers.of("b") <= 10
+  }
+
+  alike = Pupil { skill: 7.0, dials: [dial(9, 0.45), dial(9, 0.45)] }
+  for answers in told_with_bounds(alike, [300, 1000], "a", Bounds { easiest: 8 }) {
+    expect answers.anything() <= 10
+  }
+}
+
+test "a bound that moves the first round doesn't hide a real trouble" {
+  found = [7, 2].map(start => {
+    pupil = Pupil { skill: 6.0, dials: [dial(10, 0.4), dial(8, 1.125, start), dial(5, 0.5)] }
+    told_with_bounds(pupil, [300], "b", Bounds { hardest: 2 })[0].of("b")
+  })
+
+  expect (found[0] - found[1]).abs() <= 15
+}
+
+test "a clear weakness is found" {
+  (pupil, fewest) = each(
+    (Pupil { skill: 4.0, dials: [dial(12, 0.2), dial(6, 1.5), dial(4, 0.5)] }, 70),
+    (Pupil { skill: 6.0, dials: [dial(10, 0.4), dial(8, 1.125), dial(5, 0.5)] }, 60),
+  )
+
+  expect told_plainly(pupil, [300])[0].of("b") >= fewest
+}
+
+test "a keeper's only setting is the trouble, but not beside one that has never moved" {
+  only = each(dial(19, 0.2), dial(9, 0.5), dial(4, 1.5), dial(1, 3.0))
+  expect told_plainly(Pupil { skill: 3.0, dials: [only] }, [300])[0].of("a") >= 90
+
+  beside = Pupil { skill: 3.0, dials: [only, dial(each(0, 4), 0.0)] }
+  expect told(beside, [300], lesson => lesson.keeper.lock("b"), 20)[0].anything() == 0
+}
