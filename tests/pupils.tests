@@ -15,7 +15,15 @@ pub data Pupil { skill: F64, dials: List<Dial>, gain_per_round: F64 = 0.0 }
 pub const names: List<Text> = ["a", "b", "c", "d"]
 
 pub data Played { beat: Beat, target: F64, true_chance: F64 }
-pub data Lesson { keeper: Keeper, pupil: Pupil, rng: random.Rng }
+
+pub data Lesson {
+  keeper: Keeper,
+  pupil: Pupil,
+  rng: random.Rng,
+  // The values in the first round, and the positions of the settings that have had another since.
+  first_values: List<Int> = [],
+  moved: Set<Int> = Set(),
+}
 
 pub fn Lesson.new(pupil: Pupil, seed: Int, pace: Pace = Pace {}) -> Lesson {
   settings = List.filled_by(pupil.dials.size, at => {
@@ -32,7 +40,11 @@ pub fn Lesson.play(edit self, rounds: Int) -> List<Played> {
   for _ in 0..rounds {
     beat = @keeper.next_round().beat
     var log_odds = @pupil.skill
-    for at, setting in @keeper.settings { log_odds -= @pupil.dials[at].cost * F64(setting.value()) }
+    for at, setting in @keeper.settings {
+      log_odds -= @pupil.dials[at].cost * F64(setting.value())
+      if at == @first_values.size { @first_values.push(setting.value()) }
+      if setting.value() != @first_values[at] { _ = @moved.add(at) }
+    }
 
     true_chance = 1.0 / (1.0 + (-log_odds).exp())
     @keeper.report(if @rng.chance(true_chance) { :success } else { :failure })

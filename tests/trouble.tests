@@ -1,7 +1,8 @@
 // Asks for the trouble of people whose true costs are known.
 
-import challenge { Bounds }
-import ./pupils { Lesson, Pupil, dial }
+import challenge { Bounds, Pace }
+import random
+import ./pupils { Dial, Lesson, Pupil, beats, dial, names }
 
 // How many of some people alike had each trouble, at one time.
 data Told { counts: Map<Text, Int> = Map() }
@@ -111,4 +112,86 @@ test "a keeper's only setting is the trouble, but not beside one that has never 
 
   beside = Pupil { skill: 3.0, dials: [only, dial(each(0, 4), 0.0)] }
   expect told(beside, [300], lesson => lesson.keeper.lock("b"), 20)[0].anything() == 0
+}
+
+// Two to four settings, whose ranges cost the same, or nearly, or not. The person may be a beginner
+// or an expert, even past the ends.
+fn any_pupil(edit rng: random.Rng) -> Pupil {
+  costliest = 2.0 + 12.0 * rng.float()
+  least_share = [1.0, 0.6, 0.1][rng.below(3)]
+  var dials = List.filled_by([2, 2, 3, 4][rng.below(4)], at => {
+    last = [1, 2, 3, 4, 6, 9, 14, 19][rng.below(8)]
+    share = if at == 0 { 1.0 } else { least_share + (1.0 - least_share) * 0.8 * rng.float() }
+    start = if rng.chance(0.3) { rng.below(last + 1) } else { 0 }
+    dial(last, costliest * share / F64(last), start)
+  })
+
+  rng.shuffle(edit dials)
+  total = dials.sum(each => each.range_cost())
+  near_end = 4.0 * rng.float() - 1.0
+  skill = 1.1 + [near_end, total - near_end, total * rng.float()][rng.below(3)]
+  Pupil { skill, dials, gain_per_round: if rng.chance(0.2) { 0.01 } else { 0.0 } }
+}
+
+fn any_bounds(edit rng: random.Rng, setting: Dial) -> Bounds {
+  easiest = rng.below(setting.last + 1)
+  Bounds { easiest, hardest: min(easiest + rng.below(4), setting.last) }
+}
+
+// Whether the setting costs the most of those that have moved, and they don't all cost the same.
+fn Lesson.is_costliest(self, name: Text) -> Bool {
+  at = names.find(name) else return false
+  cost = @pupil.dials[at].range_cost()
+  others = @moved.keys().map(other => @pupil.dials[other].range_cost())
+  @moved.has(at)
+    and others.all(other => other < cost + 1e-9)
+    and others.any(other => other < cost - 1e-9)
+}
+
+test "people of every kind are seldom told the wrong trouble, whatever was locked or bounded" {
+  set_time_limit(120s)
+  var rng = random.new(9000 + each(0..150))
+  pupil = any_pupil(edit rng)
+  pace = Pace { rhythm: beats(if rng.chance(0.3) { "enhn" } else { "n" }) }
+  held = rng.below(pupil.dials.size)
+  before = [0, 3, 10, 30, 300][rng.below(5)]
+  is_locked = rng.chance(0.3)
+  bounds = if rng.chance(0.4) { any_bounds(edit rng, pupil.dials[held]) } else { Bounds {} }
+
+  var wrong = [0; 4]
+  for seed in 0..30 {
+    var lesson = Lesson.new(pupil, seed, pace)
+    _ = lesson.play(before)
+    if is_locked { lesson.keeper.lock(names[held]) }
+    lesson.keeper.set_bounds(names[held], bounds)
+    for at, rounds in [50, 50, 200, 700] {
+      _ = lesson.play(rounds)
+      if lesson.keeper.trouble() is some(name) and not lesson.is_costliest(name) { wrong[at] += 1 }
+    }
+  }
+
+  for times in wrong { expect times <= 5 }
+}
+
+test "it makes no difference whether a setting began at a value by its declaration or by a bound" {
+  var rng = random.new(10_000 + each(0..100))
+  pupil = any_pupil(edit rng)
+  held = rng.below(pupil.dials.size)
+  bounds = any_bounds(edit rng, pupil.dials[held])
+  var bounded = Lesson.new(pupil, 0)
+  bounded.keeper.set_bounds(names[held], bounds)
+
+  var moved = copy pupil
+  moved.dials[held].start = bounded.keeper.next_round().values[names[held]]
+  var declared = Lesson.new(moved, 0)
+  declared.keeper.set_bounds(names[held], bounds)
+
+  _ = bounded.play(1)
+  _ = declared.play(1)
+  for setting in declared.keeper.settings {
+    for value in setting.values {
+      values = Map.of_pairs([(setting.name, value)])
+      expect bounded.keeper.chance_at(values).is_near(declared.keeper.chance_at(values), 1e-6)
+    }
+  }
 }
