@@ -122,6 +122,8 @@ too, and for rules 5 and 8 a bound is the end of its setting's values.
   is listed after the hardest. A refusal names the setting, and changes nothing.
 - Bounds take effect from the next round to begin. A round in play keeps its values, and counts toward
   the target by the room that the settings had just before the change.
+- If bounds move the first round, its predicted chance is still the one for those values from the declared
+  levels. From its report on, the keeper is as one that was declared at that round's values.
 - A setting that's outside its bounds takes the round's one step, whatever the target and the beat say.
   Rules 1 to 3 come first: it comes in a step a round, not while it's locked, and from below its easiest
   value only after a success. While it waits it gets no further out, and the others move as usual.

@@ -44,7 +44,7 @@ pub type Keeper {
   internal readonly limits: List<Limits>,
   // What the round in play had, if the bounds have changed since it began.
   internal readonly earlier_room: Room? = none,
-  // Whether bounds moved the first round off the declared levels.
+  // Whether bounds moved the first round off the declared levels. The next report clears it.
   internal readonly has_jumped: Bool = false,
   internal readonly pacer: Pacer,
   internal readonly model: Model,
@@ -178,8 +178,14 @@ pub fn Keeper.report(edit self, outcome: Outcome) fails Problem {
 
   levels = settings.levels(@settings)
   @earlier_room = none
+
+  // This has waited, since beginning a round mustn't change a prediction. An earlier release never
+  // cleared the mark, so its save may have learned enough to keep.
+  if @has_jumped and not @model.has_settled(levels) { @model.guess_again(levels, @pacer.target()) }
+  @has_jumped = false
+
   @pacer.watch(@model.chance(levels))
-  @model.learn(levels, outcome, @has_jumped)
+  @model.learn(levels, outcome)
   @stage = :reported(outcome)
 }
 

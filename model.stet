@@ -38,6 +38,10 @@ const trouble_evidence = 1.7
 const usual_step_spread = 1.5
 const usual_doubt = 4.0
 
+// With more variance than this in a round's log-odds, each outcome would swing the estimates
+// wildly.
+const wild_doubt = 16.0
+
 // A step that a revision has made shorter than this could be lost in rounding.
 const min_distance = 1e-3
 
@@ -122,9 +126,36 @@ pub fn Model.new(steps: [Size], start: [Size], log_odds: LogOdds) -> Model {
     covariance: Covariance.zero(steps.size + 1),
   }
 
-  model.doubt_skill(skill_spread)
-  for at, term in terms { model.doubt_cost(at, term.place(start[at]), term.spread()) }
+  model.doubt_all(start)
   model
+}
+
+// Whether the model has learned something, and is sure enough of these levels to go on learning.
+pub fn Model.has_settled(self, levels: [Size]) -> Bool {
+  proved require @has_levels(levels)
+
+  @terms.any(term => term.is_learned()) and @doubt(levels) <= wild_doubt
+}
+
+// Makes the first guess afresh, for play that began at other levels than it was made for.
+pub fn Model.guess_again(edit self, start: [Size], log_odds: F64) {
+  proved require @has_levels(start)
+
+  claim identical(@terms, old @terms)
+
+  @skill = as_skill(log_odds + difficulty(@terms, start))
+  @covariance = Covariance.zero(@size() + 1)
+  @doubt_all(start)
+}
+
+// Adds the first guess's doubt, which is least at the `start` levels.
+fn Model.doubt_all(edit self, start: [Size]) {
+  proved require @has_levels(start)
+
+  @doubt_skill(skill_spread)
+  for at, level in start {
+    @doubt_cost(at, @terms[at].place(level), @terms[at].spread())
+  }
 }
 
 // What a revision makes of a setting.
@@ -354,16 +385,15 @@ pub fn Model.trouble(self) -> Size? {
   if lead > evidence * @covariance.variance_along(direction).sqrt() { suspect } else { none }
 }
 
-// Learns from a round that was played at these levels. `has_jumped` says that play began at other
-// levels than the first guess was made for.
-pub fn Model.learn(edit self, levels: [Size], outcome: Outcome, has_jumped: Bool = false) {
+// Learns from a round that was played at these levels.
+pub fn Model.learn(edit self, levels: [Size], outcome: Outcome) {
   proved require @has_levels(levels)
 
   claim @size() == (old self).size()
   claim every at, term in old @terms { @terms[at].last_level() == term.last_level() }
 
   doubt = @doubt(levels)
-  slope = @slope(doubt, has_jumped)
+  slope = @slope(doubt)
   predicted = logistic.chance(slope * @log_odds(levels))
   surprise = slope * if outcome is :success { 1.0 - predicted } else { -predicted }
   information = slope * slope * predicted * (1.0 - predicted)
@@ -372,30 +402,21 @@ pub fn Model.learn(edit self, levels: [Size], outcome: Outcome, has_jumped: Bool
 
   @skill = as_skill(@skill + blame[0] * surprise / damping)
   for at, level in levels {
-    // After a jump, the estimate swings widely for a few rounds. Making the skill take up each
-    // swing past a cost's limit would ratchet both upward, until the setting looked like the
-    // trouble.
-    anchor = if has_jumped and doubt > usual_doubt {
-      @surest_place(at)
-    } else {
-      @terms[at].place(level)
-    }
-
-    @change_cost(at, anchor, blame[at + 1] * surprise / damping)
+    @change_cost(at, @terms[at].place(level), blame[at + 1] * surprise / damping)
   }
 
   @covariance.add_outer(blame, -information / damping)
   @drift(levels)
 }
 
-// A jump, or a step that stands for many, can lead to a round that looks hopeless, but is very
+// A step that stands for many can lead to a round that looks hopeless, but is very
 // doubtful. A win there would carry the estimate far past the truth, and a loss would teach
 // nothing. So the curve is flattened to this share of its slope, which is about the same as
 // averaging it over the extra doubt.
-fn Model.slope(self, doubt: F64, has_jumped: Bool) -> F64 {
+fn Model.slope(self, doubt: F64) -> F64 {
   claim 0.0 <= result <= 1.0
 
-  if doubt > usual_doubt and (has_jumped or @terms.any(term => term.has_long_step())) {
+  if doubt > usual_doubt and @terms.any(term => term.has_long_step()) {
     prove 0.0 <= 0.4 * (doubt - usual_doubt)
     prove 1.0 <= (1.0 + 0.4 * (doubt - usual_doubt)).sqrt()
     1.0 / (1.0 + 0.4 * (doubt - usual_doubt)).sqrt()
@@ -413,16 +434,6 @@ fn Model.change_cost(edit self, at: Size, place: F64, change: F64) {
   allowed = wanted.clamp(@terms[at].min_step_cost(), max_step_cost)
   @terms[at].step_cost = StepCost.of(allowed) else diverged()
   @skill = as_skill(@skill + (allowed - wanted) * place)
-}
-
-// The place in a setting's range where the log-odds are least in doubt.
-fn Model.surest_place(self, at: Size) -> F64 {
-  proved require at < @size()
-
-  term = @terms[at]
-  variance = @covariance.variance(at + 1)
-  best = if variance > 0.0 { @covariance.rows[0][at + 1] / variance } else { 0.0 }
-  best.clamp(term.place(0), term.place(term.last_level()))
 }
 
 fn as_skill(estimate: F64) -> Skill { Skill.of(estimate) else diverged() }

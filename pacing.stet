@@ -207,8 +207,11 @@ fn Pacer.round_pace(self) -> read Pace {
 // one may not even have a chance for that round's beat.
 pub fn Pacer.has_aim(self) -> Bool { @round_pace().rhythm.has(@beat) }
 
+// The latest round's target, in log-odds.
+pub fn Pacer.target(self) -> F64 { logistic.log_odds(@round_pace().target) }
+
 // The log-odds of success that the rhythm swings around.
-pub fn Pacer.center(self) -> F64 { logistic.log_odds(@round_pace().target) + @correction }
+pub fn Pacer.center(self) -> F64 { @target() + @correction }
 
 // The most that the rhythm can swing, given the log-odds of success at the two ends of what can
 // move. A beat that fell short at one end would leave its opposites to pull the rate off the

@@ -223,3 +223,24 @@ test "a save from before bounds plays the rounds that it did then" {
   expect rounds.map(round => "{round.values["noise"]}").join("") == noises
   expect rounds.sum(round => round.chance).is_near(60.12761714931637, 1e-9)
 }
+
+// The release that added bounds wrote this in the first round, which one had moved by 18 steps.
+const saved_in_jump =
+  `{"settings":[{"name":"a","values":[0,1,2,3,4,5,6,7,8,9,10,11,12,13,14,15,16,17,18,19],`
+    + `"level":18,"is_locked":false},{"name":"b","values":[0,1,2,3,4],"level":0,`
+    + `"is_locked":false}],"stage":"playing","limits":[{"easiest":18},{}],"has_jumped":true,`
+    + `"pacer":{"pace":{"target":0.75,"rhythm":["normal"],"swing":0.1},"beat":"normal",`
+    + `"next_beat":0,"correction":0,"is_restarted":false},"model":{"skill":1.0986122886681098,`
+    + `"terms":[{"steps":19,"step_cost":0.3670651741928988},{"steps":4,"step_cost":0.8}],`
+    + `"covariance":[[2.25,0,0],[0,0.05263157894736844,0],[0,0,0.5625]]}}`
+
+test "an earlier save from just after a jump keeps its chance, and then guesses afresh" {
+  var keeper = json.decode_saved<Keeper>(saved_in_jump)
+  expect keeper.next_round().chance.is_near(0.00404, 1e-5)
+
+  var declared = Keeper.new(copy keeper.settings)
+  outcome = each(Outcome.all)
+  _ = play(edit keeper, outcome, 1)
+  _ = play(edit declared, outcome, 1)
+  expect keeper.chance_at(Map()).is_near(declared.chance_at(Map()), 1e-9)
+}
