@@ -1,6 +1,9 @@
 # Notes
 
 ## Open questions
+- Should a setting that has never moved stop any other from being the trouble? It might be the costliest,
+  and rule 17 says "whatever was locked or bounded". I took it that it's still left out, since the ticket
+  compares "all that have moved", and a game that always locks one setting would never get a trouble.
 - Should bounds that are set before the very first round override the declared levels? I took it that
   they do, since they "take effect from the next round to begin", and there's no earlier round to step
   from. Otherwise a new pupil's first rounds would pass the teacher's bound.
@@ -29,6 +32,8 @@
     under say, on average.
 16. On average, my hard rounds are no easier than my normal ones, and my easy rounds are no harder.
     That's to within a point in the long run, over many people like me.
+17. I'm seldom told a trouble that isn't the costliest of my settings that have moved, however good or bad
+    I am, and whatever was locked or bounded.
 
 They all hold across a revision and after it, for the settings then in force. They hold with bounds
 too, and for rules 5 and 8 a bound is the end of its setting's values.
@@ -73,17 +78,13 @@ too, and for rules 5 and 8 a bound is the end of its setting's values.
 - Two settings can't share a name, and a setting can't list a value twice. Its values needn't be in
   numeric order.
 - A setting with one value is accepted, and so is a keeper with no settings.
-- The trouble is the setting whose whole range costs the most, wherever it stands now and whether or
-  not it's locked or bounded. Nothing is learned about a setting that has never moved, so it's left out of
-  the comparison. There's no trouble until two settings have moved, unless the keeper has only one.
 - Naming the trouble is careful rather than quick, since a false weakness does more harm than a late
-  one. Among 12 settings a real one is found only about half the time in 300 rounds, and among 20 it's
-  usually missed in 600.
+  one. When two settings tie for the costliest, it's usually none, even if another is cheap.
 - Skill drifts by the round and not by the clock, so time between sessions changes nothing.
 - A save is refused if it was edited so that a setting has more or fewer steps than its model.
 - Every save that a keeper writes can be loaded, even if the keeper came from an edited save. If play
   has taken its covariance past what a save may have, the save keeps the estimates, and is as unsure of
-  them as at first.
+  them as at first. If that happens to the evidence for the trouble, the save leaves that out.
 
 ## Revisions
 - Settings are matched by name, and take the new declaration's order. One that's left out is forgotten.
@@ -107,6 +108,8 @@ too, and for rules 5 and 8 a bound is the end of its setting's values.
 - With two or more settings, adding a setting, adding values between kept ones or reordering the settings
   leaves the trouble as it was. A keeper with one setting has no trouble once it gains a second, until
   both have moved.
+- The evidence for a setting's cost is scaled with its range. If that leaves it far more doubtful than a new
+  setting's, or the range has shrunk to nothing, the setting has to be tried again before there's a trouble.
 - A kept setting's bounds stay at their values, even one at the end of a list that then grows. A setting
   that's left out loses its bounds, and a new one has none.
 - A revision is refused if a new keeper would refuse the declaration, even for a kept setting's level,

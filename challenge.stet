@@ -7,6 +7,7 @@ must only panic explicitly
 
 import json { Json }
 import ./bounding { Limits }
+import ./evidence { Evidence, SavedEvidence }
 import ./logistic { LogOdds }
 import ./model { Model, Revision, SavedModel, StepCost }
 import ./pacing { Pacer, Strength }
@@ -48,10 +49,13 @@ pub type Keeper {
   internal readonly has_jumped: Bool = false,
   internal readonly pacer: Pacer,
   internal readonly model: Model,
+  // It begins at the first report, wherever bounds or an earlier release have left the settings.
+  internal readonly evidence: Evidence? = none,
 }
   claim settings.are_valid(@settings)
   claim bounding.all_fit(@limits, @settings)
   claim @model.size() == @settings.size
+  claim if @evidence is some(shown) { shown.size() == @settings.size }
   // The limits that keep the model stable depend on how many steps each setting has.
   claim every at, setting in @settings { @model.has_steps(at, setting.values.size - 1) }
   // Settings only move as a round begins. `revise` has its own claims about those that it keeps.
@@ -62,6 +66,7 @@ pub type Keeper {
   claim every method except [set_bounds, revise] { @limits == old @limits }
   // Only a report changes what has been learned, and only a revision puts it in other terms.
   claim every method except [report, revise] { identical(@model, old @model) }
+  claim every method except [report, revise] { identical(@evidence, old @evidence) }
   // Only a change of pace changes the rhythm, and only a new round moves it on.
   claim every method except [set_pace] { identical(@pacer.pace, old @pacer.pace) }
   claim every method except [next_round, set_pace] { @pacer.next_beat == old @pacer.next_beat }
@@ -186,6 +191,10 @@ pub fn Keeper.report(edit self, outcome: Outcome) fails Problem {
 
   @pacer.watch(@model.chance(levels))
   @model.learn(levels, outcome)
+
+  positions = @model.positions(levels)
+  if @evidence is none { @evidence = Evidence.new(positions) }
+  if edit @evidence is some(shown) { shown.learn(levels, positions, outcome) }
   @stage = :reported(outcome)
 }
 
@@ -309,7 +318,12 @@ pub fn Keeper.revise(edit self, declared: [Setting]) fails Problem {
 
   @limits = bounding.revised(@limits, @settings, revised)
   revisions = revised.map(setting => revision_of(setting, @settings))
-  @model = @model.revised(settings.levels(@settings), revisions)
+  present = settings.levels(@settings)
+  earlier = replace(edit @model, @model.revised(present, revisions))
+  if @evidence is some(shown) {
+    @evidence = shown.revised(earlier.positions(present), stretches(revisions, earlier, @model))
+  }
+
   @settings = revised
   proof logistic.equal_odds(
     @model.log_odds(settings.levels(@settings)),
@@ -342,6 +356,22 @@ fn revision_of(setting: Setting, before: [Setting]) -> Revision {
   }
 }
 
+// What the revisions did to each setting's range.
+fn stretches(revisions: [Revision], before: Model, after: Model) -> List<evidence.Revision> {
+  proved require every revision in revisions { before.can_take(revision) }
+  proved require after.has_levels(revisions.map(revision => revision.level))
+
+  claim result.size == revisions.size
+  claim every at, revision in revisions { result[at].source == revision.source }
+
+  positions = after.positions(revisions.map(revision => revision.level))
+  List.filled_by(revisions.size, at => {
+    source = revisions[at].source
+    stretch = if source is some(from) { after.span(at) / before.span(from) } else { 1.0 }
+    evidence.Revision { source, stretch, position: positions[at] }
+  })
+}
+
 // The person's chance of success, from 0 to 1, if the named settings had these values and the
 // others stayed as they are.
 pub fn Keeper.chance_at(self, values: Map<Text, Int>) -> F64 fails Problem {
@@ -353,11 +383,11 @@ pub fn Keeper.chance_at(self, values: Map<Text, Int>) -> F64 fails Problem {
 }
 
 // The name of the setting that this person finds hardest, comparing each one's whole range. It's
-// none until the rounds have shown that one stands out.
+// none until the rounds have shown that it costs clearly more than each other one that has moved.
 pub fn Keeper.trouble(self) -> Text? {
   claim never panics
 
-  @settings[try @model.trouble()].name
+  @settings[try (try @evidence).trouble(@model.have_moved())].name
 }
 
 internal data SavedKeeper {
@@ -369,6 +399,7 @@ internal data SavedKeeper {
   has_jumped: Bool? = none,
   pacer: Pacer,
   model: SavedModel,
+  evidence: SavedEvidence? = none,
 }
 
 pub SavedKeeper is Json { is_saved = true }
@@ -385,6 +416,7 @@ pub Keeper is StandIn {
       has_jumped: if @has_jumped { true } else { none },
       pacer: copy @pacer,
       model: @model.to_saved(),
+      evidence: if @evidence is some(shown) { shown.to_saved() } else { none },
     }
   }
 
@@ -401,6 +433,13 @@ pub Keeper is StandIn {
       if not restored.has_steps(at, setting.values.size - 1) { return none }
     }
 
+    var shown: Evidence? = none
+    if saved.evidence is some(written) {
+      checked = try Evidence.from_saved(written)
+      if checked.size() != saved.settings.size { return none }
+      shown = checked
+    }
+
     Keeper {
       settings: saved.settings,
       stage: saved.stage,
@@ -409,6 +448,7 @@ pub Keeper is StandIn {
       has_jumped: saved.has_jumped else false,
       pacer: saved.pacer,
       model: restored,
+      evidence: shown,
     }
   }
 }

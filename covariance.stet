@@ -47,6 +47,12 @@ pub fn Covariance.variance_along(self, direction: [F64]) -> F64 {
   dot(direction, @times(direction))
 }
 
+pub fn Covariance.variance_of_difference(self, one: Size, other: Size) -> F64 {
+  require one < @size(), other < @size()
+
+  @rows[one][one] + @rows[other][other] - 2.0 * @rows[one][other]
+}
+
 // Each estimate's covariance with the direction.
 pub fn Covariance.times(self, direction: [F64]) -> List<F64> {
   require direction.size == @size()
@@ -65,6 +71,30 @@ pub fn Covariance.add_outer(edit self, vector: [F64], weight: F64) {
 
     // The parentheses keep the matrix exactly symmetric.
     for column, second in vector { @rows[row][column] += weight * (first * second) }
+  }
+}
+
+// Adds an error to one estimate, which the first estimate follows by `share` of it.
+pub fn Covariance.add_doubt(edit self, at: Size, share: F64, deviation: F64) {
+  require at < @size()
+
+  claim @size() == (old self).size()
+
+  var direction = List.filled(@size(), 0.0)
+  direction[0] = share
+  direction[at] = 1.0
+  @add_outer(direction, deviation.powi(2))
+}
+
+// For an estimate that has been multiplied by `factor`.
+pub fn Covariance.scale(edit self, at: Size, factor: F64) {
+  require at < @size()
+
+  claim @size() == (old self).size()
+
+  for other in 0..@size() {
+    @rows[at][other] *= factor
+    @rows[other][at] *= factor
   }
 }
 

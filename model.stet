@@ -29,9 +29,6 @@ const cost_drift = 0.02
 // moving, so the mistake would never be found.
 const min_range_cost = 0.5
 
-// How many standard deviations one of two settings has to stand out by to be called the trouble.
-const trouble_evidence = 1.7
-
 // These are for steps that a revision has merged: the standard deviation of a step's cost, and the
 // variance of a round's log-odds, past which the estimate isn't taken at its word. They were tuned
 // on simulated people.
@@ -54,6 +51,9 @@ const max_step_cost = 40.0
 
 // The log-odds that one step takes away. It's never negative, so harder never means likelier.
 pub type StepCost = F64 where 0.0 <= it <= max_step_cost
+
+// A share of the way from a setting's easiest value to its hardest.
+pub type Position = F64 where 0.0 <= it <= 1.0
 
 // This is far more than any play can reach. Proofs about floats need some range.
 type Skill = F64 where -1e40 <= it <= 1e40
@@ -271,8 +271,12 @@ fn Term.has_long_step(self) -> Bool {
   @places is some(places) and any at in 1..places.size { places[at] - places[at - 1] > 1.0 }
 }
 
-// The log-odds that are lost from the easiest value to the hardest.
-fn Term.range_cost(self) -> F64 { @step_cost * @span() }
+// Revisions can leave a range with no length, which is all at 0.
+fn Term.position(self, level: Size) -> Position {
+  require level <= @last_level()
+
+  Position.of(@distance(0, level) / @span()) else 0.0
+}
 
 // A revision never raises this, or the next round would overrule what had been learned.
 fn Term.min_step_cost(self) -> F64 { min_range_cost / max(F64(@steps), @span()) }
@@ -362,27 +366,23 @@ pub fn Model.doubt(self, levels: [Size]) -> F64 {
   @covariance.variance_along(@gradient(levels))
 }
 
-// The setting whose range costs the most, if that's clearly more than the mean of the others'. A
-// cost that's still the first guess says nothing about the person, so it's left out.
-pub fn Model.trouble(self) -> Size? {
-  rivals = @terms.count(term => term.is_learned()) - 1
+// For each setting, whether the rounds have had it at more than one value.
+pub fn Model.have_moved(self) -> List<Bool> { @terms.map(term => term.is_learned()) }
 
-  // It takes another setting to stand out from, unless there's only the one.
-  if rivals < min(1, @size() - 1) { return none }
-  suspect = try @terms.find_max_by(term => if term.is_learned() { term.range_cost() } else { -1.0 })
+// How far each of these levels is along its setting's range.
+pub fn Model.positions(self, levels: [Size]) -> List<Position> {
+  proved require @has_levels(levels)
 
-  // This direction stands for the suspect's lead over that mean. The skill has no part in it.
-  var direction: List<F64> = [0.0], lead = 0.0
-  for at, term in @terms {
-    share = if at == suspect { 1.0 } else if term.is_learned() { -1.0 / F64(rivals) } else { 0.0 }
-    direction.push(share * term.span())
-    lead += share * term.range_cost()
-  }
+  claim result.size == levels.size
 
-  // The more settings there are, the further ahead the costliest gets by luck. The largest of n
-  // errors is about sqrt(2 ln n) standard deviations.
-  evidence = (trouble_evidence.powi(2) + 2.0 * F64(max(rivals, 1)).ln()).sqrt()
-  if lead > evidence * @covariance.variance_along(direction).sqrt() { suspect } else { none }
+  List.filled_by(levels.size, at => @terms[at].position(levels[at]))
+}
+
+// The distance from a setting's easiest value to its hardest.
+pub fn Model.span(self, at: Size) -> Distance {
+  proved require at < @size()
+
+  @terms[at].span()
 }
 
 // Learns from a round that was played at these levels.
@@ -455,21 +455,14 @@ fn Model.drift(edit self, levels: [Size]) {
   }
 }
 
-fn Model.doubt_skill(edit self, deviation: F64) {
-  var direction = List.filled(@covariance.size(), 0.0)
-  direction[0] = 1.0
-  @covariance.add_outer(direction, deviation.powi(2))
-}
+fn Model.doubt_skill(edit self, deviation: F64) { @covariance.add_doubt(0, 0.0, deviation) }
 
 // The skill varies along with the cost, so that there's no more doubt at `place` itself. A setting
 // that stays there then takes no blame for what happens.
 fn Model.doubt_cost(edit self, at: Size, place: F64, deviation: F64) {
   require at < @size()
 
-  var direction = List.filled(@covariance.size(), 0.0)
-  direction[0] = place
-  direction[at + 1] = 1.0
-  @covariance.add_outer(direction, deviation.powi(2))
+  @covariance.add_doubt(at + 1, place, deviation)
 }
 
 // How the log-odds at these levels depend on the skill and on each cost.

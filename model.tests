@@ -64,26 +64,6 @@ test "a success raises the chance of the same round, and a failure lowers it" (
   }
 }
 
-test "settings that never move have no say in the trouble" {
-  var rng = random.new(each(0..40))
-  costs = List.filled_by(2, _ => [0.2, 1.5][rng.below(2)])
-  idle_steps = List.filled_by(1 + rng.below(4), _ => Size([0, 1, 19, 1000][rng.below(4)]))
-  idle_levels = idle_steps.map(steps => Size(rng.below(steps + 1)))
-
-  var plain = Model.new([5, 5], [0, 0], 1.0)
-  var padded = Model.new([5, 5] + idle_steps, [0, 0] + idle_levels, 1.0)
-  for _ in 0..500 {
-    levels = List.filled_by(2, _ => Size(rng.below(6)))
-    log_odds = costs[0] * (2.5 - F64(levels[0])) + costs[1] * (2.5 - F64(levels[1]))
-    outcome: Outcome = if rng.chance(logistic.chance(log_odds)) { :success } else { :failure }
-    plain.learn(levels, outcome)
-    padded.learn(levels + idle_levels, outcome)
-    expect padded.trouble() == plain.trouble()
-  }
-
-  if costs[0] != costs[1] { expect plain.trouble() == costs.find_max_by(cost => cost) }
-}
-
 // A model whose one setting has steps that cost 0.4, 0.4, 1.6 and 0.8, with even odds at level 1.
 fn uneven() -> Model {
   var model = Model.new([4], [0], 0.0)

@@ -5,10 +5,20 @@ import json { Json }
 import random { Rng }
 
 // The layout of a save, with none of its checks.
-data Save is Json { settings: List<Setting>, stage: Stage, pacer: Pacer, model: Model }
+data Save is Json {
+  settings: List<Setting>,
+  stage: Stage,
+  pacer: Pacer,
+  model: Model,
+  evidence: Evidence?,
+}
+
 data Pacer { pace: Pace, beat: Beat, next_beat: Int = 0, correction: F64 }
 data Model { skill: F64, terms: List<Term>, covariance: List<List<F64>> }
 data Term { steps: Int, step_cost: F64, places: List<F64>? = none }
+
+data Evidence { skill: F64, trials: List<Trial>, covariance: List<List<F64>> }
+data Trial { cost: F64, anchor: F64 }
 
 const tiny = 5e-324
 
@@ -23,7 +33,27 @@ fn extreme_pacer(edit rng: Rng) -> Pacer {
   }
 }
 
-// The errors in its estimates almost wholly go together, which is where rounding does most harm.
+// The errors in the estimates almost wholly go together, which is where rounding does most harm.
+fn nearly_singular(edit rng: Rng, deviations: [F64]) -> List<List<F64>> {
+  var covariance = deviations.map(first => deviations.map(second => first * second))
+  for at in 0..deviations.size { covariance[at][at] *= 1.0 + pick(edit rng, [1e-14, 1e-3]) }
+  covariance
+}
+
+fn extreme_evidence(edit rng: Rng, count: Size) -> Evidence {
+  var deviations: List<F64> = [pick(edit rng, [1e-150, 1.0, 999_000.0])]
+  for _ in 0..count { deviations.push(pick(edit rng, [-14.1, -1.0, 1e-9, 14.1])) }
+  estimates = [-1e12, -30.0, 0.0, 30.0, 1e12]
+  Evidence {
+    skill: pick(edit rng, estimates),
+    trials: List.filled_by(count, _ => Trial {
+      cost: pick(edit rng, estimates),
+      anchor: pick(edit rng, [0.0, 1.0]),
+    }),
+    covariance: nearly_singular(edit rng, deviations),
+  }
+}
+
 fn extreme_model(edit rng: Rng, steps: [Int]) -> Model {
   var deviations: List<F64> = [pick(edit rng, [1e-150, 1.0, 999_000.0])]
   for count in steps {
@@ -31,9 +61,7 @@ fn extreme_model(edit rng: Rng, steps: [Int]) -> Model {
     deviations.push(spread * pick(edit rng, [-1.41, -1.0, 1e-9, 1.41]))
   }
 
-  var covariance = deviations.map(first => deviations.map(second => first * second))
-  for at in 0..deviations.size { covariance[at][at] *= 1.0 + pick(edit rng, [1e-14, 1e-3]) }
-
+  covariance = nearly_singular(edit rng, deviations)
   Model {
     skill: pick(edit rng, [-1e40, -30.0, 0.0, 30.0, 1e40]),
     terms: steps.map(count => Term { steps: count, step_cost: pick(edit rng, [0.0, 1.0, 40.0]) }),
@@ -58,6 +86,7 @@ fn extreme_save(edit rng: Rng) -> Save {
     stage: pick(edit rng, [Stage.not_started, :playing, :reported(:failure)]),
     pacer: extreme_pacer(edit rng),
     model: extreme_model(edit rng, steps),
+    evidence: if rng.chance(0.3) { none } else { extreme_evidence(edit rng, steps.size) },
   }
 }
 
@@ -128,6 +157,7 @@ test "a save that's almost certain of its estimates can be played, saved again a
       terms: [Term { steps: 1, step_cost: 1.0 }, Term { steps: 1, step_cost: 1.0 }],
       covariance: [[1e-30, 0.0, 0.0], [0.0, 1e-30, 0.0], [0.0, 0.0, 10.0]],
     },
+    evidence: none,
   }
 
   var keeper = json.decode_saved<Keeper>(json.encode(save))

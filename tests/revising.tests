@@ -132,7 +132,8 @@ const old_save = `{"settings":[{"name":"speed","values":[20,30,40,50],"level":1,
 test "a keeper that's never revised learns what it did before" {
   var keeper = small_keeper()
   win_the_slow_rounds(edit keeper, 60)
-  expect json.encode(keeper) == json.encode(json.decode_saved<Keeper>(old_save))
+  (before_evidence, _) = json.encode(keeper).cut_text(`,"evidence"`)
+  expect "{before_evidence}}" == json.encode(json.decode_saved<Keeper>(old_save))
 }
 
 test "an old save can be revised, and then saved and loaded" {

@@ -40,7 +40,7 @@ test "a save can still be read after long streaks, and stays small" {
     }
   }
 
-  expect json.encode(keeper).size < 1200
+  expect json.encode(keeper).size < 1800
 }
 
 data Profile is Json { player: Text, keeper: Keeper }
@@ -128,4 +128,26 @@ test "a save keeps bounds, and is refused unless they fit its settings" {
 
   edited = bounded.replace(`{"easiest":1,"hardest":2}`, bad)
   expect json.decode_saved<Keeper>(edited) fails json.Error { .. }
+}
+
+const with_evidence = sample.replace(
+  "]]}}",
+  `]]},"evidence":{"skill":1,"trials":[{"cost":9,"anchor":0.5,"upsets":2}],"covariance":[[3,1],[1,4]]}}`,
+)
+
+test "a save keeps its evidence, and is refused unless that fits its settings" {
+  expect json.decode_saved<Keeper>(with_evidence).trouble() == "speed"
+  (good, bad) = each(
+    (`"cost":9`, `"cost":1e40`),
+    (`"skill":1,`, `"skill":-1e40,`),
+    (`"anchor":0.5`, `"anchor":2`),
+    (`"upsets":2`, `"upsets":3`),
+    ("[[3,1],[1,4]]", "[[3]]"),
+    ("[[3,1],[1,4]]", "[[3,4],[4,4]]"),
+    ("[[3,1],[1,4]]", "[[1e300,1],[1,4]]"),
+    ("[[3,1],[1,4]]", "[[3,1],[1,1e300]]"),
+    (`[{"cost":9,"anchor":0.5,"upsets":2}],"covariance":[[3,1],[1,4]]`, `[],"covariance":[[3]]`),
+  )
+
+  expect json.decode_saved<Keeper>(with_evidence.replace(good, bad)) fails json.Error { .. }
 }

@@ -1,6 +1,7 @@
 // Asks for the trouble of people whose true costs are known.
 
-import challenge { Bounds, Pace }
+import challenge { Bounds, Keeper, Pace }
+import json
 import random
 import ./pupils { Dial, Lesson, Pupil, beats, dial, names }
 
@@ -194,4 +195,41 @@ test "it makes no difference whether a setting began at a value by its declarati
       expect bounded.keeper.chance_at(values).is_near(declared.keeper.chance_at(values), 1e-6)
     }
   }
+}
+
+// The release before there was evidence wrote this, during a round whose pace had been changed. It
+// named b, though a was the costliest, and had been locked after 8 rounds.
+const old_save =
+  `{"settings":[{"name":"a","values":[0,1,2,3,4],"level":2,"is_locked":true},{"name":"b",`
+    + `"values":[0,1,2,3,4,5,6,7,8,9,10,11,12,13,14],"level":3,"is_locked":false},{"name":"c",`
+    + `"values":[0,1,2,3,4],"level":2,"is_locked":false}],"stage":"playing","limits":[{},`
+    + `{"hardest":13},{}],"has_jumped":true,"pacer":{"pace":{"target":0.7,"rhythm":["easy",`
+    + `"normal","hard"],"swing":0.1},"beat":"easy","next_beat":0,"correction":0,`
+    + `"is_restarted":true},"model":{"skill":5.679610268181468,"terms":[{"steps":4,`
+    + `"step_cost":0.4982006887537685},{"steps":14,"step_cost":0.6859386144382886},{"steps":4,`
+    + `"step_cost":0.6347915309720041}],"covariance":[[2.020268848913843,0.588760262300022,`
+    + `0.0996833028464967,0.1174883124571759],[0.588760262300022,0.29659062982140744,`
+    + `0.0021947813841595395,-0.003381727533672317],[0.0996833028464967,0.0021947813841595395,`
+    + `0.02585337091642809,0.00936586987670471],[0.1174883124571759,-0.003381727533672317,`
+    + `0.00936586987670471,0.03338836206271192]]}}`
+
+test "an earlier save keeps all but its trouble, which the rounds have to show again" {
+  keeper = json.decode_saved<Keeper>(old_save)
+  expect keeper.settings.map(setting => (setting.value(), setting.is_locked))
+    == [(2, true), (3, false), (2, false)]
+  expect keeper.bounds("b") == Bounds { hardest: 13 }
+  expect keeper.pace() == Pace { target: 0.7, rhythm: beats("enh") }
+  expect keeper.chance_at(Map()) == 0.7950778578124639 and keeper.trouble() is none
+
+  pupil = Pupil { skill: 7.5, dials: [dial(4, 2.5), dial(14, 0.45), dial(4, 0.2)] }
+  locked = told(pupil, [1, 1000], lesson => lesson.keeper = keeper, 30)
+  expect locked.all(answers => answers.anything() == 0)
+
+  clearer = Pupil { ..pupil, dials: [dial(4, 2.5), dial(14, 0.2), dial(4, 0.2)] }
+  unlocked = told(clearer, [1000], lesson => {
+    lesson.keeper = keeper
+    lesson.keeper.unlock("a")
+  })
+
+  expect unlocked[0].of("a") >= 70
 }

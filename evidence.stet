@@ -1,0 +1,250 @@
+// What the rounds have shown about the cost of each setting's whole range.
+//
+// The model can't say. It has to steer from the first round, so it begins with a narrow guess at
+// each cost, and for a setting that's hardly tried, that guess is most of what it ever believes. So
+// the same rounds are fitted again here, from a guess so wide that it settles nothing.
+//
+// A setting's position goes from 0 at its easiest value to 1 at its hardest.
+
+import json { Json }
+import ./covariance { Covariance }
+import ./logistic
+import ./model { Outcome, Position }
+
+// The first guess at a range's cost, and the variances of that and of the first guess at the skill.
+const first_cost = 6.0
+const first_variance = 100.0
+
+// Standard deviations of the change in one round, in log-odds. They were tuned on simulated people.
+const skill_drift = 0.12
+const cost_drift = 0.05
+
+// The trouble's range has to cost this many log-odds more than another's, with this many standard
+// deviations to spare.
+const min_lead = 1.0
+const spare_deviations = 2.3
+
+// Until a setting has had this many upsets, nothing shows that it doesn't cost far more than it
+// seems.
+const upsets_needed = 2
+
+// This is far more than any play can reach. Proofs about floats need some range.
+type Estimate = F64 where -1e40 <= it <= 1e40
+
+type Upsets = Int where 0 <= it <= upsets_needed
+
+// An upset is a win at a harder level than a loss. No round counts toward two.
+data Trial {
+  cost: Estimate = first_cost,
+  // The position that the skill is measured at.
+  anchor: Position,
+  upsets: Upsets = 0,
+  // These are since the last upset.
+  easiest_loss: Size? = none,
+  hardest_win: Size? = none,
+}
+
+fn Trial.note(edit self, level: Size, outcome: Outcome) {
+  if @upsets == upsets_needed { return }
+
+  match outcome {
+    :success => @hardest_win = max(@hardest_win else level, level)
+    :failure => @easiest_loss = min(@easiest_loss else level, level)
+  }
+
+  if @easiest_loss is some(lost) and @hardest_win is some(won) and lost < won {
+    self = Trial { cost: @cost, anchor: @anchor, upsets: @upsets + 1 }
+  }
+}
+
+// The covariance is of the skill, and then each trial's cost.
+pub type Evidence { skill: Estimate, trials: List<Trial>, covariance: Covariance }
+  claim @covariance.size() == @trials.size + 1
+
+// For play that begins at these positions.
+pub fn Evidence.new(start: [Position]) -> Evidence {
+  claim result.size() == start.size
+
+  Evidence {
+    skill: 0.0,
+    trials: start.map(anchor => Trial { anchor }),
+    covariance: Covariance.diagonal(List.filled(start.size + 1, first_variance)),
+  }
+}
+
+// The number of settings.
+pub fn Evidence.size(self) -> Size { @trials.size }
+
+// Learns from a round. The curve is averaged over the doubt, which is at first far too large for it
+// to be taken at its slope.
+pub fn Evidence.learn(edit self, levels: [Size], positions: [Position], outcome: Outcome) {
+  proved require levels.size == @size() and positions.size == @size()
+
+  claim @size() == (old self).size()
+
+  gradient = @gradient(positions)
+  doubt = @covariance.variance_along(gradient)
+  slope = 1.0 / (1.0 + 0.4 * doubt).sqrt()
+  predicted = logistic.chance(estimate(slope * @log_odds(positions)))
+  surprise = slope * if outcome is :success { 1.0 - predicted } else { -predicted }
+  blame = @covariance.times(gradient)
+
+  @skill = estimate(@skill + blame[0] * surprise)
+  for at, edit trial in @trials {
+    trial.cost = estimate(trial.cost + blame[at + 1] * surprise)
+    trial.note(levels[at], outcome)
+  }
+
+  @covariance.add_outer(blame, -slope * slope * predicted * (1.0 - predicted))
+
+  // As in the model, doubt stops growing once it's back to where it began.
+  if doubt < first_variance { @covariance.add_doubt(0, 0.0, skill_drift) }
+  for at, trial in @trials {
+    if @covariance.variance(at + 1) < first_variance {
+      @covariance.add_doubt(at + 1, positions[at] - trial.anchor, cost_drift)
+    }
+  }
+}
+
+fn Evidence.log_odds(self, positions: [Position]) -> F64 {
+  proved require positions.size == @size()
+
+  var total = @skill
+  for at, trial in @trials { total -= trial.cost * (positions[at] - trial.anchor) }
+  total
+}
+
+// How the log-odds at these positions depend on the skill and on each cost.
+fn Evidence.gradient(self, positions: [Position]) -> List<F64> {
+  proved require positions.size == @size()
+
+  var gradient = List.filled(@size() + 1, 1.0)
+  for at, trial in @trials { gradient[at + 1] = trial.anchor - positions[at] }
+  gradient
+}
+
+fn estimate(value: F64) -> Estimate { Estimate.of(value) else model.diverged() }
+
+// The setting that has been shown to cost more than each other one that has moved. It takes another
+// to stand out from, unless there's only the one.
+pub fn Evidence.trouble(self, has_moved: [Bool]) -> Size? {
+  proved require has_moved.size == @size()
+
+  claim if result is some(at) { at < @size() and has_moved[at] }
+
+  if has_moved.count(moved => moved) < min(2, @size()) { return none }
+  var suspect: Size? = none
+  for at, trial in @trials {
+    if has_moved[at] and (suspect is not some(best) or trial.cost > @trials[best].cost) {
+      suspect = at
+    }
+  }
+
+  costliest = try suspect
+  if @size() == 1 and @trials[0].cost <= spare_deviations * @covariance.variance(1).sqrt() {
+    return none
+  }
+
+  for at, moved in has_moved {
+    if moved and at != costliest and not @is_clearly_cheaper(at, costliest) { return none }
+  }
+
+  costliest
+}
+
+fn Evidence.is_clearly_cheaper(self, at: Size, than: Size) -> Bool {
+  proved require at < @size(), than < @size()
+
+  lead = @trials[than].cost - @trials[at].cost
+  deviation = @covariance.variance_of_difference(than + 1, at + 1).sqrt()
+  @trials[at].upsets == upsets_needed and lead - spare_deviations * deviation > min_lead
+}
+
+// What a revision makes of a setting.
+pub data Revision {
+  // Its position in the list before, or none if it starts afresh.
+  source: Size?,
+  // How many times as much its range now covers.
+  stretch: F64,
+  position: Position,
+}
+
+// The same evidence, for the settings in `revisions`. `present` has the positions before them. A
+// setting that has been stretched until its cost is anyone's guess starts afresh, and so does one
+// that has shrunk to nothing.
+pub fn Evidence.revised(self, present: [Position], revisions: [Revision]) -> Evidence {
+  proved require present.size == @size()
+  proved require every revision in revisions {
+    if revision.source is some(at) { at < @size() }
+  }
+
+  claim result.size() == revisions.size
+
+  picks = revisions.map(revision => @pick(revision))
+  var revised = Evidence {
+    skill: estimate(@log_odds(present)),
+    trials: revisions.map(revision => Trial { anchor: revision.position }),
+    covariance: @covariance.select(@gradient(present), picks),
+  }
+
+  for at, revision in revisions {
+    if picks[at] is some(row) {
+      revised.trials[at].cost = estimate(@trials[row - 1].cost * revision.stretch)
+      revised.trials[at].upsets = @trials[row - 1].upsets
+      revised.covariance.scale(at + 1, revision.stretch)
+    } else {
+      revised.covariance.add_doubt(at + 1, 0.0, first_variance.sqrt())
+    }
+  }
+
+  revised
+}
+
+// The row of the covariance that a revised setting keeps, if any.
+fn Evidence.pick(self, revision: Revision) -> Size? {
+  proved require if revision.source is some(at) { at < @size() }
+
+  claim if result is some(row) { 1 <= row <= @size() }
+
+  row = (try revision.source) + 1
+  variance = @covariance.variance(row) * revision.stretch * revision.stretch
+  if 1e-12 < variance <= max_variance { row } else { none }
+}
+
+// The most that a cost's variance may be, after a revision or in a save.
+const max_variance = 2.0 * first_variance
+
+// Play never leads to a larger number than this, and one that's far larger would soon overflow.
+const max_saved = 1e12
+
+// Evidence as it's written, or as it's read and before it's checked.
+pub data SavedEvidence { skill: Estimate, trials: List<Trial>, covariance: List<List<F64>> }
+
+pub SavedEvidence is Json
+
+// It's none if rounding has spoiled the covariance, and the rounds then have to show it all again.
+pub fn Evidence.to_saved(self) -> SavedEvidence? {
+  claim if result is some(saved) {
+    Evidence.from_saved(saved) is some(restored) and identical(restored, self)
+  }
+
+  saved = SavedEvidence { skill: @skill, trials: copy @trials, covariance: copy @covariance.rows }
+  if Evidence.from_saved(saved) is none { none } else { saved }
+}
+
+pub fn Evidence.from_saved(take saved: SavedEvidence) -> Evidence? {
+  claim if result is some(restored) {
+    identical(restored.skill, old saved.skill)
+      and identical(restored.trials, old saved.trials)
+      and identical(restored.covariance.rows, old saved.covariance)
+  }
+
+  checked = try Covariance.of(saved.covariance)
+  if checked.size() != saved.trials.size + 1 { return none }
+  if checked.variance(0) > max_saved or saved.skill.abs() > max_saved { return none }
+  for at, trial in saved.trials {
+    if checked.variance(at + 1) > max_variance or trial.cost.abs() > max_saved { return none }
+  }
+
+  Evidence { skill: saved.skill, trials: saved.trials, covariance: checked }
+}
