@@ -453,6 +453,12 @@ pub Keeper is StandIn {
   }
 }
 
+// Whether a save would have all of the keeper's doubt and evidence, as it does unless rounding has
+// spoiled them.
+internal fn Keeper.is_stable(self) -> Bool {
+  @model.is_stable() and if @evidence is some(shown) { shown.to_saved() is not none } else { true }
+}
+
 // Harder settings are never given a better chance, whatever has been reported.
 pub proof fn harder_is_never_likelier(
   keeper: Keeper,

@@ -19,6 +19,7 @@ const regain = 0.75
 // No rhythm is this long. Proofs about floats need some range.
 const max_rounds = 1 << 50
 
+type Share = F64 where 0.0 <= it <= 1.0
 type Credit = F64 where 0.0 <= it <= max_credit
 type Rounds = Int where 0 <= it <= max_rounds
 
@@ -27,9 +28,12 @@ pub data Tally { rounds: Rounds = 0, chance: Chance = 0.0 }
 
 pub fn Tally.add(edit self, chance: Chance) {
   @rounds = min(@rounds + 1, max_rounds)
+  mean = @chance + (chance - @chance) / F64(@rounds)
+  prove 1.0 <= F64(@rounds) <= 1e17
+  prove -2.0 <= mean <= 3.0
 
-  // Rounding mustn't take the mean past 0 or 1.
-  @chance = (@chance + (chance - @chance) / F64(@rounds)).clamp(0.0, 1.0)
+  // Rounding mustn't take it past 0 or 1.
+  @chance = mean.clamp(0.0, 1.0)
 }
 
 // Easy and hard beats each have their own credit, so that one's lead can't hide the other's fault.
@@ -45,8 +49,12 @@ pub Order is Json
 
 pub fn Order.new() -> Order { Order {} }
 
-// The share of its swing that the rhythm may have.
-pub fn Order.share(self) -> Chance { min(min(@easy_credit, @hard_credit), 1.0) }
+// What the rhythm may keep of this share of its swing.
+pub fn Order.fade(self, strength: Share) -> Share {
+  kept: Share = min(min(@easy_credit, @hard_credit), 1.0)
+  prove 0.0 <= strength * kept <= 1.0
+  strength * kept
+}
 
 // Ends a time through the rhythm. A longer one counts for more, since there will be fewer of them.
 pub fn Order.review(edit self) {

@@ -233,7 +233,7 @@ pub fn Pacer.strength(self, easiest: F64, hardest: F64) -> Strength {
   below = pace.target - logistic.chance(hardest + hardest_margin)
   if rise > 0.0 and fall > 0.0 and above > 0.0 and below > 0.0 {
     fitting = min(room_used * min(above / rise, below / fall), 1.0)
-    if pace.can_run_backward() { fitting * @order.share() } else { fitting }
+    if pace.can_run_backward() { @order.fade(fitting) } else { fitting }
   } else {
     0.0
   }

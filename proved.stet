@@ -326,8 +326,8 @@ pub fn a_round_outlasts_a_revision(
 
 type Unreadable {}
 
-// Every keeper's save can be read back, and has all that it had. Only the model's doubt can differ,
-// and only if that's past what a save may have.
+// Every keeper's save can be read back, and has all that it had. Only the model's doubt and the
+// evidence can differ, and only if they're past what a save may have.
 //
 // JSON writes and reads a Keeper as its stand-in, by these steps. They're spelled out because
 // json's own claims only cover a type that always reads back exactly.
@@ -335,7 +335,7 @@ pub fn reloaded(keeper: Keeper) -> Keeper {
   claim succeeds and identical(result.settings, keeper.settings) and result.stage == keeper.stage
   claim succeeds and identical(result.pacer, keeper.pacer) and result.limits == keeper.limits
   claim succeeds and result.model.has_estimates_of(keeper.model)
-  claim if keeper.model.is_stable() { succeeds and identical(result, keeper) }
+  claim if keeper.is_stable() { succeeds and identical(result, keeper) }
 
   text = json.encode(keeper.stand_in())
   Keeper.from_stand_in(json.decode_saved<SavedKeeper>(text)) else fail Unreadable {}
@@ -373,7 +373,10 @@ fn make_calls(edit keeper: Keeper, calls: [Call]) {
 
   claim old keeper.stage is :not_started or keeper.stage is not :not_started
   claim if not has_report(calls) { keeper.model.has_estimates_of(old keeper.model) }
-  claim if keeps_doubt(old keeper, calls) { identical(keeper.model, old keeper.model) }
+  claim if keeps_doubt(old keeper, calls) {
+    identical(keeper.model, old keeper.model) and identical(keeper.evidence, old keeper.evidence)
+  }
+
   claim keeper.pacer.beat == old keeper.pacer.beat
   claim if old keeper.stage is not :playing or has_report(calls) { keeper.stage is not :playing }
   claim if not changes_pace(calls, (old keeper).pace()) {
@@ -413,7 +416,7 @@ fn changes_bounds(calls: [Call], name: Str) -> Bool {
 }
 
 fn keeps_doubt(keeper: Keeper, calls: [Call]) -> Bool {
-  not has_report(calls) and (keeper.model.is_stable() or not calls.any(call => call is :reload))
+  not has_report(calls) and (keeper.is_stable() or not calls.any(call => call is :reload))
 }
 
 spec fn follows(beats: [Beat], rhythm: [Beat]) -> Bool {
