@@ -28,6 +28,10 @@ const spare_deviations = 2.3
 // seems.
 const upsets_needed = 2
 
+// The most that it's taken to cost until then. Without a limit, a setting that's too easy ever to
+// cause a loss would hide one that causes them all.
+const untried_cost = 20.0
+
 // This is far more than any play can reach. Proofs about floats need some range.
 type Estimate = F64 where -1e40 <= it <= 1e40
 
@@ -141,9 +145,7 @@ pub fn Evidence.trouble(self, has_moved: [Bool]) -> Size? {
   }
 
   costliest = try suspect
-  if @size() == 1 and @trials[0].cost <= spare_deviations * @covariance.variance(1).sqrt() {
-    return none
-  }
+  if @size() == 1 and not @costs_over(costliest, 0.0) { return none }
 
   for at, moved in has_moved {
     if moved and at != costliest and not @is_clearly_cheaper(at, costliest) { return none }
@@ -157,7 +159,14 @@ fn Evidence.is_clearly_cheaper(self, at: Size, than: Size) -> Bool {
 
   lead = @trials[than].cost - @trials[at].cost
   deviation = @covariance.variance_of_difference(than + 1, at + 1).sqrt()
-  @trials[at].upsets == upsets_needed and lead - spare_deviations * deviation > min_lead
+  is_tried = @trials[at].upsets == upsets_needed
+  lead - spare_deviations * deviation > min_lead and (is_tried or @costs_over(than, untried_cost))
+}
+
+fn Evidence.costs_over(self, at: Size, cost: F64) -> Bool {
+  proved require at < @size()
+
+  @trials[at].cost - spare_deviations * @covariance.variance(at + 1).sqrt() > cost
 }
 
 // What a revision makes of a setting.

@@ -69,6 +69,7 @@ test "the trouble clearly leads each other setting that has moved, and each has 
   expect certain([5.0, 9.0, 1.0], [2, 0, 2]).trouble([true; 3]) == 1
   expect certain([8.5, 9.0, 1.0], [2, 2, 2]).trouble([true; 3]) is none
   expect certain([5.0, 9.0, 1.0], [2, 2, 1]).trouble([true; 3]) is none
+  expect certain([5.0, 21.0, 1.0], [2, 2, 1]).trouble([true; 3]) == 1
   expect certain([5.0, 9.0, 20.0], [2, 2, 0]).trouble([true, true, false]) == 1
   expect certain([5.0, 9.0], [2, 2]).trouble([false, true]) is none
 }

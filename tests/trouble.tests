@@ -1,6 +1,6 @@
 // Asks for the trouble of people whose true costs are known.
 
-import challenge { Bounds, Keeper, Pace }
+import challenge { Bounds, Keeper, Pace, Setting }
 import json
 import random
 import ./pupils { Dial, Lesson, Pupil, beats, dial, names }
@@ -105,6 +105,24 @@ test "a clear weakness is found" {
   )
 
   expect told_plainly(pupil, [300])[0].of("b") >= fewest
+}
+
+// This is README.md's example. The seconds stay near their hardest, and never cause a loss.
+test "a setting that causes every loss is the trouble" {
+  var keeper = Keeper.new(
+    [
+      Setting { name: "speed", values: [20, 25, 30, 40, 50], level: 1 },
+      Setting { name: "seconds", values: [60, 45, 30, 20] },
+    ],
+    Pace { rhythm: beats(each("enhn", "n")) },
+  )
+
+  fastest = each(25, 30, 40)
+  for _ in 0..each(100, 3000) {
+    keeper.report(if keeper.next_round().values["speed"] <= fastest { :success } else { :failure })
+  }
+
+  expect keeper.trouble() == "speed"
 }
 
 test "a keeper's only setting is the trouble, but not beside one that has never moved" {
