@@ -62,6 +62,8 @@ too, and for rules 5 and 8 a bound is the end of its setting's values.
   come out easier than its normal ones, or its easy ones harder. The keeper goes by the chances that it
   predicted, each time through the rhythm. So it takes a few times through to fade, or to come back after
   a change of pace, which is more than 200 rounds for a rhythm of dozens of beats.
+- With a target under 40% and steps of over 2 log-odds, one time through a rhythm says little. A lone hard
+  beat after easy ones can then stay up to 4 points easier than the normal ones, which falls short of rule 16.
 - No beat aims more than nine tenths of the way from the target to a certain success or failure.
 - A pace is new unless it has the same target, the same swing and the same list of beats as the one in
   force. A new pace starts from its first beat at the next round, and keeps what has been learned.
