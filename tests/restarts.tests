@@ -2,14 +2,16 @@
 
 import challenge { Beat, Pace }
 import random
-import ./pupils { Lesson, Played, Pupil, any_dials, beats, dial, log_odds, rate, with_any_swing }
+import ./people {
+  Person, Played, Session, any_dials, beats, dial, log_odds, mean_chance, with_any_swing,
+}
 
 // The rounds of a person whose rhythm is restarted after every 20.
-fn with_restarts(pupil: Pupil, seed: Int, pace: Pace, rounds: Int) -> List<Played> {
-  var lesson = Lesson.new(pupil, seed, pace), played = List<Played>()
+fn with_restarts(person: Person, seed: Int, pace: Pace, rounds: Int) -> List<Played> {
+  var session = Session.new(person, seed, pace), played = List<Played>()
   while played.size < rounds {
-    played.extend(lesson.play(20))
-    lesson.restart()
+    played.extend(session.play(20))
+    session.restart()
   }
 
   played
@@ -17,18 +19,18 @@ fn with_restarts(pupil: Pupil, seed: Int, pace: Pace, rounds: Int) -> List<Playe
 
 test "restarting the rhythm doesn't lose the target between coarse steps" {
   set_time_limit(120s)
-  (pupil, rhythm) = each(
-    (Pupil { skill: 6.0, dials: [dial(4, 3.0)] }, beats("enhn")),
-    (Pupil { skill: 3.4, dials: [dial(1, 4.0)] }, beats("enhn")),
-    (Pupil { skill: 5.3, dials: [dial(4, 3.0)] }, beats("n")),
+  (person, rhythm) = each(
+    (Person { skill: 6.0, dials: [dial(4, 3.0)] }, beats("enhn")),
+    (Person { skill: 3.4, dials: [dial(1, 4.0)] }, beats("enhn")),
+    (Person { skill: 5.3, dials: [dial(4, 3.0)] }, beats("n")),
   )
 
   var early = 0.0, late = 0.0
   for seed in 0..100 {
-    played = with_restarts(pupil, seed, Pace { rhythm }, 5000)
-    for at, round in played { expect round.beat == rhythm[at % rhythm.size] }
-    early += rate(played[200..1000]) / 100.0
-    late += rate(played[4000..]) / 100.0
+    played = with_restarts(person, seed, Pace { rhythm }, 5000)
+    for at, one in played { expect one.round.beat == rhythm[at % rhythm.size] }
+    early += mean_chance(played[200..1000]) / 100.0
+    late += mean_chance(played[4000..]) / 100.0
   }
 
   expect 0.72 <= early <= 0.78
@@ -36,27 +38,28 @@ test "restarting the rhythm doesn't lose the target between coarse steps" {
 }
 
 test "restarting the rhythm doesn't lose the target for people who improve" {
-  pupil = Pupil { skill: 3.0, dials: List.filled(3, dial(19, 0.5)), gain_per_round: 0.02 }
+  person = Person { skill: 3.0, dials: List.filled(3, dial(19, 0.5)), gain_per_round: 0.02 }
   var played = List<Played>()
   for seed in 0..100 {
-    played.extend(with_restarts(pupil, seed, Pace { rhythm: beats("enhn") }, 1000)[200..])
+    played.extend(with_restarts(person, seed, Pace { rhythm: beats("enhn") }, 1000)[200..])
   }
 
-  expect 0.72 <= rate(played) <= 0.78
+  expect 0.72 <= mean_chance(played) <= 0.78
 }
 
 test "people whose target keeps changing win as often as their targets say, on average" {
   var played = List<Played>()
   for seed in 0..100 {
-    var lesson = Lesson.new(Pupil { skill: 3.4, dials: [dial(1, 4.0)] }, seed, Pace { target: 0.8 })
+    var session =
+      Session.new(Person { skill: 3.4, dials: [dial(1, 4.0)] }, seed, Pace { target: 0.8 })
     for level in 0..50 {
-      lesson.keeper.set_pace(Pace { target: [0.8, 0.7][level % 2] })
-      rounds = lesson.play(20)
+      session.keeper.set_pace(Pace { target: [0.8, 0.7][level % 2] })
+      rounds = session.play(20)
       if level >= 10 { played.extend(rounds) }
     }
   }
 
-  expect 0.72 <= rate(played) <= 0.78
+  expect 0.72 <= mean_chance(played) <= 0.78
 }
 
 // A pace, and the rounds that are played before the next is set.
@@ -84,30 +87,30 @@ test "however often the pace changes, people win as often as their targets say" 
   // Each target is at least 0.7 log-odds from each end of the settings' range.
   lowest = log_odds(0.9) + 0.7
   highest = log_odds(0.3) - 0.7 + dials.sum(each => each.range_cost())
-  pupil = Pupil { skill: lowest + (highest - lowest) * rng.float(), dials }
+  person = Person { skill: lowest + (highest - lowest) * rng.float(), dials }
 
   var played = List<Played>()
   for seed in 0..10 {
-    var lesson = Lesson.new(pupil, seed), rounds = List<Played>()
+    var session = Session.new(person, seed), rounds = List<Played>()
     while rounds.size < 1000 {
       for level in levels {
-        lesson.keeper.set_pace(level.pace)
-        lesson.restart()
-        rounds.extend(lesson.play(level.rounds))
+        session.keeper.set_pace(level.pace)
+        session.restart()
+        rounds.extend(session.play(level.rounds))
       }
     }
 
     played.extend(rounds[200..])
   }
 
-  expect rate(played).is_near(played.sum(each => each.target) / F64(played.size), 0.03)
+  expect mean_chance(played).is_near(played.sum(each => each.target) / F64(played.size), 0.03)
 }
 
 test "a restart where the rhythm begins anyway makes no difference to the rounds" {
   var rng = random.new(7000 + each(0..50))
   pace = any_level(edit rng).pace
-  pupil = Pupil { skill: 12.0 * rng.float(), dials: any_dials(edit rng) }
-  var restarted = Lesson.new(pupil, 0, pace), untouched = Lesson.new(pupil, 0, pace)
+  person = Person { skill: 12.0 * rng.float(), dials: any_dials(edit rng) }
+  var restarted = Session.new(person, 0, pace), untouched = Session.new(person, 0, pace)
   for _ in 0..30 {
     if rng.chance(0.5) { restarted.restart() }
     expect restarted.play(pace.rhythm.size - 1) == untouched.play(pace.rhythm.size - 1)

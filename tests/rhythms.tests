@@ -2,38 +2,40 @@
 
 import challenge { Beat, Pace }
 import random
-import ./pupils { Lesson, Played, Pupil, any_dials, beats, dial, log_odds, rate, with_any_swing }
+import ./people {
+  Person, Played, Session, any_dials, beats, dial, log_odds, mean_chance, on_beat, with_any_swing,
+}
 
 // The rounds after the first 200, of some people alike.
-fn settled(pupil: Pupil, pace: Pace, people: Int, rounds: Int) -> List<Played> {
+fn settled(person: Person, pace: Pace, people: Int, rounds: Int) -> List<Played> {
   var played = List<Played>()
   for seed in 0..people {
-    var lesson = Lesson.new(pupil, seed, pace)
-    played.extend(lesson.play(rounds)[200..])
+    var session = Session.new(person, seed, pace)
+    played.extend(session.play(rounds)[200..])
   }
 
   played
 }
 
-fn rate_on(beat: Beat, played: [Played]) -> F64 { rate(played.filter(each => each.beat == beat)) }
-
-fn gap(played: [Played]) -> F64 { rate_on(:easy, played) - rate_on(:hard, played) }
-
-fn expect_forward(played: [Played]) {
-  expect rate_on(:hard, played) <= rate_on(:normal, played) + 0.01
-  expect rate_on(:easy, played) >= rate_on(:normal, played) - 0.01
+fn gap(played: [Played]) -> F64 {
+  mean_chance(on_beat(:easy, played)) - mean_chance(on_beat(:hard, played))
 }
 
-fn fine() -> Pupil { Pupil { skill: 3.0, dials: [dial(19, 0.2)] } }
+fn expect_forward(played: [Played]) {
+  expect mean_chance(on_beat(:hard, played)) <= mean_chance(on_beat(:normal, played)) + 0.01
+  expect mean_chance(on_beat(:easy, played)) >= mean_chance(on_beat(:normal, played)) - 0.01
+}
 
-fn coarser() -> Pupil { Pupil { skill: 3.4, dials: [dial(9, 0.5)] } }
+fn fine() -> Person { Person { skill: 3.0, dials: [dial(19, 0.2)] } }
 
-fn with_three() -> Pupil {
-  Pupil { skill: 6.0, dials: [dial(10, 0.4), dial(8, 1.125), dial(5, 0.5)] }
+fn coarser() -> Person { Person { skill: 3.4, dials: [dial(9, 0.5)] } }
+
+fn with_three() -> Person {
+  Person { skill: 6.0, dials: [dial(10, 0.4), dial(8, 1.125), dial(5, 0.5)] }
 }
 
 test "a lopsided rhythm isn't backward" {
-  (pupil, rhythm, swing) = each(
+  (person, rhythm, swing) = each(
     (fine(), "nnnneeeeh", 0.2),
     (fine(), "nnnneeeeh", 0.1),
     (coarser(), "nnnneeeeh", 0.2),
@@ -41,9 +43,9 @@ test "a lopsided rhythm isn't backward" {
     (fine(), "nneeh", 0.1),
   )
 
-  played = settled(pupil, Pace { rhythm: beats(rhythm), swing }, 100, 2600)
+  played = settled(person, Pace { rhythm: beats(rhythm), swing }, 100, 2600)
   expect_forward(played)
-  expect 0.72 <= rate(played) <= 0.78
+  expect 0.72 <= mean_chance(played) <= 0.78
 }
 
 test "the usual rhythm keeps its swing" {
@@ -72,22 +74,22 @@ test "no rhythm is backward, however it's restarted" {
   between_restarts = if rng.chance(0.3) { rhythm.size + rng.below(30) } else { 1500 }
   var played = List<Played>()
   for seed in 0..20 {
-    var lesson = Lesson.new(Pupil { skill, dials }, seed, pace), rounds = List<Played>()
+    var session = Session.new(Person { skill, dials }, seed, pace), rounds = List<Played>()
     while rounds.size < 1500 {
-      rounds.extend(lesson.play(between_restarts))
-      lesson.restart()
+      rounds.extend(session.play(between_restarts))
+      session.restart()
     }
 
     played.extend(rounds[200..])
   }
 
   expect_forward(played)
-  expect rate(played).is_near(target, 0.03)
+  expect mean_chance(played).is_near(target, 0.03)
 }
 
 // Each gap is nine tenths of what the rhythm had before any was faded for running backward.
 test "rhythms that aren't backward keep their swing" {
-  (pupil, rhythm, swing, least_gap) = each(
+  (person, rhythm, swing, least_gap) = each(
     (fine(), "enhn", 0.1, 0.045),
     (fine(), "eennhhnn", 0.15, 0.065),
     (fine(), "eeeehhhh", 0.2, 0.03),
@@ -98,16 +100,16 @@ test "rhythms that aren't backward keep their swing" {
     (with_three(), "nnnneeeeh", 0.1, 0.122),
   )
 
-  expect gap(settled(pupil, Pace { rhythm: beats(rhythm), swing }, 50, 1000)) >= least_gap
+  expect gap(settled(person, Pace { rhythm: beats(rhythm), swing }, 50, 1000)) >= least_gap
 }
 
 test "a rhythm that works gets its swing back after one that didn't" {
   var played = List<Played>()
   for seed in 0..50 {
-    var lesson = Lesson.new(coarser(), seed, Pace { rhythm: beats("nnnneeeeh"), swing: 0.2 })
-    _ = lesson.play(600)
-    lesson.keeper.set_pace(Pace { rhythm: beats("enhn") })
-    played.extend(lesson.play(600)[200..])
+    var session = Session.new(coarser(), seed, Pace { rhythm: beats("nnnneeeeh"), swing: 0.2 })
+    _ = session.play(600)
+    session.keeper.set_pace(Pace { rhythm: beats("enhn") })
+    played.extend(session.play(600)[200..])
   }
 
   expect gap(played) >= 0.9 * gap(settled(coarser(), Pace { rhythm: beats("enhn") }, 50, 600))

@@ -3,7 +3,7 @@
 import challenge { Bounds, Keeper, Pace, Setting }
 import json
 import random
-import ./pupils { Dial, Lesson, Pupil, beats, dial, names }
+import ./people { Dial, Person, Played, Session, beats, dial, names }
 
 // How many of some people alike had each trouble, at one time.
 data Told { counts: Map<Text, Int> = Map() }
@@ -13,45 +13,45 @@ fn Told.of(self, name: Text) -> Int { @counts.get(name) else 0 }
 fn Told.anything(self) -> Int { @counts.values().sum() }
 
 // What's told after each of these numbers of rounds, which are counted from the end of `prepare`.
-fn told(pupil: Pupil, checks: [Int], prepare: fn(edit Lesson), people: Int = 100) -> List<Told> {
+fn told(person: Person, checks: [Int], prepare: fn(edit Session), people: Int = 100) -> List<Told> {
   var all = List.filled(checks.size, Told {})
   for seed in 0..people {
-    var lesson = Lesson.new(pupil, seed), done = 0
-    prepare(edit lesson)
+    var session = Session.new(person, seed), done = 0
+    prepare(edit session)
     for at, rounds in checks {
-      _ = lesson.play(rounds - done)
+      _ = session.play(rounds - done)
       done = rounds
-      if lesson.keeper.trouble() is some(name) { all[at].counts.increment(name) }
+      if session.keeper.trouble() is some(name) { all[at].counts.increment(name) }
     }
   }
 
   all
 }
 
-fn told_plainly(pupil: Pupil, checks: [Int]) -> List<Told> {
-  told(pupil, checks, _ => {})
+fn told_plainly(person: Person, checks: [Int]) -> List<Told> {
+  told(person, checks, _ => {})
 }
 
 test "locking the costliest setting during play doesn't make another the trouble" {
   set_time_limit(120s)
-  (pupil, before_lock) = each(
-    (Pupil { skill: 7.5, dials: [dial(4, 2.5), dial(14, 0.45)] }, 3),
-    (Pupil { skill: 8.0, dials: [dial(9, 1.2), dial(9, 0.8)] }, 5),
-    (Pupil { skill: 11.0, dials: [dial(9, 1.4), dial(9, 0.9), dial(9, 0.2)] }, 300),
+  (person, before_lock) = each(
+    (Person { skill: 7.5, dials: [dial(4, 2.5), dial(14, 0.45)] }, 3),
+    (Person { skill: 8.0, dials: [dial(9, 1.2), dial(9, 0.8)] }, 5),
+    (Person { skill: 11.0, dials: [dial(9, 1.4), dial(9, 0.9), dial(9, 0.2)] }, 300),
   )
 
-  all = told(pupil, [300, 1000, 3000], lesson => {
-    _ = lesson.play(before_lock)
-    lesson.keeper.lock("a")
+  all = told(person, [300, 1000, 3000], session => {
+    _ = session.play(before_lock)
+    session.keeper.lock("a")
   })
 
   for answers in all { expect answers.anything() - answers.of("a") <= 10 }
 }
 
 test "nor does bounding it to one value" {
-  all = told(Pupil { skill: 7.5, dials: [dial(4, 2.5), dial(14, 0.45)] }, [300, 1000], lesson => {
-    _ = lesson.play(3)
-    lesson.keeper.set_bounds("a", Bounds { easiest: 2, hardest: 2 })
+  all = told(Person { skill: 7.5, dials: [dial(4, 2.5), dial(14, 0.45)] }, [300, 1000], session => {
+    _ = session.play(3)
+    session.keeper.set_bounds("a", Bounds { easiest: 2, hardest: 2 })
   })
 
   for answers in all { expect answers.of("b") <= 10 }
@@ -59,31 +59,31 @@ test "nor does bounding it to one value" {
 
 test "beginners and experts are seldom told the wrong trouble" {
   set_time_limit(120s)
-  (pupil, right) = each(
-    (Pupil { skill: 3.0, dials: [dial(9, 0.8), dial(1, 12.0)] }, "b"),
-    (Pupil { skill: 2.0, dials: [dial(9, 0.7), dial(1, 6.3)] }, "neither"),
-    (Pupil { skill: 14.0, dials: [dial(3, 2.0, start: 1), dial(2, 4.0)] }, "b"),
-    (Pupil { skill: 18.0, dials: [dial(4, 2.25), dial(4, 2.25)] }, "neither"),
-    (Pupil { skill: 29.0, dials: [dial(10, 1.1), dial(8, 1.125), dial(5, 1.8)] }, "a"),
-    (Pupil { skill: 11.6, dials: [dial(4, 3.0), dial(19, 0.4), dial(4, 0.5)] }, "a"),
+  (person, right) = each(
+    (Person { skill: 3.0, dials: [dial(9, 0.8), dial(1, 12.0)] }, "b"),
+    (Person { skill: 2.0, dials: [dial(9, 0.7), dial(1, 6.3)] }, "neither"),
+    (Person { skill: 14.0, dials: [dial(3, 2.0, start: 1), dial(2, 4.0)] }, "b"),
+    (Person { skill: 18.0, dials: [dial(4, 2.25), dial(4, 2.25)] }, "neither"),
+    (Person { skill: 29.0, dials: [dial(10, 1.1), dial(8, 1.125), dial(5, 1.8)] }, "a"),
+    (Person { skill: 11.6, dials: [dial(4, 3.0), dial(19, 0.4), dial(4, 0.5)] }, "a"),
   )
 
-  for answers in told_plainly(pupil, [300, 1000, 3000]) {
+  for answers in told_plainly(person, [300, 1000, 3000]) {
     expect answers.anything() - answers.of(right) <= 10
   }
 }
 
-fn told_with_bounds(pupil: Pupil, checks: [Int], name: Text, bounds: Bounds) -> List<Told> {
-  told(pupil, checks, lesson => lesson.keeper.set_bounds(name, bounds))
+fn told_with_bounds(person: Person, checks: [Int], name: Text, bounds: Bounds) -> List<Told> {
+  told(person, checks, session => session.keeper.set_bounds(name, bounds))
 }
 
 test "a bound that moves the first round doesn't make another setting the trouble" {
-  held = Pupil { skill: 5.0, dials: [dial(9, 1.5, start: 5), dial(9, 0.9, start: 5)] }
+  held = Person { skill: 5.0, dials: [dial(9, 1.5, start: 5), dial(9, 0.9, start: 5)] }
   for answers in told_with_bounds(held, [300, 1000], "a", Bounds { hardest: 0 }) {
     expect answers.of("b") <= 10
   }
 
-  alike = Pupil { skill: 7.0, dials: [dial(9, 0.45), dial(9, 0.45)] }
+  alike = Person { skill: 7.0, dials: [dial(9, 0.45), dial(9, 0.45)] }
   for answers in told_with_bounds(alike, [300, 1000], "a", Bounds { easiest: 8 }) {
     expect answers.anything() <= 10
   }
@@ -91,20 +91,20 @@ test "a bound that moves the first round doesn't make another setting the troubl
 
 test "a bound that moves the first round doesn't hide a real trouble" {
   found = [7, 2].map(start => {
-    pupil = Pupil { skill: 6.0, dials: [dial(10, 0.4), dial(8, 1.125, start), dial(5, 0.5)] }
-    told_with_bounds(pupil, [300], "b", Bounds { hardest: 2 })[0].of("b")
+    person = Person { skill: 6.0, dials: [dial(10, 0.4), dial(8, 1.125, start), dial(5, 0.5)] }
+    told_with_bounds(person, [300], "b", Bounds { hardest: 2 })[0].of("b")
   })
 
   expect (found[0] - found[1]).abs() <= 15
 }
 
 test "a clear weakness is found" {
-  (pupil, fewest) = each(
-    (Pupil { skill: 4.0, dials: [dial(12, 0.2), dial(6, 1.5), dial(4, 0.5)] }, 70),
-    (Pupil { skill: 6.0, dials: [dial(10, 0.4), dial(8, 1.125), dial(5, 0.5)] }, 60),
+  (person, fewest) = each(
+    (Person { skill: 4.0, dials: [dial(12, 0.2), dial(6, 1.5), dial(4, 0.5)] }, 70),
+    (Person { skill: 6.0, dials: [dial(10, 0.4), dial(8, 1.125), dial(5, 0.5)] }, 60),
   )
 
-  expect told_plainly(pupil, [300])[0].of("b") >= fewest
+  expect told_plainly(person, [300])[0].of("b") >= fewest
 }
 
 // This is README.md's example. The seconds stay near their hardest, and never cause a loss.
@@ -127,15 +127,15 @@ test "a setting that causes every loss is the trouble" {
 
 test "a keeper's only setting is the trouble, but not beside one that has never moved" {
   only = each(dial(19, 0.2), dial(9, 0.5), dial(4, 1.5), dial(1, 3.0))
-  expect told_plainly(Pupil { skill: 3.0, dials: [only] }, [300])[0].of("a") >= 90
+  expect told_plainly(Person { skill: 3.0, dials: [only] }, [300])[0].of("a") >= 90
 
-  beside = Pupil { skill: 3.0, dials: [only, dial(each(0, 4), 0.0)] }
-  expect told(beside, [300], lesson => lesson.keeper.lock("b"), 20)[0].anything() == 0
+  beside = Person { skill: 3.0, dials: [only, dial(each(0, 4), 0.0)] }
+  expect told(beside, [300], session => session.keeper.lock("b"), 20)[0].anything() == 0
 }
 
 // Two to four settings, whose ranges cost the same, or nearly, or not. The person may be a beginner
 // or an expert, even past the ends.
-fn any_pupil(edit rng: random.Rng) -> Pupil {
+fn any_person(edit rng: random.Rng) -> Person {
   costliest = 2.0 + 12.0 * rng.float()
   least_share = [1.0, 0.6, 0.1][rng.below(3)]
   var dials = List.filled_by([2, 2, 3, 4][rng.below(4)], at => {
@@ -149,7 +149,7 @@ fn any_pupil(edit rng: random.Rng) -> Pupil {
   total = dials.sum(each => each.range_cost())
   near_end = 4.0 * rng.float() - 1.0
   skill = 1.1 + [near_end, total - near_end, total * rng.float()][rng.below(3)]
-  Pupil { skill, dials, gain_per_round: if rng.chance(0.2) { 0.01 } else { 0.0 } }
+  Person { skill, dials, gain_per_round: if rng.chance(0.2) { 0.01 } else { 0.0 } }
 }
 
 fn any_bounds(edit rng: random.Rng, setting: Dial) -> Bounds {
@@ -158,34 +158,40 @@ fn any_bounds(edit rng: random.Rng, setting: Dial) -> Bounds {
 }
 
 // Whether the setting costs the most of those that have moved, and they don't all cost the same.
-fn Lesson.is_costliest(self, name: Text) -> Bool {
-  at = names.find(name) else return false
-  cost = @pupil.dials[at].range_cost()
-  others = @moved.keys().map(other => @pupil.dials[other].range_cost())
-  @moved.has(at)
-    and others.all(other => other < cost + 1e-9)
-    and others.any(other => other < cost - 1e-9)
+fn is_costliest(name: Text, person: Person, played: [Played]) -> Bool {
+  var moved = Map<Text, F64>()
+  for at, each in person.dials {
+    first = played[0].round.values[names[at]]
+    if played.any(later => later.round.values[names[at]] != first) {
+      moved[names[at]] = each.range_cost()
+    }
+  }
+
+  cost = moved.get(name) else return false
+  moved.all((_, other) => other < cost + 1e-9) and moved.any((_, other) => other < cost - 1e-9)
 }
 
 test "people of every kind are seldom told the wrong trouble, whatever was locked or bounded" {
   set_time_limit(120s)
   var rng = random.new(9000 + each(0..150))
-  pupil = any_pupil(edit rng)
+  person = any_person(edit rng)
   pace = Pace { rhythm: beats(if rng.chance(0.3) { "enhn" } else { "n" }) }
-  held = rng.below(pupil.dials.size)
+  held = rng.below(person.dials.size)
   before = [0, 3, 10, 30, 300][rng.below(5)]
   is_locked = rng.chance(0.3)
-  bounds = if rng.chance(0.4) { any_bounds(edit rng, pupil.dials[held]) } else { Bounds {} }
+  bounds = if rng.chance(0.4) { any_bounds(edit rng, person.dials[held]) } else { Bounds {} }
 
   var wrong = [0; 4]
   for seed in 0..30 {
-    var lesson = Lesson.new(pupil, seed, pace)
-    _ = lesson.play(before)
-    if is_locked { lesson.keeper.lock(names[held]) }
-    lesson.keeper.set_bounds(names[held], bounds)
+    var session = Session.new(person, seed, pace)
+    var played = session.play(before)
+    if is_locked { session.keeper.lock(names[held]) }
+    session.keeper.set_bounds(names[held], bounds)
     for at, rounds in [50, 50, 200, 700] {
-      _ = lesson.play(rounds)
-      if lesson.keeper.trouble() is some(name) and not lesson.is_costliest(name) { wrong[at] += 1 }
+      played.append(session.play(rounds))
+      if session.keeper.trouble() is some(name) and not is_costliest(name, person, played) {
+        wrong[at] += 1
+      }
     }
   }
 
@@ -194,15 +200,15 @@ test "people of every kind are seldom told the wrong trouble, whatever was locke
 
 test "it makes no difference whether a setting began at a value by its declaration or by a bound" {
   var rng = random.new(10_000 + each(0..100))
-  pupil = any_pupil(edit rng)
-  held = rng.below(pupil.dials.size)
-  bounds = any_bounds(edit rng, pupil.dials[held])
-  var bounded = Lesson.new(pupil, 0)
+  person = any_person(edit rng)
+  held = rng.below(person.dials.size)
+  bounds = any_bounds(edit rng, person.dials[held])
+  var bounded = Session.new(person, 0)
   bounded.keeper.set_bounds(names[held], bounds)
 
-  var moved = copy pupil
+  var moved = copy person
   moved.dials[held].start = bounded.keeper.next_round().values[names[held]]
-  var declared = Lesson.new(moved, 0)
+  var declared = Session.new(moved, 0)
   declared.keeper.set_bounds(names[held], bounds)
 
   _ = bounded.play(1)
@@ -239,14 +245,14 @@ test "an earlier save keeps all but its trouble, which the rounds have to show a
   expect keeper.pace() == Pace { target: 0.7, rhythm: beats("enh") }
   expect keeper.chance_at(Map()) == 0.7950778578124639 and keeper.trouble() is none
 
-  pupil = Pupil { skill: 7.5, dials: [dial(4, 2.5), dial(14, 0.45), dial(4, 0.2)] }
-  locked = told(pupil, [1, 1000], lesson => lesson.keeper = keeper, 30)
+  person = Person { skill: 7.5, dials: [dial(4, 2.5), dial(14, 0.45), dial(4, 0.2)] }
+  locked = told(person, [1, 1000], session => session.keeper = keeper, 30)
   expect locked.all(answers => answers.anything() == 0)
 
-  clearer = Pupil { ..pupil, dials: [dial(4, 2.5), dial(14, 0.2), dial(4, 0.2)] }
-  unlocked = told(clearer, [1000], lesson => {
-    lesson.keeper = keeper
-    lesson.keeper.unlock("a")
+  clearer = Person { ..person, dials: [dial(4, 2.5), dial(14, 0.2), dial(4, 0.2)] }
+  unlocked = told(clearer, [1000], session => {
+    session.keeper = keeper
+    session.keeper.unlock("a")
   })
 
   expect unlocked[0].of("a") >= 70

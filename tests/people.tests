@@ -1,0 +1,106 @@
+// The kit for simulating a person, which shares no code with the package's model.
+//
+// Describe a `Person` by their dials, give them a keeper with `Session.new`, and `play`.
+
+import challenge { Beat, Keeper, Pace, Round, Setting }
+import random
+
+// A setting with the values 0 to `last`, and the log-odds that each of those steps takes away.
+pub data Dial { last: Int, step_cost: F64, start: Int = 0 }
+
+pub fn dial(last: Int, step_cost: F64, start: Int = 0) -> Dial { Dial { last, step_cost, start } }
+
+pub fn Dial.range_cost(self) -> F64 { @step_cost * F64(@last) }
+
+// The settings' names, in the order of a person's dials.
+pub const names: List<Text> = "abcdefghijklmnopqrst".char_list().map(letter => "{letter}")
+
+pub data Person {
+  // The log-odds of success with every setting at 0.
+  skill: F64,
+  dials: List<Dial>,
+  gain_per_round: F64 = 0.0,
+}
+
+fn Person.chance(self, settings: [Setting]) -> F64 {
+  var total = @skill
+  for setting in settings {
+    at = names.find(setting.name) else panic("each setting is named after a dial")
+    total -= @dials[at].step_cost * F64(setting.value())
+  }
+
+  1.0 / (1.0 + (-total).exp())
+}
+
+pub data Played { round: Round, target: F64, true_chance: F64, is_won: Bool }
+
+pub data Session { keeper: Keeper, person: Person, rng: random.Rng }
+
+// The keeper has a setting for each of the person's dials.
+pub fn Session.new(person: Person, seed: Int, pace: Pace = Pace {}) -> Session {
+  settings = List.filled_by(person.dials.size, at => {
+    values = List.filled_by(person.dials[at].last + 1, level => level)
+    Setting { name: names[at], values, level: person.dials[at].start }
+  })
+
+  Session { keeper: Keeper.new(settings, pace), person, rng: random.new(seed) }
+}
+
+pub fn Session.play(edit self, rounds: Int) -> List<Played> {
+  target = @keeper.pace().target
+  var played = List<Played>()
+  for _ in 0..rounds {
+    round = @keeper.next_round()
+    true_chance = @person.chance(@keeper.settings)
+    is_won = @rng.chance(true_chance)
+    @keeper.report(if is_won { :success } else { :failure })
+    @person.skill += @person.gain_per_round
+    played.push(Played { round, target, true_chance, is_won })
+  }
+
+  played
+}
+
+// This is README.md's way to restart a rhythm.
+pub fn Session.restart(edit self) {
+  usual = @keeper.pace()
+  @keeper.set_pace(Pace { target: 0.5 })
+  @keeper.set_pace(usual)
+}
+
+// The success rate that these rounds would have had without luck.
+pub fn mean_chance(played: [Played]) -> F64 {
+  played.sum(each => each.true_chance) / F64(played.size)
+}
+
+pub fn on_beat(beat: Beat, played: [Played]) -> List<Played> {
+  played.filter(each => each.round.beat == beat)
+}
+
+pub fn log_odds(chance: F64) -> F64 { (chance / (1.0 - chance)).ln() }
+
+// Each letter is a beat's first.
+pub fn beats(letters: Str) -> List<Beat> {
+  letters.bytes.map(letter => match letter {
+    'e' => Beat.easy
+    'h' => Beat.hard
+    else => Beat.normal
+  })
+}
+
+// A pace with a swing from none to the most that's accepted.
+pub fn with_any_swing(edit rng: random.Rng, target: F64, rhythm: [Beat]) -> Pace {
+  loop {
+    pace = Pace { target, rhythm: copy rhythm, swing: rng.float() }
+    _ = Keeper.new([], pace) catch _ { continue }
+    return pace
+  }
+}
+
+// Up to three settings, from coarse to very fine, whose ranges each cost 5 to 9.
+pub fn any_dials(edit rng: random.Rng) -> List<Dial> {
+  List.filled_by(1 + rng.below(3), _ => {
+    last = [2, 4, 6, 9, 14, 19, 40][rng.below(7)]
+    dial(last, (5.0 + 4.0 * rng.float()) / F64(last))
+  })
+}
