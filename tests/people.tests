@@ -5,7 +5,8 @@
 import challenge { Beat, Keeper, Pace, Round, Setting }
 import random
 
-// A setting with the values 0 to `last`, and the log-odds that each of those steps takes away.
+// A setting with the values 0 to `last`, and the log-odds that each of those steps takes away. If a
+// revision adds values past `last`, they cost as much.
 pub data Dial { last: Int, step_cost: F64, start: Int = 0 }
 
 pub fn dial(last: Int, step_cost: F64, start: Int = 0) -> Dial { Dial { last, step_cost, start } }
@@ -43,7 +44,17 @@ pub fn Session.new(person: Person, seed: Int, pace: Pace = Pace {}) -> Session {
     Setting { name: names[at], values, level: person.dials[at].start }
   })
 
-  Session { keeper: Keeper.new(settings, pace), person, rng: random.new(seed) }
+  Session.with_settings(settings, person, seed, pace)
+}
+
+// For settings that have only some of the person's dials, or only some of a dial's values.
+pub fn Session.with_settings(
+  declared: [Setting],
+  person: Person,
+  seed: Int,
+  pace: Pace = Pace {},
+) -> Session {
+  Session { keeper: Keeper.new(copy declared, pace), person, rng: random.new(seed) }
 }
 
 pub fn Session.play(edit self, rounds: Int) -> List<Played> {
@@ -68,6 +79,10 @@ pub fn Session.restart(edit self) {
   @keeper.set_pace(usual)
 }
 
+pub fn success_rate(played: [Played]) -> F64 {
+  F64(played.count(each => each.is_won)) / F64(played.size)
+}
+
 // The success rate that these rounds would have had without luck.
 pub fn mean_chance(played: [Played]) -> F64 {
   played.sum(each => each.true_chance) / F64(played.size)
@@ -87,6 +102,9 @@ pub fn beats(letters: Str) -> List<Beat> {
     else => Beat.normal
   })
 }
+
+pub const in_turn = beats("eh")
+pub const in_fours = beats("eeeehhhh")
 
 // A pace with a swing from none to the most that's accepted.
 pub fn with_any_swing(edit rng: random.Rng, target: F64, rhythm: [Beat]) -> Pace {

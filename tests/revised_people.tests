@@ -1,50 +1,26 @@
-// Plays on after a revision, as simulated people who share no code with the model.
+// Plays on after a revision, as simulated people.
 
-import challenge { Beat, Keeper, Pace, Setting }
+import challenge { Pace, Setting }
 import random
-
-// `costs` has the log-odds that one unit of each setting's value takes away.
-data Person { skill: F64, costs: Map<Text, F64> }
-data Session { keeper: Keeper, person: Person, rng: random.Rng }
-data Played { true_chance: F64, is_won: Bool }
-
-fn Session.new(declared: [Setting], person: Person, seed: Int, pace: Pace = Pace {}) -> Session {
-  Session { keeper: Keeper.new(copy declared, pace), person, rng: random.new(seed) }
-}
-
-fn Session.play(edit self, rounds: Int) -> List<Played> {
-  var played = List<Played>()
-  for _ in 0..rounds {
-    var log_odds = @person.skill
-    for name, value in @keeper.next_round().values { log_odds -= @person.costs[name] * F64(value) }
-
-    true_chance = 1.0 / (1.0 + (-log_odds).exp())
-    is_won = @rng.chance(true_chance)
-    @keeper.report(if is_won { :success } else { :failure })
-    played.push(Played { true_chance, is_won })
-  }
-
-  played
-}
-
-fn success_rate(played: [Played]) -> F64 {
-  F64(played.count(each => each.is_won)) / F64(played.size)
-}
+import ./people { Person, Played, Session, dial, in_fours, in_turn, log_odds, success_rate }
 
 // A setting whose values go from 0 to `last`.
 fn up_to(name: Text, last: Int, step: Int = 1) -> Setting {
   Setting { name, values: List.filled_by(last / step + 1, level => level * step) }
 }
 
-fn speeder(skill: F64, cost: F64) -> Person {
-  Person { skill, costs: Map.of_pairs([("speed", cost)]) }
+fn listing(values: [Int]) -> Setting { Setting { name: "a", values: copy values } }
+
+// A person with one dial, which has every value that these tests declare.
+fn one_dial(skill: F64, step_cost: F64) -> Person {
+  Person { skill, dials: [dial(1000, step_cost)] }
 }
 
 test "people keep their trouble and their level when a setting gains harder values" {
-  person = Person { skill: 6.0, costs: Map.of_pairs([("a", 0.4), ("b", 1.125), ("c", 0.5)]) }
+  person = Person { skill: 6.0, dials: [dial(10, 0.4), dial(8, 1.125), dial(5, 0.5)] }
   var named = 0, played = List<Played>()
   for seed in 0..100 {
-    var session = Session.new([up_to("a", 10), up_to("b", 8), up_to("c", 5)], person, seed)
+    var session = Session.new(person, seed)
     _ = session.play(300)
     session.keeper.revise([up_to("a", 10), up_to("b", 10), up_to("c", 5)])
     if session.keeper.trouble() == "b" { named += 1 }
@@ -58,9 +34,9 @@ test "people keep their trouble and their level when a setting gains harder valu
 test "experts are brought back to the target by harder values" {
   var played = List<Played>()
   for seed in 0..50 {
-    var session = Session.new([up_to("speed", 5)], speeder(8.0, 1.0), seed)
+    var session = Session.new(Person { skill: 8.0, dials: [dial(5, 1.0)] }, seed)
     _ = session.play(200)
-    session.keeper.revise([up_to("speed", 9)])
+    session.keeper.revise([up_to("a", 9)])
     played.extend(session.play(300)[50..])
   }
 
@@ -68,10 +44,10 @@ test "experts are brought back to the target by harder values" {
 }
 
 test "a new setting is learned, and can turn out to be the trouble" {
-  person = Person { skill: 6.0, costs: Map.of_pairs([("a", 0.3), ("b", 0.3), ("c", 1.5)]) }
+  person = Person { skill: 6.0, dials: [dial(6, 0.3), dial(6, 0.3), dial(6, 1.5)] }
   var named = 0
   for seed in 0..30 {
-    var session = Session.new([up_to("a", 6), up_to("b", 6)], person, seed)
+    var session = Session.with_settings([up_to("a", 6), up_to("b", 6)], person, seed)
     _ = session.play(100)
     session.keeper.revise([up_to("c", 6), up_to("a", 6), up_to("b", 6)])
     _ = session.play(300)
@@ -81,14 +57,12 @@ test "a new setting is learned, and can turn out to be the trouble" {
   expect named >= 21
 }
 
-const in_fours: List<Beat> = [:easy, :easy, :easy, :easy, :hard, :hard, :hard, :hard]
-
 // Twenty people play at `before` for `warm_up` rounds. This is their rate in rounds 101 to 400
-// after the speed is revised to `after`, to which each one's present value is added.
+// after the setting is revised to `after`, to which each one's present value is added.
 fn rate_after(before: Setting, after: Setting, person: Person, warm_up: Int, pace: Pace) -> F64 {
   var played = List<Played>()
   for seed in 0..20 {
-    var session = Session.new([before], person, seed, pace)
+    var session = Session.with_settings([before], person, seed, pace)
     _ = session.play(warm_up)
     var values = copy after.values
     values.push_unique(session.keeper.settings[0].value())
@@ -99,16 +73,14 @@ fn rate_after(before: Setting, after: Setting, person: Person, warm_up: Int, pac
   success_rate(played)
 }
 
-fn speeds(values: [Int]) -> Setting { Setting { name: "speed", values: copy values } }
-
 test "the success rate is held near the target when a setting's steps change" {
   (before, after, person) = each(
-    (up_to("speed", 1), up_to("speed", 40), speeder(6.0, 0.2)),
-    (up_to("speed", 20, 20), up_to("speed", 20), speeder(4.0, 0.3)),
-    (up_to("speed", 20), up_to("speed", 20, 5), speeder(4.0, 0.3)),
-    (up_to("speed", 20), speeds(up_to("speed", 20).values + [30, 40, 50]), speeder(6.5, 0.15)),
-    (up_to("speed", 30), speeds([0, 1, 2, 3, 10, 20, 21, 22, 30]), speeder(5.6, 0.3)),
-    (up_to("speed", 100), speeds([200, 400, 600, 800, 1000]), speeder(4.0, 0.005)),
+    (up_to("a", 1), up_to("a", 40), one_dial(6.0, 0.2)),
+    (up_to("a", 20, 20), up_to("a", 20), one_dial(4.0, 0.3)),
+    (up_to("a", 20), up_to("a", 20, 5), one_dial(4.0, 0.3)),
+    (up_to("a", 20), listing(up_to("a", 20).values + [30, 40, 50]), one_dial(6.5, 0.15)),
+    (up_to("a", 30), listing([0, 1, 2, 3, 10, 20, 21, 22, 30]), one_dial(5.6, 0.3)),
+    (up_to("a", 100), listing([200, 400, 600, 800, 1000]), one_dial(4.0, 0.005)),
   )
 
   pace = each(Pace {}, Pace { rhythm: in_fours, swing: 0.15 })
@@ -117,23 +89,23 @@ test "the success rate is held near the target when a setting's steps change" {
 
 test "a fine setting that's thinned out before it's learned doesn't strand people at one value" {
   (last, step, person) = each(
-    (20, 20, speeder(2.7, 0.15)),
-    (100, 100, speeder(2.7, 0.03)),
-    (1000, 200, speeder(4.0, 0.006)),
+    (20, 20, one_dial(2.7, 0.15)),
+    (100, 100, one_dial(2.7, 0.03)),
+    (1000, 200, one_dial(4.0, 0.006)),
   )
 
   pace = each(Pace {}, Pace { rhythm: in_fours, swing: 0.15 })
-  rate = rate_after(up_to("speed", last), up_to("speed", last, step), person, 0, pace)
+  rate = rate_after(up_to("a", last), up_to("a", last, step), person, 0, pace)
   expect rate.is_near(0.75, 0.035)
 }
 
 test "a thinned step that really is hopeless is soon left alone" {
-  person = Person { skill: 4.0, costs: Map.of_pairs([("speed", 0.16), ("noise", 0.5)]) }
+  person = Person { skill: 4.0, dials: [dial(100, 0.16), dial(9, 0.5)] }
   var played = List<Played>()
   for seed in 0..20 {
     pace = Pace { rhythm: in_fours, swing: 0.15 }
-    var session = Session.new([up_to("speed", 100), up_to("noise", 9)], person, seed, pace)
-    session.keeper.revise([up_to("speed", 100, 100), up_to("noise", 9)])
+    var session = Session.new(person, seed, pace)
+    session.keeper.revise([up_to("a", 100, 100), up_to("b", 9)])
     played.extend(session.play(400)[100..])
   }
 
@@ -144,10 +116,10 @@ test "a step that has been halved until it costs nothing is still taken" {
   var played = List<Played>()
   for seed in 0..20 {
     var values: List<Int> = [0, 100]
-    var session = Session.new([speeds(values)], speeder(4.0, 0.06), seed)
+    var session = Session.with_settings([listing(values)], one_dial(4.0, 0.06), seed)
     while values.size <= 100 {
       values.insert(1, values[1] - 1)
-      session.keeper.revise([speeds(values)])
+      session.keeper.revise([listing(values)])
     }
 
     played.extend(session.play(600)[300..])
@@ -156,15 +128,15 @@ test "a step that has been halved until it costs nothing is still taken" {
   expect success_rate(played).is_near(0.75, 0.035)
 }
 
-// Some of the speeds from 0 to 60, with both ends and the present one.
-fn any_speeds(edit rng: random.Rng, present: Int) -> Setting {
+// Some of the values from 0 to 60, with both ends and the present one.
+fn any_values(edit rng: random.Rng, present: Int) -> Setting {
   share = [0.15, 0.5, 1.0][rng.below(3)]
   var values = List<Int>()
   for value in 0..=60 {
     if value is 0 | 60 or value == present or rng.chance(share) { values.push(value) }
   }
 
-  speeds(values)
+  listing(values)
 }
 
 // The mean chance of ten people in the long run, after three revisions that are drawn from `seed`.
@@ -172,10 +144,10 @@ fn chance_after_revisions(person: Person, pace: Pace, seed: Int) -> F64 {
   var total = 0.0
   for luck in 0..10 {
     var rng = random.new(seed)
-    var session = Session.new([any_speeds(edit rng, 0)], person, luck, pace)
+    var session = Session.with_settings([any_values(edit rng, 0)], person, luck, pace)
     for _ in 0..3 {
       _ = session.play([0, 5, 100][rng.below(3)])
-      session.keeper.revise([any_speeds(edit rng, session.keeper.settings[0].value())])
+      session.keeper.revise([any_values(edit rng, session.keeper.settings[0].value())])
     }
 
     total += session.play(800)[200..].sum(each => each.true_chance)
@@ -188,8 +160,8 @@ test "uneven steps keep people near the target, and no rhythm takes them much fu
   seed = each(0..30)
   var rng = random.new(5000 + seed)
   target = 0.3 + 0.5 * rng.float()
-  person = speeder((target / (1.0 - target)).ln() + 0.3 + 5.4 * rng.float(), 0.1)
-  rhythm: List<Beat> = if rng.chance(0.5) { in_fours } else { [:easy, :hard] }
+  person = one_dial(log_odds(target) + 0.3 + 5.4 * rng.float(), 0.1)
+  rhythm = if rng.chance(0.5) { in_fours } else { in_turn }
   pace = Pace { target, rhythm, swing: min(target, 1.0 - target) * rng.float() }
 
   steady_miss = (chance_after_revisions(person, Pace { target }, seed) - target).abs()
