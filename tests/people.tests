@@ -9,9 +9,32 @@ import random
 // revision adds values past `last`, they cost as much.
 pub data Dial { last: Int, step_cost: F64, start: Int = 0 }
 
+// There are two ways to make dials. This one is by the cost of a step.
 pub fn dial(last: Int, step_cost: F64, start: Int = 0) -> Dial { Dial { last, step_cost, start } }
 
+// This one is by the cost of each setting's whole range, from its easiest value to its hardest.
+pub fn ranges(steps: [Int], range_costs: [F64], start: Start = :easiest) -> List<Dial> {
+  List.filled_by(steps.size, at => {
+    dial(steps[at], range_costs[at] / F64(max(steps[at], 1)), starting_level(start, at, steps[at]))
+  })
+}
+
+pub type Start = easiest | middle | hardest | mixed
+
+table starting_level(start: Start, at: Int, steps: Int) -> Int {
+  :easiest | _ | _ => 0
+  :middle  | _ | _ => steps / 2
+  :hardest | _ | _ => steps
+  :mixed   | _ | _ => steps * (at % 2)
+}
+
 pub fn Dial.range_cost(self) -> F64 { @step_cost * F64(@last) }
+
+// The log-odds that the setting takes away at this value.
+pub fn Dial.cost_at(self, value: Int, curve: F64 = 1.0) -> F64 {
+  if curve == 1.0 { return @step_cost * F64(value) }
+  @range_cost() * (F64(value) / F64(@last)).pow(curve)
+}
 
 // The settings' names, in the order of a person's dials.
 pub const names: List<Text> = "abcdefghijklmnopqrst".char_list().map(letter => "{letter}")
@@ -21,16 +44,20 @@ pub data Person {
   skill: F64,
   dials: List<Dial>,
   gain_per_round: F64 = 0.0,
+  // The share of rounds that are lost however easy they are.
+  slips: F64 = 0.0,
+  // Above 1, a setting's later steps cost more than its first, which the model can't express.
+  curve: F64 = 1.0,
 }
 
 fn Person.chance(self, settings: [Setting]) -> F64 {
   var total = @skill
   for setting in settings {
     at = names.find(setting.name) else panic("each setting is named after a dial")
-    total -= @dials[at].step_cost * F64(setting.value())
+    total -= @dials[at].cost_at(setting.value(), @curve)
   }
 
-  1.0 / (1.0 + (-total).exp())
+  (1.0 - @slips) / (1.0 + (-total).exp())
 }
 
 pub data Played { round: Round, target: F64, true_chance: F64, is_won: Bool }

@@ -1,80 +1,10 @@
-// Plays whole sessions as simulated people, who share no code with the model.
+// Plays whole sessions as simulated people, who should succeed about as often as the target says.
 
-import challenge { Beat, Bounds, Keeper, Pace, Round, Setting }
+import challenge { Beat, Bounds, Keeper, Pace, Setting }
 import random
-
-// `costs` has the log-odds that each setting takes away at its hardest.
-data Person {
-  skill: F64,
-  costs: List<F64>,
-  gain_per_round: F64 = 0.0,
-  // The share of rounds that are lost however easy they are.
-  slips: F64 = 0.0,
-  // Above 1, a setting's later steps cost more than its first, which the model can't express.
-  curve: F64 = 1.0,
-}
-
-fn share_of_range(setting: Setting) -> F64 {
-  F64(setting.level) / F64(max(setting.values.size - 1, 1))
-}
-
-fn Person.chance(self, settings: [Setting]) -> F64 {
-  var log_odds = @skill
-  for at, setting in settings { log_odds -= @costs[at] * share_of_range(setting).pow(@curve) }
-
-  (1.0 - @slips) / (1.0 + (-log_odds).exp())
-}
-
-data Played { round: Round, true_chance: F64, is_won: Bool }
-data Session { keeper: Keeper, person: Person, rng: random.Rng }
-
-type Start = easiest | middle | hardest | mixed
-
-table starting_level(start: Start, at: Int, steps: Int) -> Int {
-  :easiest | _ | _ => 0
-  :middle  | _ | _ => steps / 2
-  :hardest | _ | _ => steps
-  :mixed   | _ | _ => steps * (at % 2)
-}
-
-// The settings are named "0", "1" and so on, and each one's values count its steps.
-fn Session.new(
-  steps: [Int],
-  take person: Person,
-  seed: Int,
-  pace: Pace = Pace {},
-  start: Start = :easiest,
-) -> Session {
-  settings = List.filled_by(steps.size, at => {
-    values = List.filled_by(steps[at] + 1, level => level)
-    Setting { name: "{at}", values, level: starting_level(start, at, steps[at]) }
-  })
-
-  Session { keeper: Keeper.new(settings, pace), person, rng: random.new(seed) }
-}
-
-fn Session.play(edit self, rounds: Int) -> List<Played> {
-  var played = List<Played>()
-  for _ in 0..rounds {
-    round = @keeper.next_round()
-    true_chance = @person.chance(@keeper.settings)
-    is_won = @rng.chance(true_chance)
-    @keeper.report(if is_won { :success } else { :failure })
-    @person.skill += @person.gain_per_round
-    played.push(Played { round, true_chance, is_won })
-  }
-
-  played
-}
-
-fn success_rate(played: [Played]) -> F64 {
-  F64(played.count(each => each.is_won)) / F64(played.size)
-}
-
-fn mean_chance(played: [Played]) -> F64 { played.sum(each => each.true_chance) / F64(played.size) }
-
-fn mean_chance_on(beat: Beat, played: [Played]) -> F64 {
-  mean_chance(played.filter(each => each.round.beat == beat))
+import ./people {
+  Person, Played, Session, Start, dial, in_fours, in_turn, log_odds, mean_chance, names, on_beat,
+  ranges, success_rate, with_any_swing,
 }
 
 // Swinging between hopeless rounds and certain ones could give the right rate too, so this measures
@@ -85,8 +15,9 @@ fn mean_miss(played: [Played], target: F64) -> F64 {
 
 test "the success rate is held near the target" {
   target = each(0.3, 0.5, 0.75, 0.9)
-  person = Person { skill: 6.0, costs: each([9.0, 2.0, 2.0], [2.0, 9.0, 2.0], [4.0, 4.0, 4.0]) }
-  var session = Session.new([12, 9, 4], person, each(0..10), Pace { target })
+  range_costs = each([9.0, 2.0, 2.0], [2.0, 9.0, 2.0], [4.0, 4.0, 4.0])
+  person = Person { skill: 6.0, dials: ranges([12, 9, 4], range_costs) }
+  var session = Session.new(person, each(0..10), Pace { target })
   played = session.play(400)
   expect success_rate(played[100..]).is_near(target, 0.03)
   expect mean_miss(played[100..], target) < 0.14
@@ -94,17 +25,18 @@ test "the success rate is held near the target" {
 
 test "the success rate is held near the target from other starting levels" {
   target = each(0.3, 0.5, 0.75, 0.9)
-  person = Person { skill: 6.0, costs: each([9.0, 2.0, 2.0], [2.0, 9.0, 2.0], [4.0, 4.0, 4.0]) }
+  range_costs = each([9.0, 2.0, 2.0], [2.0, 9.0, 2.0], [4.0, 4.0, 4.0])
   start = each(Start.middle, :hardest, :mixed)
-  var session = Session.new([12, 9, 4], person, each(0..10), Pace { target }, start)
+  person = Person { skill: 6.0, dials: ranges([12, 9, 4], range_costs, start) }
+  var session = Session.new(person, each(0..10), Pace { target })
   played = session.play(400)
   expect success_rate(played[100..]).is_near(target, 0.04)
   expect mean_miss(played[100..], target) < 0.14
 }
 
 test "a person who keeps improving is kept near the target by harder settings" {
-  person = Person { skill: 3.0, costs: [6.0, 9.0, 3.0], gain_per_round: 0.02 }
-  var session = Session.new([12, 9, 4], person, each(0..20), start: each(Start.all))
+  dials = ranges([12, 9, 4], [6.0, 9.0, 3.0], each(Start.all))
+  var session = Session.new(Person { skill: 3.0, dials, gain_per_round: 0.02 }, each(0..20))
   played = session.play(400)
   expect success_rate(played[100..]).is_near(0.75, 0.05)
   expect session.keeper.chance_at(played[100].round.values) > 0.95
@@ -115,8 +47,9 @@ test "a person who keeps improving is kept near the target by harder settings" {
 fn varied_session(count: Int, seed: Int, target: F64, start: Start) -> Session {
   var rng = random.new(1000 + seed)
   steps = List.filled_by(count, _ => 4 + rng.below(16))
-  costs = List.filled_by(count, _ => 2.0 + 4.0 * rng.float())
-  Session.new(steps, Person { skill: costs.sum() / 3.0, costs }, seed, Pace { target }, start)
+  range_costs = List.filled_by(count, _ => 2.0 + 4.0 * rng.float())
+  person = Person { skill: range_costs.sum() / 3.0, dials: ranges(steps, range_costs, start) }
+  Session.new(person, seed, Pace { target })
 }
 
 test "the success rate is held near the target with many settings" {
@@ -149,14 +82,14 @@ test "people who improve very quickly, or tire, are followed on average with man
 }
 
 test "many switches are enough to meet the target" {
-  person = Person { skill: 7.0, costs: [0.5, 1.0, 1.5, 2.0, 0.5, 1.0, 1.5, 4.0] }
-  var session = Session.new([1; 8], person, each(0..10), start: each(Start.all))
+  dials = ranges([1; 8], [0.5, 1.0, 1.5, 2.0, 0.5, 1.0, 1.5, 4.0], each(Start.all))
+  var session = Session.new(Person { skill: 7.0, dials }, each(0..10))
   expect success_rate(session.play(600)[100..]).is_near(0.75, 0.04)
 }
 
 test "a beginner who starts at the hardest settings gets an easier round after each failure" {
-  person = Person { skill: 3.0, costs: [6.0; 6] }
-  var session = Session.new([9; 6], person, each(0..10), start: :hardest)
+  person = Person { skill: 3.0, dials: ranges([9; 6], [6.0; 6], :hardest) }
+  var session = Session.new(person, each(0..10))
   played = session.play(150)
   first_win = played.find_where(each => each.is_won) else played.size
   for at in 0..=first_win { expect played[at].round.values.values().sum() == 54 - at }
@@ -164,8 +97,8 @@ test "a beginner who starts at the hardest settings gets an easier round after e
 }
 
 test "an expert who starts at the easiest settings gets a harder round after each success" {
-  person = Person { skill: 30.0, costs: [6.0; 6] }
-  var session = Session.new([9; 6], person, each(0..10))
+  person = Person { skill: 30.0, dials: ranges([9; 6], [6.0; 6]) }
+  var session = Session.new(person, each(0..10))
   played = session.play(150)
   first_loss = played.find_where(each => not each.is_won) else played.size
   for at in 0..=first_loss { expect played[at].round.values.values().sum() == at }
@@ -173,49 +106,51 @@ test "an expert who starts at the easiest settings gets a harder round after eac
 }
 
 test "a person whom the model doesn't fit is still held near the target" {
-  person = Person { skill: 5.0, costs: [10.0, 4.0], slips: each(0.0, 0.1), curve: each(0.5, 3.0) }
-  var session = Session.new([9, 9], person, each(0..10), start: each(Start.all))
+  dials = ranges([9, 9], [10.0, 4.0], each(Start.all))
+  person = Person { skill: 5.0, dials, slips: each(0.0, 0.1), curve: each(0.5, 3.0) }
+  var session = Session.new(person, each(0..10))
   expect success_rate(session.play(400)[100..]).is_near(0.75, 0.03)
 }
 
 test "a target between two coarse steps is met by mixing them" {
   // The nearest levels have chances of 94% and 43%.
-  var session = Session.new([3], Person { skill: 5.7, costs: [9.0] }, each(0..20))
+  var session = Session.new(Person { skill: 5.7, dials: ranges([3], [9.0]) }, each(0..20))
   expect success_rate(session.play(400)[100..]).is_near(0.75, 0.04)
 }
 
 test "a sudden slump is met within twenty rounds" {
-  var session = Session.new([9, 9], Person { skill: 9.0, costs: [9.0, 3.0] }, each(0..20))
+  var session = Session.new(Person { skill: 9.0, dials: ranges([9, 9], [9.0, 3.0]) }, each(0..20))
   _ = session.play(200)
   session.person.skill -= 4.0
   expect success_rate(session.play(60)[20..]) >= 0.6
 }
 
 test "the other settings make up for one that's locked" {
-  person = Person { skill: 6.0, costs: [9.0, 9.0], gain_per_round: 0.01 }
-  var session = Session.new([9, 9], person, each(0..20))
+  person = Person { skill: 6.0, dials: ranges([9, 9], [9.0, 9.0]), gain_per_round: 0.01 }
+  var session = Session.new(person, each(0..20))
   _ = session.play(100)
-  session.keeper.lock("0")
+  session.keeper.lock("a")
   expect success_rate(session.play(300)).is_near(0.75, 0.04)
 }
 
 test "easy beats are won more often than hard ones, and the whole stays near the target" {
   rhythm: List<Beat> = each([:easy, :hard], [:easy, :easy, :easy, :normal, :hard, :normal])
-  person = Person { skill: 6.0, costs: [9.0, 3.0] }
-  var session = Session.new([9, 9], person, each(0..10), Pace { rhythm }, each(Start.all))
+  person = Person { skill: 6.0, dials: ranges([9, 9], [9.0, 3.0], each(Start.all)) }
+  var session = Session.new(person, each(0..10), Pace { rhythm })
   played = session.play(1100)[100..]
-  easy = success_rate(played.filter(each => each.round.beat is :easy))
-  hard = success_rate(played.filter(each => each.round.beat is :hard))
+  easy = success_rate(on_beat(:easy, played))
+  hard = success_rate(on_beat(:hard, played))
   expect (easy - hard).is_near(0.2, 0.1)
   expect success_rate(played).is_near(0.75, 0.02)
 }
 
 test "a swing that one step can't cover doesn't pull the success rate off the target" {
   pace = Pace { target: 0.75, rhythm: [:easy, :hard], swing: 0.2 }
-  var session = Session.new([9, 9], Person { skill: 5.0, costs: [6.0, 4.0] }, each(0..10), pace)
+  person = Person { skill: 5.0, dials: ranges([9, 9], [6.0, 4.0]) }
+  var session = Session.new(person, each(0..10), pace)
   played = session.play(1100)[100..]
   expect success_rate(played).is_near(0.75, 0.02)
-  expect mean_chance_on(:easy, played) - mean_chance_on(:hard, played) > 0.06
+  expect mean_chance(on_beat(:easy, played)) - mean_chance(on_beat(:hard, played)) > 0.06
 }
 
 // A pace with up to 8 beats, and a swing from none to the most that's accepted.
@@ -225,41 +160,29 @@ fn any_pace(edit rng: random.Rng) -> Pace {
   with_any_swing(edit rng, target, rhythm)
 }
 
-fn with_any_swing(edit rng: random.Rng, target: F64, rhythm: [Beat]) -> Pace {
-  loop {
-    pace = Pace { target, rhythm: copy rhythm, swing: rng.float() }
-    _ = Keeper.new([], pace) catch _ { continue }
-    return pace
-  }
-}
-
 test "the success rate is held near the target at any pace" {
   seed = each(0..300)
   var rng = random.new(2000 + seed)
   pace = any_pace(edit rng)
   steps = List.filled_by(1 + rng.below(4), _ => 4 + rng.below(16))
-  costs = steps.map(_ => 4.0 + 4.0 * rng.float())
+  range_costs = steps.map(_ => 4.0 + 4.0 * rng.float())
 
   // The target is at least 1.5 log-odds from each end of the settings' range.
-  at_target = 1.5 + (costs.sum() - 3.0) * rng.float()
-  person = Person { skill: log_odds(pace.target) + at_target, costs }
-  var session = Session.new(steps, person, seed, pace, Start.all[rng.below(4)])
+  at_target = 1.5 + (range_costs.sum() - 3.0) * rng.float()
+  dials = ranges(steps, range_costs, Start.all[rng.below(4)])
+  var session = Session.new(Person { skill: log_odds(pace.target) + at_target, dials }, seed, pace)
   expect success_rate(session.play(1000)[200..]).is_near(pace.target, 0.05)
 }
-
-const in_turn: List<Beat> = [:easy, :hard]
-const in_fours: List<Beat> = [:easy, :easy, :easy, :easy, :hard, :hard, :hard, :hard]
-
-fn log_odds(chance: F64) -> F64 { (chance / (1.0 - chance)).ln() }
 
 // Rounds 101 to 400 of fifty people who have this chance at the start. There's one setting, with
 // five steps that each cost 1.
 fn fifty_people(chance: F64, start: Start, rhythm: [Beat]) -> List<Played> {
-  person = Person { skill: log_odds(chance) + F64(starting_level(start, 0, 5)), costs: [5.0] }
+  dials = ranges([5], [5.0], start)
+  person = Person { skill: log_odds(chance) + F64(dials[0].start), dials }
   pace = Pace { target: 0.75, rhythm: copy rhythm, swing: 0.2 }
   var played = List<Played>()
   for seed in 0..50 {
-    var session = Session.new([5], person, seed, pace, start)
+    var session = Session.new(person, seed, pace)
     played.extend(session.play(400)[100..])
   }
 
@@ -282,8 +205,8 @@ test "a rhythm keeps to the target near the hardest or easiest settings, and pas
 
 test "a rhythm keeps its swing two steps from the easiest setting" {
   played = fifty_people(0.75, :middle, in_fours)
-  easy = success_rate(played.filter(each => each.round.beat is :easy))
-  hard = success_rate(played.filter(each => each.round.beat is :hard))
+  easy = success_rate(on_beat(:easy, played))
+  hard = success_rate(on_beat(:hard, played))
   expect 0.72 <= success_rate(played) <= 0.78
   expect easy - hard >= 0.18
 }
@@ -308,9 +231,9 @@ fn Session.stand_near(edit self, end: Start, room: F64) {
   @person.skill = log_odds(@keeper.pace().target) + if end is :hardest { -room } else { room }
   for at, setting in @keeper.settings {
     if setting.is_locked {
-      @person.skill += @person.costs[at] * share_of_range(setting)
+      @person.skill += @person.dials[at].cost_at(setting.value())
     } else if end is :hardest {
-      @person.skill += @person.costs[at]
+      @person.skill += @person.dials[at].range_cost()
     }
   }
 }
@@ -319,16 +242,17 @@ test "no rhythm takes people much further from the target near an end of what ca
   var rng = random.new(3000 + each(0..120))
   pace = any_pace(edit rng)
   steps = List.filled_by(1 + rng.below(3), _ => 1 + rng.below(12))
-  costs = steps.map(_ => 1.0 + 4.0 * rng.float())
+  range_costs = steps.map(_ => 1.0 + 4.0 * rng.float())
   start = Start.all[rng.below(4)]
   locks = rng.below(steps.size)
   end = if rng.chance(0.5) { Start.easiest } else { Start.hardest }
   room = -1.0 + 2.5 * rng.float()
 
+  person = Person { skill: range_costs.sum() / 2.0, dials: ranges(steps, range_costs, start) }
   miss = added_miss(pace, (seed, tried) => {
-    var session = Session.new(steps, Person { skill: costs.sum() / 2.0, costs }, seed, tried, start)
+    var session = Session.new(person, seed, tried)
     _ = session.play(20)
-    for at in 0..locks { session.keeper.lock("{at}") }
+    for at in 0..locks { session.keeper.lock(names[at]) }
     session.stand_near(end, room)
     session
   })
@@ -342,8 +266,8 @@ fn in_stretches(easy: Size, hard: Size) -> List<Beat> {
 
 test "long stretches that small steps can't keep up with don't pull the rate off the target" {
   pace = Pace { target: 0.42, rhythm: in_stretches(22, 30), swing: 0.4 }
-  person = Person { skill: 2.6, costs: [2.8, 2.3] }
-  expect added_miss(pace, (seed, tried) => Session.new([19, 15], person, seed, tried)) <= 0.03
+  person = Person { skill: 2.6, dials: ranges([19, 15], [2.8, 2.3]) }
+  expect added_miss(pace, (seed, tried) => Session.new(person, seed, tried)) <= 0.03
 }
 
 test "no stretches take people much further from the target, wherever they stand" {
@@ -353,24 +277,24 @@ test "no stretches take people much further from the target, wherever they stand
   target = 0.1 + 0.8 * rng.float()
   pace = with_any_swing(edit rng, target, rhythm)
   steps = List.filled_by(1 + rng.below(2), _ => 5 + rng.below(60))
-  costs = steps.map(_ => 2.0 + 4.0 * rng.float())
-  person = Person { skill: log_odds(target) - 0.5 + (costs.sum() + 1.0) * rng.float(), costs }
-  start = Start.all[rng.below(4)]
-  expect added_miss(pace, (seed, tried) => Session.new(steps, person, seed, tried, start)) <= 0.03
+  range_costs = steps.map(_ => 2.0 + 4.0 * rng.float())
+  skill = log_odds(target) - 0.5 + (range_costs.sum() + 1.0) * rng.float()
+  person = Person { skill, dials: ranges(steps, range_costs, Start.all[rng.below(4)]) }
+  expect added_miss(pace, (seed, tried) => Session.new(person, seed, tried)) <= 0.03
 }
 
 test "a rhythm keeps its swing away from the ends" {
   (rhythm, swing, gap) =
     each((in_turn, 0.1, 0.08), (in_turn, 0.2, 0.07), (in_fours, 0.1, 0.14), (in_fours, 0.2, 0.115))
 
-  person = Person { skill: log_odds(0.75) + each(2.0, 4.0, 6.0), costs: [5.0, 3.0] }
+  person = Person { skill: log_odds(0.75) + each(2.0, 4.0, 6.0), dials: ranges([9, 4], [5.0, 3.0]) }
   var played = List<Played>()
   for seed in 0..20 {
-    var session = Session.new([9, 4], person, seed, Pace { rhythm, swing })
+    var session = Session.new(person, seed, Pace { rhythm, swing })
     played.extend(session.play(400)[100..])
   }
 
-  expect mean_chance_on(:easy, played) - mean_chance_on(:hard, played) >= gap
+  expect mean_chance(on_beat(:easy, played)) - mean_chance(on_beat(:hard, played)) >= gap
 }
 
 test "with a rhythm, a streak at the hardest or easiest settings isn't paid back" {
@@ -378,7 +302,7 @@ test "with a rhythm, a streak at the hardest or easiest settings isn't paid back
   end = each(Start.easiest, :hardest)
   var mean_rate = 0.0
   for seed in 0..50 {
-    var session = Session.new([5], Person { skill: 0.0, costs: [5.0] }, seed, pace, end)
+    var session = Session.new(Person { skill: 0.0, dials: ranges([5], [5.0], end) }, seed, pace)
     session.stand_near(end, -1.5)
     _ = session.play(400)
     session.stand_near(end, 2.0)
@@ -391,24 +315,24 @@ test "with a rhythm, a streak at the hardest or easiest settings isn't paid back
 
 test "a long stretch of easy or hard beats gets its whole swing" {
   rhythm = List.filled_by(200, at => if at < 100 { Beat.easy } else { Beat.hard })
-  person = Person { skill: 6.0, costs: [6.0, 4.0] }
-  var session = Session.new([9, 9], person, each(0..10), Pace { rhythm, swing: 0.15 })
+  person = Person { skill: 6.0, dials: ranges([9, 9], [6.0, 4.0]) }
+  var session = Session.new(person, each(0..10), Pace { rhythm, swing: 0.15 })
   played = session.play(2200)[200..]
-  expect success_rate(played.filter(each => each.round.beat is :easy)).is_near(0.9, 0.025)
-  expect success_rate(played.filter(each => each.round.beat is :hard)).is_near(0.6, 0.025)
+  expect success_rate(on_beat(:easy, played)).is_near(0.9, 0.025)
+  expect success_rate(on_beat(:hard, played)).is_near(0.6, 0.025)
 }
 
 test "a new target is followed" {
-  var session = Session.new([9, 9], Person { skill: 6.0, costs: [9.0, 3.0] }, each(0..10))
+  var session = Session.new(Person { skill: 6.0, dials: ranges([9, 9], [9.0, 3.0]) }, each(0..10))
   _ = session.play(100)
   session.keeper.set_pace(Pace { target: 0.5 })
   expect success_rate(session.play(200)).is_near(0.5, 0.04)
 }
 
 // The keepers of a hundred people alike, after 300 rounds each.
-fn hundred_keepers(steps: [Int], person: Person) -> List<Keeper> {
+fn hundred_keepers(person: Person) -> List<Keeper> {
   List.filled_by(100, seed => {
-    var session = Session.new(steps, person, seed)
+    var session = Session.new(person, seed)
     _ = session.play(300)
     session.keeper
   })
@@ -416,34 +340,34 @@ fn hundred_keepers(steps: [Int], person: Person) -> List<Keeper> {
 
 test "the setting that causes the trouble is found" {
   culprit = each(0..3)
-  costs = List.filled_by(3, at => if at == culprit { 9.0 } else { 2.0 })
-  person = Person { skill: 4.0, costs, gain_per_round: each(0.0, 0.01) }
-  keepers = hundred_keepers([12, 6, 4], person)
-  expect keepers.count(keeper => keeper.trouble() == "{culprit}") >= 70
-  expect keepers.all(keeper => keeper.trouble() is none or keeper.trouble() == "{culprit}")
+  dials = ranges([12, 6, 4], List.filled_by(3, at => if at == culprit { 9.0 } else { 2.0 }))
+  person = Person { skill: 4.0, dials, gain_per_round: each(0.0, 0.01) }
+  keepers = hundred_keepers(person)
+  expect keepers.count(keeper => keeper.trouble() == names[culprit]) >= 70
+  expect keepers.all(keeper => keeper.trouble() is none or keeper.trouble() == names[culprit])
 }
 
 test "the trouble is the setting whose range costs the most, even if its steps are small" {
-  keepers = hundred_keepers([19, 2], Person { skill: 6.0, costs: [12.0, 3.0] })
-  expect keepers.count(keeper => keeper.trouble() == "0") >= 70
-  expect keepers.all(keeper => keeper.trouble() != "1")
+  keepers = hundred_keepers(Person { skill: 6.0, dials: ranges([19, 2], [12.0, 3.0]) })
+  expect keepers.count(keeper => keeper.trouble() == "a") >= 70
+  expect keepers.all(keeper => keeper.trouble() != "b")
 }
 
 test "the setting that causes the trouble is found among six" {
   culprit = each(0, 3, 5)
-  costs = List.filled_by(6, at => if at == culprit { 12.0 } else { 2.0 })
-  keepers = hundred_keepers([6; 6], Person { skill: 7.0, costs })
-  expect keepers.count(keeper => keeper.trouble() == "{culprit}") >= 70
-  expect keepers.all(keeper => keeper.trouble() is none or keeper.trouble() == "{culprit}")
+  range_costs = List.filled_by(6, at => if at == culprit { 12.0 } else { 2.0 })
+  keepers = hundred_keepers(Person { skill: 7.0, dials: ranges([6; 6], range_costs) })
+  expect keepers.count(keeper => keeper.trouble() == names[culprit]) >= 70
+  expect keepers.all(keeper => keeper.trouble() is none or keeper.trouble() == names[culprit])
 }
 
 test "the setting that causes the trouble is usually found among twelve, given longer" {
-  person = Person { skill: 13.0, costs: [12.0] + List.filled(11, 2.0) }
+  person = Person { skill: 13.0, dials: ranges([6; 12], [12.0] + List.filled(11, 2.0)) }
   var found = 0
   for seed in 0..30 {
-    var session = Session.new([6; 12], person, seed)
+    var session = Session.new(person, seed)
     _ = session.play(600)
-    if session.keeper.trouble() == "0" { found += 1 }
+    if session.keeper.trouble() == "a" { found += 1 }
   }
 
   expect found > 15
@@ -451,15 +375,14 @@ test "the setting that causes the trouble is usually found among twelve, given l
 
 test "the setting that causes the trouble is held lower in its range than the others" {
   culprit = each(0..3)
-  steps = [12, 6, 4]
-  costs = List.filled_by(3, at => if at == culprit { 9.0 } else { 2.0 })
-  person = Person { skill: 4.0, costs, gain_per_round: each(0.0, 0.01) }
+  dials = ranges([12, 6, 4], List.filled_by(3, at => if at == culprit { 9.0 } else { 2.0 }))
+  person = Person { skill: 4.0, dials, gain_per_round: each(0.0, 0.01) }
   var times_lowest = 0
   for seed in 0..100 {
-    var session = Session.new(steps, person, seed)
+    var session = Session.new(person, seed)
     played = session.play(300)[100..]
     shares = List.filled_by(3, at => {
-      F64(played.sum(each => each.round.values["{at}"])) / F64(steps[at])
+      F64(played.sum(each => each.round.values[names[at]])) / F64(dials[at].last)
     })
 
     if shares.find_min_by(share => share) == culprit { times_lowest += 1 }
@@ -470,15 +393,15 @@ test "the setting that causes the trouble is held lower in its range than the ot
 }
 
 test "a person who finds all the settings alike is seldom told that one is the trouble" {
-  person = Person { skill: 7.0, costs: [4.0, 4.0, 4.0] }
-  keepers = hundred_keepers(each([9, 9, 9], [12, 6, 4]), person)
+  person = Person { skill: 7.0, dials: ranges(each([9, 9, 9], [12, 6, 4]), [4.0, 4.0, 4.0]) }
+  keepers = hundred_keepers(person)
   expect keepers.count(keeper => keeper.trouble() is not none) <= 5
 }
 
 test "a person who finds twelve settings alike is seldom told that one is the trouble" {
   var named = 0
   for seed in 0..50 {
-    var session = Session.new([9; 12], Person { skill: 24.0, costs: [4.0; 12] }, seed)
+    var session = Session.new(Person { skill: 24.0, dials: ranges([9; 12], [4.0; 12]) }, seed)
     _ = session.play(150)
     if session.keeper.trouble() is not none { named += 1 }
   }
@@ -488,11 +411,11 @@ test "a person who finds twelve settings alike is seldom told that one is the tr
 
 test "a false trouble is rare at every stage, however many settings there are" {
   count = each(2, 3, 6, 8, 12, 20)
-  start = each(Start.all)
-  person = Person { skill: 2.0 * F64(count), costs: List.filled(count, 4.0) }
+  dials = ranges(List.filled(count, 9), List.filled(count, 4.0), each(Start.all))
+  person = Person { skill: 2.0 * F64(count), dials }
   var named = [0; 6]
   for seed in 0..30 {
-    var session = Session.new(List.filled(count, 9), person, seed, start: start)
+    var session = Session.new(person, seed)
     for edit times in named {
       _ = session.play(50)
       if session.keeper.trouble() is not none { times += 1 }
@@ -503,36 +426,37 @@ test "a false trouble is rare at every stage, however many settings there are" {
 }
 
 test "settings with one value don't make one of the others look like the trouble" {
-  person = Person { skill: 8.0, costs: [8.0, 8.0, 0.0, 0.0] }
-  var session = Session.new([9, 9, 0, 0], person, each(0..10))
+  person = Person { skill: 8.0, dials: ranges([9, 9, 0, 0], [8.0, 8.0, 0.0, 0.0]) }
+  var session = Session.new(person, each(0..10))
   _ = session.play(1000)
   expect session.keeper.trouble() is none
 }
 
 test "a setting that's locked from the start doesn't hide the trouble" {
-  var session = Session.new([4, 4, 19], Person { skill: 4.0, costs: [6.0, 1.0, 1.0] }, each(0..10))
-  session.keeper.lock("2")
+  person = Person { skill: 4.0, dials: ranges([4, 4, 19], [6.0, 1.0, 1.0]) }
+  var session = Session.new(person, each(0..10))
+  session.keeper.lock("c")
   _ = session.play(500)
-  expect session.keeper.trouble() == "0"
+  expect session.keeper.trouble() == "a"
 }
 
 test "the blame moves when the person's weakness does" {
-  var session = Session.new([9, 9], Person { skill: 5.0, costs: [9.0, 2.0] }, each(0..10))
+  var session = Session.new(Person { skill: 5.0, dials: ranges([9, 9], [9.0, 2.0]) }, each(0..10))
   _ = session.play(500)
-  expect session.keeper.trouble() == "0"
-  session.person.costs = [2.0, 9.0]
+  expect session.keeper.trouble() == "a"
+  session.person.dials = ranges([9, 9], [2.0, 9.0])
   _ = session.play(1000)
-  expect session.keeper.trouble() == "1"
+  expect session.keeper.trouble() == "b"
 }
 
 test "a streak with no room to move isn't paid back once there's room" {
   var mean_rate = 0.0
   for seed in 0..50 {
-    var session = Session.new([12, 1], Person { skill: 5.0, costs: [8.0, 2.0] }, seed)
-    session.keeper.lock("0")
-    session.keeper.lock("1")
+    var session = Session.new(Person { skill: 5.0, dials: ranges([12, 1], [8.0, 2.0]) }, seed)
+    session.keeper.lock("a")
+    session.keeper.lock("b")
     _ = session.play(300)
-    session.keeper.unlock("0")
+    session.keeper.unlock("a")
     mean_rate += success_rate(session.play(80)[20..]) / 50.0
   }
 
@@ -540,14 +464,14 @@ test "a streak with no room to move isn't paid back once there's room" {
 }
 
 test "a single switch is enough to meet a target between its two sides" {
-  var session = Session.new([1], Person { skill: 2.7, costs: [3.0] }, each(0..20))
+  var session = Session.new(Person { skill: 2.7, dials: ranges([1], [3.0]) }, each(0..20))
   expect success_rate(session.play(1100)[100..]).is_near(0.75, 0.03)
 }
 
 test "a setting with one value doesn't make a person pay for the easy wins on the way up" {
   var mean_rate = 0.0
   for seed in 0..50 {
-    var session = Session.new([99, 0], Person { skill: 10.0, costs: [12.0, 0.0] }, seed)
+    var session = Session.new(Person { skill: 10.0, dials: ranges([99, 0], [12.0, 0.0]) }, seed)
     mean_rate += success_rate(session.play(130)[80..]) / 50.0
   }
 
@@ -564,30 +488,24 @@ table idle_setting(idle: Idle) -> (Int, Int) {  // Its steps and its level.
   :locked_high   => (19, 19)
 }
 
-// Starts the session afresh, with some more settings that make no difference to the person.
-fn Session.with_idle(take self, idle: Idle, count: Int) -> Session {
+// A session with one more setting, which makes no difference to the person.
+fn with_idle(idle: Idle, person: Person, seed: Int, pace: Pace) -> Session {
   (steps, level) = idle_setting(idle)
-  extra = List.filled_by(count, at => {
-    values = List.filled_by(steps + 1, each => each)
-    Setting { name: "idle {at}", values, level, is_locked: steps > 0 }
-  })
-
-  Session {
-    keeper: Keeper.new(@keeper.settings + extra, @keeper.pace()),
-    person: Person { ..@person, costs: @person.costs + List.filled(count, 0.0) },
-    rng: @rng,
-  }
+  padded = Person { ..person, dials: person.dials + [dial(steps, 0.0, level)] }
+  var session = Session.new(padded, seed, pace)
+  if steps > 0 { session.keeper.lock(names[person.dials.size]) }
+  session
 }
 
 test "a setting that can't move makes no difference to the success rate at any stage" {
   idle = each(Idle.all)
   target = each(0.5, 0.75)
   (skill, start) = each((13.0, Start.easiest), (3.0, Start.hardest))
-  person = Person { skill, costs: [5.0; 3] }
+  person = Person { skill, dials: ranges([19; 3], [5.0; 3], start) }
   var differences = [0.0; 4]
   for seed in 0..30 {
-    var plain = Session.new([19; 3], person, seed, Pace { target }, start)
-    var padded = plain.with_idle(idle, 1)
+    var plain = Session.new(person, seed, Pace { target })
+    var padded = with_idle(idle, person, seed, Pace { target })
     for edit difference in differences {
       difference += (success_rate(padded.play(50)) - success_rate(plain.play(50))) / 30.0
     }
@@ -603,12 +521,13 @@ test "people whose first round is far from the declared levels are still held ne
     (Start.hardest, Bounds { hardest: steps / 10 }, 4.4),
   )
 
+  person = Person { skill, dials: ranges([steps, 10], [3.0, 6.0], start) }
   var played = List<Played>()
   for seed in 0..30 {
-    var session = Session.new([steps, 10], Person { skill, costs: [3.0, 6.0] }, seed, start: start)
-    session.keeper.set_bounds("0", bounds)
+    var session = Session.new(person, seed)
+    session.keeper.set_bounds("a", bounds)
     played.extend(session.play(200)[30..])
-    expect session.keeper.trouble() != "0"
+    expect session.keeper.trouble() != "a"
   }
 
   expect success_rate(played).is_near(0.75, 0.03) and mean_miss(played, 0.75) < 0.14
@@ -618,10 +537,11 @@ test "the other settings make up for a costly one that's bounded" {
   pace = Pace { rhythm: each([:normal], [:easy, :normal, :hard]) }
   var played = List<Played>()
   for seed in 0..100 {
-    var session = Session.new([10, 8, 5], Person { skill: 6.0, costs: [4.0, 9.0, 2.5] }, seed, pace)
-    session.keeper.set_bounds("1", Bounds { hardest: 1 })
+    person = Person { skill: 6.0, dials: ranges([10, 8, 5], [4.0, 9.0, 2.5]) }
+    var session = Session.new(person, seed, pace)
+    session.keeper.set_bounds("b", Bounds { hardest: 1 })
     rounds = session.play(500)
-    expect rounds.all(each => each.round.values["1"] <= 1)
+    expect rounds.all(each => each.round.values["b"] <= 1)
     played.extend(rounds[200..])
   }
 
@@ -629,11 +549,11 @@ test "the other settings make up for a costly one that's bounded" {
 }
 
 test "a bound brings experts off the top values, which can then be retired" {
-  var session = Session.new([9], Person { skill: 10.0, costs: [6.0] }, each(0..60))
+  var session = Session.new(Person { skill: 10.0, dials: ranges([9], [6.0]) }, each(0..60))
   _ = session.play(100)
-  session.keeper.set_bounds("0", Bounds { hardest: 7 })
+  session.keeper.set_bounds("a", Bounds { hardest: 7 })
   _ = session.play(2)
-  session.keeper.revise([Setting { name: "0", values: [0, 1, 2, 3, 4, 5, 6, 7] }])
+  session.keeper.revise([Setting { name: "a", values: [0, 1, 2, 3, 4, 5, 6, 7] }])
   expect session.keeper.settings[0].value() == 7
 }
 
@@ -648,7 +568,7 @@ fn Session.stand_near_bounds(edit self, seed: Int, end: Start, room: F64) {
     hardest = steps - rng.below(steps / 2 + 1)
     @keeper.set_bounds(setting.name, Bounds { easiest, hardest })
     level = if end is :hardest { hardest } else { easiest }
-    @person.skill += @person.costs[at] * F64(level) / F64(steps)
+    @person.skill += @person.dials[at].cost_at(level)
   }
 }
 
@@ -657,14 +577,15 @@ test "no rhythm takes people much further from the target near their bounds" {
   var rng = random.new(drawn)
   pace = any_pace(edit rng)
   steps = List.filled_by(1 + rng.below(3), _ => 2 + rng.below(18))
-  costs = steps.map(_ => 2.0 + 6.0 * rng.float())
+  range_costs = steps.map(_ => 2.0 + 6.0 * rng.float())
   start = Start.all[rng.below(4)]
   warm_up = [0, 20][rng.below(2)]
   end = if rng.chance(0.5) { Start.easiest } else { Start.hardest }
   room = -1.0 + 2.5 * rng.float()
 
+  person = Person { skill: range_costs.sum() / 2.0, dials: ranges(steps, range_costs, start) }
   miss = added_miss(pace, (seed, tried) => {
-    var session = Session.new(steps, Person { skill: costs.sum() / 2.0, costs }, seed, tried, start)
+    var session = Session.new(person, seed, tried)
     _ = session.play(warm_up)
     session.stand_near_bounds(-drawn, end, room)
     session
@@ -678,10 +599,11 @@ test "a streak at a bound isn't paid back once it's lifted" {
   bounds = each(Bounds { hardest: 3 }, Bounds { easiest: 7 })
   var mean_rate = 0.0
   for seed in 0..50 {
-    var session = Session.new([10], Person { skill: 6.1, costs: [10.0] }, seed, pace, :middle)
-    session.keeper.set_bounds("0", bounds)
+    var session =
+      Session.new(Person { skill: 6.1, dials: ranges([10], [10.0], :middle) }, seed, pace)
+    session.keeper.set_bounds("a", bounds)
     _ = session.play(400)
-    session.keeper.set_bounds("0", Bounds {})
+    session.keeper.set_bounds("a", Bounds {})
     mean_rate += success_rate(session.play(120)[40..]) / 50.0
   }
 
@@ -691,9 +613,13 @@ test "a streak at a bound isn't paid back once it's lifted" {
 
 test "bounds that leave out no value make no difference to the rounds" {
   pace = Pace { rhythm: in_fours }
-  person = Person { skill: each(0.0, 5.0, 12.0), costs: [6.0, 4.0] }
-  var free = Session.new([9, 4], person, each(0..3), pace, each(Start.all))
+  person = Person {
+    skill: each(0.0, 5.0, 12.0),
+    dials: ranges([9, 4], [6.0, 4.0], each(Start.all)),
+  }
+
+  var free = Session.new(person, each(0..3), pace)
   var bounded = copy free
-  bounded.keeper.set_bounds("0", Bounds { easiest: 0, hardest: 9 })
+  bounded.keeper.set_bounds("a", Bounds { easiest: 0, hardest: 9 })
   expect bounded.play(200) == free.play(200)
 }
