@@ -119,6 +119,20 @@ pub fn on_beat(beat: Beat, played: [Played]) -> List<Played> {
   played.filter(each => each.round.beat == beat)
 }
 
+// How much further from the target the pace's rhythm takes ten people than no rhythm does, in the
+// long run. `begin` makes each one's session from a seed and a pace.
+pub fn added_miss(pace: Pace, begin: fn(Int, Pace) -> Session) -> F64 {
+  var with_rhythm = 0.0, without = 0.0
+  rounds = 600.round_up(pace.rhythm.size)
+  for seed in 0..10 {
+    var swung = begin(seed, pace), steady = begin(seed, Pace { ..pace, rhythm: [:normal] })
+    with_rhythm += mean_chance(swung.play(200 + rounds)[200..]) / 10.0
+    without += mean_chance(steady.play(200 + rounds)[200..]) / 10.0
+  }
+
+  (with_rhythm - pace.target).abs() - (without - pace.target).abs()
+}
+
 pub fn log_odds(chance: F64) -> F64 { (chance / (1.0 - chance)).ln() }
 
 // Each letter is a beat's first.
@@ -140,6 +154,13 @@ pub fn with_any_swing(edit rng: random.Rng, target: F64, rhythm: [Beat]) -> Pace
     _ = Keeper.new([], pace) catch _ { continue }
     return pace
   }
+}
+
+// A pace with up to 8 beats, and a swing from none to the most that's accepted.
+pub fn any_pace(edit rng: random.Rng) -> Pace {
+  target = 0.3 + 0.6 * rng.float()
+  rhythm = List.filled_by(2 + rng.below(7), _ => Beat.all[rng.below(3)])
+  with_any_swing(edit rng, target, rhythm)
 }
 
 // Up to three settings, from coarse to very fine, whose ranges each cost 5 to 9.

@@ -1,9 +1,11 @@
-// Plays rhythms that one step a round can't deliver, and some that it can.
+// Plays rhythms as simulated people. A rhythm should be felt where there's room for it, and should
+// neither lose the target nor come out backward.
 
 import challenge { Beat, Pace }
 import random
 import ./people {
-  Person, Played, Session, any_dials, beats, dial, log_odds, mean_chance, on_beat, with_any_swing,
+  Person, Played, Session, Start, added_miss, any_dials, any_pace, beats, dial, in_fours, in_turn,
+  log_odds, mean_chance, names, on_beat, ranges, success_rate, with_any_swing,
 }
 
 // The rounds after the first 200, of some people alike.
@@ -24,6 +26,160 @@ fn gap(played: [Played]) -> F64 {
 fn expect_forward(played: [Played]) {
   expect mean_chance(on_beat(:hard, played)) <= mean_chance(on_beat(:normal, played)) + 0.01
   expect mean_chance(on_beat(:easy, played)) >= mean_chance(on_beat(:normal, played)) - 0.01
+}
+
+test "easy beats are won more often than hard ones, and the whole stays near the target" {
+  rhythm: List<Beat> = each([:easy, :hard], [:easy, :easy, :easy, :normal, :hard, :normal])
+  person = Person { skill: 6.0, dials: ranges([9, 9], [9.0, 3.0], each(Start.all)) }
+  var session = Session.new(person, each(0..10), Pace { rhythm })
+  played = session.play(1100)[100..]
+  easy = success_rate(on_beat(:easy, played))
+  hard = success_rate(on_beat(:hard, played))
+  expect (easy - hard).is_near(0.2, 0.1)
+  expect success_rate(played).is_near(0.75, 0.02)
+}
+
+test "a swing that one step can't cover doesn't pull the success rate off the target" {
+  pace = Pace { target: 0.75, rhythm: [:easy, :hard], swing: 0.2 }
+  person = Person { skill: 5.0, dials: ranges([9, 9], [6.0, 4.0]) }
+  var session = Session.new(person, each(0..10), pace)
+  played = session.play(1100)[100..]
+  expect success_rate(played).is_near(0.75, 0.02)
+  expect gap(played) > 0.06
+}
+
+test "a rhythm keeps its swing away from the ends" {
+  (rhythm, swing, least_gap) =
+    each((in_turn, 0.1, 0.08), (in_turn, 0.2, 0.07), (in_fours, 0.1, 0.14), (in_fours, 0.2, 0.115))
+
+  person = Person { skill: log_odds(0.75) + each(2.0, 4.0, 6.0), dials: ranges([9, 4], [5.0, 3.0]) }
+  var played = List<Played>()
+  for seed in 0..20 {
+    var session = Session.new(person, seed, Pace { rhythm, swing })
+    played.extend(session.play(400)[100..])
+  }
+
+  expect gap(played) >= least_gap
+}
+
+test "a long stretch of easy or hard beats gets its whole swing" {
+  rhythm = List.filled_by(200, at => if at < 100 { Beat.easy } else { Beat.hard })
+  person = Person { skill: 6.0, dials: ranges([9, 9], [6.0, 4.0]) }
+  var session = Session.new(person, each(0..10), Pace { rhythm, swing: 0.15 })
+  played = session.play(2200)[200..]
+  expect success_rate(on_beat(:easy, played)).is_near(0.9, 0.025)
+  expect success_rate(on_beat(:hard, played)).is_near(0.6, 0.025)
+}
+
+// Rounds 101 to 400 of fifty people who have this chance at the start. There's one setting, with
+// five steps that each cost 1.
+fn fifty_people(chance: F64, start: Start, rhythm: [Beat]) -> List<Played> {
+  dials = ranges([5], [5.0], start)
+  person = Person { skill: log_odds(chance) + F64(dials[0].start), dials }
+  pace = Pace { target: 0.75, rhythm: copy rhythm, swing: 0.2 }
+  var played = List<Played>()
+  for seed in 0..50 {
+    var session = Session.new(person, seed, pace)
+    played.extend(session.play(400)[100..])
+  }
+
+  played
+}
+
+test "a rhythm keeps to the target near the hardest or easiest settings, and past them" {
+  (chance, start, without_rhythm, lowest, highest) = each(
+    (0.70, Start.hardest, 0.755, 0.715, 0.785),
+    (0.77, Start.easiest, 0.735, 0.705, 0.795),
+    (0.65, Start.easiest, 0.645, 0.615, 0.855),
+    (0.83, Start.hardest, 0.835, 0.635, 0.865),
+  )
+
+  expect success_rate(fifty_people(chance, start, [:normal])).is_near(without_rhythm, 0.01)
+  for rhythm in [in_turn, in_fours] {
+    expect lowest <= success_rate(fifty_people(chance, start, rhythm)) <= highest
+  }
+}
+
+test "a rhythm keeps its swing two steps from the easiest setting" {
+  played = fifty_people(0.75, :middle, in_fours)
+  easy = success_rate(on_beat(:easy, played))
+  hard = success_rate(on_beat(:hard, played))
+  expect 0.72 <= success_rate(played) <= 0.78
+  expect easy - hard >= 0.18
+}
+
+// Gives the person the skill that puts the target `room` log-odds inside an end of what can move.
+// If that's negative, they're past the end.
+fn Session.stand_near(edit self, end: Start, room: F64) {
+  @person.skill = log_odds(@keeper.pace().target) + if end is :hardest { -room } else { room }
+  for at, setting in @keeper.settings {
+    if setting.is_locked {
+      @person.skill += @person.dials[at].cost_at(setting.value())
+    } else if end is :hardest {
+      @person.skill += @person.dials[at].range_cost()
+    }
+  }
+}
+
+test "no rhythm takes people much further from the target near an end of what can move" {
+  var rng = random.new(3000 + each(0..120))
+  pace = any_pace(edit rng)
+  steps = List.filled_by(1 + rng.below(3), _ => 1 + rng.below(12))
+  range_costs = steps.map(_ => 1.0 + 4.0 * rng.float())
+  start = Start.all[rng.below(4)]
+  locks = rng.below(steps.size)
+  end = if rng.chance(0.5) { Start.easiest } else { Start.hardest }
+  room = -1.0 + 2.5 * rng.float()
+
+  person = Person { skill: range_costs.sum() / 2.0, dials: ranges(steps, range_costs, start) }
+  miss = added_miss(pace, (seed, tried) => {
+    var session = Session.new(person, seed, tried)
+    _ = session.play(20)
+    for at in 0..locks { session.keeper.lock(names[at]) }
+    session.stand_near(end, room)
+    session
+  })
+
+  expect miss <= 0.03
+}
+
+test "with a rhythm, a streak at the hardest or easiest settings isn't paid back" {
+  pace = Pace { rhythm: each(in_turn, in_fours), swing: 0.2 }
+  end = each(Start.easiest, :hardest)
+  var mean_rate = 0.0
+  for seed in 0..50 {
+    var session = Session.new(Person { skill: 0.0, dials: ranges([5], [5.0], end) }, seed, pace)
+    session.stand_near(end, -1.5)
+    _ = session.play(400)
+    session.stand_near(end, 2.0)
+    mean_rate += success_rate(session.play(120)[40..]) / 50.0
+  }
+
+  // Wins would be paid back with failures, and failures with wins.
+  expect if end is :hardest { mean_rate >= 0.71 } else { mean_rate <= 0.79 }
+}
+
+fn in_stretches(easy: Size, hard: Size) -> List<Beat> {
+  List.filled(easy, Beat.easy) + List.filled(hard, Beat.hard)
+}
+
+test "long stretches that small steps can't keep up with don't pull the rate off the target" {
+  pace = Pace { target: 0.42, rhythm: in_stretches(22, 30), swing: 0.4 }
+  person = Person { skill: 2.6, dials: ranges([19, 15], [2.8, 2.3]) }
+  expect added_miss(pace, (seed, tried) => Session.new(person, seed, tried)) <= 0.03
+}
+
+test "no stretches take people much further from the target, wherever they stand" {
+  var rng = random.new(4000 + each(0..120))
+  longest = [2, 10, 60][rng.below(3)]
+  rhythm = in_stretches(1 + rng.below(longest), 1 + rng.below(longest))
+  target = 0.1 + 0.8 * rng.float()
+  pace = with_any_swing(edit rng, target, rhythm)
+  steps = List.filled_by(1 + rng.below(2), _ => 5 + rng.below(60))
+  range_costs = steps.map(_ => 2.0 + 4.0 * rng.float())
+  skill = log_odds(target) - 0.5 + (range_costs.sum() + 1.0) * rng.float()
+  person = Person { skill, dials: ranges(steps, range_costs, Start.all[rng.below(4)]) }
+  expect added_miss(pace, (seed, tried) => Session.new(person, seed, tried)) <= 0.03
 }
 
 fn fine() -> Person { Person { skill: 3.0, dials: [dial(19, 0.2)] } }
