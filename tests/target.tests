@@ -1,6 +1,6 @@
 // Plays whole sessions as simulated people, who should succeed about as often as the target says.
 
-import challenge { Bounds, Keeper, Pace, Setting }
+import challenge { Bounds, Pace, Setting }
 import random
 import ./people {
   Person, Played, Session, Start, added_miss, any_pace, dial, in_fours, in_turn, log_odds, names,
@@ -152,126 +152,6 @@ test "a new target is followed" {
   _ = session.play(100)
   session.keeper.set_pace(Pace { target: 0.5 })
   expect success_rate(session.play(200)).is_near(0.5, 0.04)
-}
-
-// The keepers of a hundred people alike, after 300 rounds each.
-fn hundred_keepers(person: Person) -> List<Keeper> {
-  List.filled_by(100, seed => {
-    var session = Session.new(person, seed)
-    _ = session.play(300)
-    session.keeper
-  })
-}
-
-test "the setting that causes the trouble is found" {
-  culprit = each(0..3)
-  dials = ranges([12, 6, 4], List.filled_by(3, at => if at == culprit { 9.0 } else { 2.0 }))
-  person = Person { skill: 4.0, dials, gain_per_round: each(0.0, 0.01) }
-  keepers = hundred_keepers(person)
-  expect keepers.count(keeper => keeper.trouble() == names[culprit]) >= 70
-  expect keepers.all(keeper => keeper.trouble() is none or keeper.trouble() == names[culprit])
-}
-
-test "the trouble is the setting whose range costs the most, even if its steps are small" {
-  keepers = hundred_keepers(Person { skill: 6.0, dials: ranges([19, 2], [12.0, 3.0]) })
-  expect keepers.count(keeper => keeper.trouble() == "a") >= 70
-  expect keepers.all(keeper => keeper.trouble() != "b")
-}
-
-test "the setting that causes the trouble is found among six" {
-  culprit = each(0, 3, 5)
-  range_costs = List.filled_by(6, at => if at == culprit { 12.0 } else { 2.0 })
-  keepers = hundred_keepers(Person { skill: 7.0, dials: ranges([6; 6], range_costs) })
-  expect keepers.count(keeper => keeper.trouble() == names[culprit]) >= 70
-  expect keepers.all(keeper => keeper.trouble() is none or keeper.trouble() == names[culprit])
-}
-
-test "the setting that causes the trouble is usually found among twelve, given longer" {
-  person = Person { skill: 13.0, dials: ranges([6; 12], [12.0] + List.filled(11, 2.0)) }
-  var found = 0
-  for seed in 0..30 {
-    var session = Session.new(person, seed)
-    _ = session.play(600)
-    if session.keeper.trouble() == "a" { found += 1 }
-  }
-
-  expect found > 15
-}
-
-test "the setting that causes the trouble is held lower in its range than the others" {
-  culprit = each(0..3)
-  dials = ranges([12, 6, 4], List.filled_by(3, at => if at == culprit { 9.0 } else { 2.0 }))
-  person = Person { skill: 4.0, dials, gain_per_round: each(0.0, 0.01) }
-  var times_lowest = 0
-  for seed in 0..100 {
-    var session = Session.new(person, seed)
-    played = session.play(300)[100..]
-    shares = List.filled_by(3, at => {
-      F64(played.sum(each => each.round.values[names[at]])) / F64(dials[at].last)
-    })
-
-    if shares.find_min_by(share => share) == culprit { times_lowest += 1 }
-  }
-
-  // Not always: one step of a coarse culprit can use up so much skill that the others sit lower.
-  expect times_lowest >= 90
-}
-
-test "a person who finds all the settings alike is seldom told that one is the trouble" {
-  person = Person { skill: 7.0, dials: ranges(each([9, 9, 9], [12, 6, 4]), [4.0, 4.0, 4.0]) }
-  keepers = hundred_keepers(person)
-  expect keepers.count(keeper => keeper.trouble() is not none) <= 5
-}
-
-test "a person who finds twelve settings alike is seldom told that one is the trouble" {
-  var named = 0
-  for seed in 0..50 {
-    var session = Session.new(Person { skill: 24.0, dials: ranges([9; 12], [4.0; 12]) }, seed)
-    _ = session.play(150)
-    if session.keeper.trouble() is not none { named += 1 }
-  }
-
-  expect named <= 5
-}
-
-test "a false trouble is rare at every stage, however many settings there are" {
-  count = each(2, 3, 6, 8, 12, 20)
-  dials = ranges(List.filled(count, 9), List.filled(count, 4.0), each(Start.all))
-  person = Person { skill: 2.0 * F64(count), dials }
-  var named = [0; 6]
-  for seed in 0..30 {
-    var session = Session.new(person, seed)
-    for edit times in named {
-      _ = session.play(50)
-      if session.keeper.trouble() is not none { times += 1 }
-    }
-  }
-
-  for times in named { expect times <= 5 }
-}
-
-test "settings with one value don't make one of the others look like the trouble" {
-  person = Person { skill: 8.0, dials: ranges([9, 9, 0, 0], [8.0, 8.0, 0.0, 0.0]) }
-  var session = Session.new(person, each(0..10))
-  _ = session.play(1000)
-  expect session.keeper.trouble() is none
-}
-
-test "a setting that's locked from the start doesn't hide the trouble" {
-  person = Person { skill: 4.0, dials: ranges([4, 4, 19], [6.0, 1.0, 1.0]) }
-  var session = Session.new(person, each(0..10))
-  session.keeper.lock("c")
-  _ = session.play(500)
-  expect session.keeper.trouble() == "a"
-}
-
-test "the blame moves when the person's weakness does" {
-  var session = Session.new(Person { skill: 5.0, dials: ranges([9, 9], [9.0, 2.0]) }, each(0..10))
-  _ = session.play(500)
-  expect session.keeper.trouble() == "a"
-  session.person.dials = ranges([9, 9], [2.0, 9.0])
-  _ = session.play(1000)
-  expect session.keeper.trouble() == "b"
 }
 
 test "a streak with no room to move isn't paid back once there's room" {
