@@ -115,6 +115,12 @@ pub fn mean_chance(played: [Played]) -> F64 {
   played.sum(each => each.true_chance) / F64(played.size)
 }
 
+// Swinging between hopeless rounds and certain ones could give the right rate too, so this measures
+// how far single rounds are from the target.
+pub fn mean_miss(played: [Played], target: F64) -> F64 {
+  played.sum(each => (each.true_chance - target).abs()) / F64(played.size)
+}
+
 pub fn on_beat(beat: Beat, played: [Played]) -> List<Played> {
   played.filter(each => each.round.beat == beat)
 }

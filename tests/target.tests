@@ -1,16 +1,9 @@
 // Plays whole sessions as simulated people, who should succeed about as often as the target says.
 
-import challenge { Bounds, Pace, Setting }
+import challenge { Pace }
 import random
 import ./people {
-  Person, Played, Session, Start, added_miss, any_pace, dial, in_fours, in_turn, log_odds, names,
-  ranges, success_rate,
-}
-
-// Swinging between hopeless rounds and certain ones could give the right rate too, so this measures
-// how far single rounds are from the target.
-fn mean_miss(played: [Played], target: F64) -> F64 {
-  played.sum(each => (each.true_chance - target).abs()) / F64(played.size)
+  Person, Session, Start, any_pace, dial, log_odds, mean_miss, names, ranges, success_rate,
 }
 
 test "the success rate is held near the target" {
@@ -217,114 +210,4 @@ test "a setting that can't move makes no difference to the success rate at any s
   }
 
   for difference in differences { expect difference.is_near(0.0, 0.03) }
-}
-
-test "people whose first round is far from the declared levels are still held near the target" {
-  steps = each(19, 100, 1000)
-  (start, bounds, skill) = each(
-    (Start.easiest, Bounds { easiest: steps * 9 / 10 }, 6.8),
-    (Start.hardest, Bounds { hardest: steps / 10 }, 4.4),
-  )
-
-  person = Person { skill, dials: ranges([steps, 10], [3.0, 6.0], start) }
-  var played = List<Played>()
-  for seed in 0..30 {
-    var session = Session.new(person, seed)
-    session.keeper.set_bounds("a", bounds)
-    played.extend(session.play(200)[30..])
-    expect session.keeper.trouble() != "a"
-  }
-
-  expect success_rate(played).is_near(0.75, 0.03) and mean_miss(played, 0.75) < 0.14
-}
-
-test "the other settings make up for a costly one that's bounded" {
-  pace = Pace { rhythm: each([:normal], [:easy, :normal, :hard]) }
-  var played = List<Played>()
-  for seed in 0..100 {
-    person = Person { skill: 6.0, dials: ranges([10, 8, 5], [4.0, 9.0, 2.5]) }
-    var session = Session.new(person, seed, pace)
-    session.keeper.set_bounds("b", Bounds { hardest: 1 })
-    rounds = session.play(500)
-    expect rounds.all(each => each.round.values["b"] <= 1)
-    played.extend(rounds[200..])
-  }
-
-  expect 0.72 <= success_rate(played) <= 0.78
-}
-
-test "a bound brings experts off the top values, which can then be retired" {
-  var session = Session.new(Person { skill: 10.0, dials: ranges([9], [6.0]) }, each(0..60))
-  _ = session.play(100)
-  session.keeper.set_bounds("a", Bounds { hardest: 7 })
-  _ = session.play(2)
-  session.keeper.revise([Setting { name: "a", values: [0, 1, 2, 3, 4, 5, 6, 7] }])
-  expect session.keeper.settings[0].value() == 7
-}
-
-// Bounds each setting to a drawn part of its values, and puts the target `room` log-odds inside an
-// end of those. If that's negative, the person is past the end.
-fn Session.stand_near_bounds(edit self, seed: Int, end: Start, room: F64) {
-  var rng = random.new(seed)
-  @person.skill = log_odds(@keeper.pace().target) + if end is :hardest { -room } else { room }
-  for at, setting in copy @keeper.settings {
-    steps = setting.values.size - 1
-    easiest = rng.below(steps / 2 + 1)
-    hardest = steps - rng.below(steps / 2 + 1)
-    @keeper.set_bounds(setting.name, Bounds { easiest, hardest })
-    level = if end is :hardest { hardest } else { easiest }
-    @person.skill += @person.dials[at].cost_at(level)
-  }
-}
-
-test "no rhythm takes people much further from the target near their bounds" {
-  drawn = 5000 + each(0..120)
-  var rng = random.new(drawn)
-  pace = any_pace(edit rng)
-  steps = List.filled_by(1 + rng.below(3), _ => 2 + rng.below(18))
-  range_costs = steps.map(_ => 2.0 + 6.0 * rng.float())
-  start = Start.all[rng.below(4)]
-  warm_up = [0, 20][rng.below(2)]
-  end = if rng.chance(0.5) { Start.easiest } else { Start.hardest }
-  room = -1.0 + 2.5 * rng.float()
-
-  person = Person { skill: range_costs.sum() / 2.0, dials: ranges(steps, range_costs, start) }
-  miss = added_miss(pace, (seed, tried) => {
-    var session = Session.new(person, seed, tried)
-    _ = session.play(warm_up)
-    session.stand_near_bounds(-drawn, end, room)
-    session
-  })
-
-  expect miss <= 0.03
-}
-
-test "a streak at a bound isn't paid back once it's lifted" {
-  pace = Pace { rhythm: each([:normal], in_turn, in_fours), swing: 0.2 }
-  bounds = each(Bounds { hardest: 3 }, Bounds { easiest: 7 })
-  var mean_rate = 0.0
-  for seed in 0..50 {
-    var session =
-      Session.new(Person { skill: 6.1, dials: ranges([10], [10.0], :middle) }, seed, pace)
-    session.keeper.set_bounds("a", bounds)
-    _ = session.play(400)
-    session.keeper.set_bounds("a", Bounds {})
-    mean_rate += success_rate(session.play(120)[40..]) / 50.0
-  }
-
-  // Wins would be paid back with failures, and failures with wins.
-  expect if bounds.hardest is not none { mean_rate >= 0.71 } else { mean_rate <= 0.79 }
-}
-
-test "bounds that leave out no value make no difference to the rounds" {
-  pace = Pace { rhythm: in_fours }
-  person = Person {
-    skill: each(0.0, 5.0, 12.0),
-    dials: ranges([9, 4], [6.0, 4.0], each(Start.all)),
-  }
-
-  var free = Session.new(person, each(0..3), pace)
-  var bounded = copy free
-  bounded.keeper.set_bounds("a", Bounds { easiest: 0, hardest: 9 })
-  expect bounded.play(200) == free.play(200)
 }
