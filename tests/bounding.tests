@@ -3,25 +3,10 @@
 import challenge { Bounds, Keeper, Outcome, Pace, Problem, Round, Setting }
 import json
 import random
+import ./fixtures { noise, play, small_keeper, speed, speeds, timer }
 import ./people {
   Person, Played, Session, Start, added_miss, any_pace, in_fours, in_turn, log_odds, mean_miss,
   ranges, success_rate,
-}
-
-const speed = Setting { name: "speed", values: [20, 30, 40, 50], level: 1 }
-const noise = Setting { name: "noise", values: [0, 1, 2] }
-const timer = Setting { name: "timer", values: [60, 45, 30] }
-
-fn small_keeper() -> Keeper { Keeper.new([speed, noise]) }
-
-fn speeds(values: [Int]) -> Setting { Setting { name: "speed", values: copy values } }
-
-fn play(edit keeper: Keeper, outcome: Outcome, rounds: Size) -> List<Round> {
-  List.filled_by(rounds, _ => {
-    round = keeper.next_round()
-    keeper.report(outcome)
-    round
-  })
 }
 
 fn Round.pair(self) -> (Int, Int) { (@values["speed"], @values["noise"]) }
@@ -164,7 +149,7 @@ test "a locked setting stays outside its bounds until it's unlocked" {
 }
 
 test "settings come inside one step a round, and those that are too hard go first" {
-  var keeper = Keeper.new([noise, timer, Setting { ..speed, level: 3 }])
+  var keeper = Keeper.new([noise, Setting { ..timer, level: 0 }, Setting { ..speed, level: 3 }])
   _ = play(edit keeper, :success, 1)
   keeper.set_bounds("timer", Bounds { easiest: 45 })
   keeper.set_bounds("noise", Bounds { easiest: 1 })

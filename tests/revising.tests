@@ -1,32 +1,11 @@
 // Revises a small keeper's settings, between rounds and while one is in play.
 
-import challenge { Beat, Keeper, Outcome, Pace, Setting }
+import challenge { Keeper, Outcome, Pace, Setting }
 import json
 import random
-
-const speed = Setting { name: "speed", values: [20, 30, 40, 50], level: 1 }
-const noise = Setting { name: "noise", values: [0, 1, 2] }
-const timer = Setting { name: "timer", values: [60, 45, 30], level: 1 }
-const wider_speed = Setting { name: "speed", values: [10, 20, 30, 35, 40, 50, 60], is_locked: true }
-
-fn small_keeper(pace: Pace = Pace {}) -> Keeper { Keeper.new([speed, noise], pace) }
-
-fn speeds(values: [Int]) -> Setting { Setting { name: "speed", values: copy values } }
-
-fn chances(keeper: Keeper, name: Text, values: [Int]) -> List<F64> {
-  values.map(value => keeper.chance_at(Map.of_pairs([(name, value)])))
-}
-
-fn expect_chances(keeper: Keeper, at_speeds: [Int], expected: [F64], tolerance: F64 = 0.001) {
-  for at, chance in chances(keeper, "speed", at_speeds) {
-    expect chance.is_near(expected[at], tolerance)
-  }
-}
-
-fn win_the_slow_rounds(edit keeper: Keeper, rounds: Int) {
-  for _ in 0..rounds {
-    keeper.report(if keeper.next_round().values["speed"] <= 30 { :success } else { :failure })
-  }
+import ./fixtures {
+  chances, expect_chances, noise, play, play_slowly, small_keeper, speed, speeds, timer,
+  wider_speed,
 }
 
 test "a setting gains values at both ends and between two" {
@@ -49,7 +28,7 @@ test "a setting loses a value, and then gains others" {
 
 test "one setting is dropped and another added, around one that's locked" {
   var keeper = small_keeper()
-  win_the_slow_rounds(edit keeper, 60)
+  _ = play_slowly(edit keeper, 60)
   keeper.lock("speed")
   held = keeper.settings[0].value()
   noted = chances(keeper, "speed", speed.values)
@@ -61,13 +40,13 @@ test "one setting is dropped and another added, around one that's locked" {
   for _ in 0..20 {
     values = keeper.next_round().values
     expect values.keys() == ["timer", "speed"] and values["speed"] == held
-    win_the_slow_rounds(edit keeper, 1)
+    _ = play_slowly(edit keeper, 1)
   }
 }
 
 test "a refused revision changes nothing, and nor does the first declaration" {
   var keeper = small_keeper()
-  win_the_slow_rounds(edit keeper, each(0, 60))
+  _ = play_slowly(edit keeper, each(0, 60))
   if each(false, true) { _ = keeper.next_round() }
   saved = json.encode(keeper)
 
@@ -84,7 +63,7 @@ test "a refused revision changes nothing, and nor does the first declaration" {
 
 test "a round in play goes on through a revision" {
   var keeper = small_keeper(Pace { rhythm: [:easy, :normal, :hard] })
-  win_the_slow_rounds(edit keeper, 1)
+  _ = play_slowly(edit keeper, 1)
   round = keeper.next_round()
   expect round.beat == :normal and round.chance.is_near(0.639, 0.001)
   expect round.values == Map.of_pairs([("speed", 40), ("noise", 0)])
@@ -103,7 +82,7 @@ test "a round in play goes on through a revision" {
 test "a new setting, or one that had a single value, gets a new keeper's guess" {
   var keeper =
     Keeper.new(each([speed], [speed, Setting { name: "timer", values: [45] }], [speed, timer]))
-  win_the_slow_rounds(edit keeper, 40)
+  _ = play_slowly(edit keeper, 40)
   if keeper.settings.size == 2 and keeper.settings[1].values.size > 1 {
     keeper.revise([speed, Setting { name: "timer", values: [keeper.settings[1].value()] }])
   }
@@ -131,7 +110,7 @@ const old_save = `{"settings":[{"name":"speed","values":[20,30,40,50],"level":1,
 
 test "a keeper that's never revised learns what it did before" {
   var keeper = small_keeper()
-  win_the_slow_rounds(edit keeper, 60)
+  _ = play_slowly(edit keeper, 60)
   (before_evidence, _) = json.encode(keeper).cut_text(`,"evidence"`)
   expect "{before_evidence}}" == json.encode(json.decode_saved<Keeper>(old_save))
 }
@@ -164,11 +143,7 @@ test "a retired value stays in one player's list until they've moved off it" {
   var keeper = small_keeper()
   retire_30(edit keeper)
   expect keeper.settings[0].values == [20, 30, 40, 50, 60]
-  for _ in 0..3 {
-    _ = keeper.next_round()
-    keeper.report(:failure)
-  }
-
+  _ = play(edit keeper, :failure, 3)
   retire_30(edit keeper)
   expect keeper.settings[0].values == [20, 40, 50, 60]
 }
