@@ -134,18 +134,3 @@ test "setting any other pace and then the usual one restarts the rhythm" {
   keeper.set_pace(usual)
   expect win_rounds(edit keeper, 2) == [:easy, :normal]
 }
-
-// The first release wrote this after a change to the relaxed pace during an easy round.
-const saved_in_round =
-  `{"settings":[{"name":"speed","values":[20,25,30,40,50],"level":2,"is_locked":false}],`
-    + `"stage":"playing","pacer":{"pace":{"target":0.9,"rhythm":["normal"],"swing":0.1},`
-    + `"beat":"easy","next_beat":0,"correction":0},`
-    + `"model":{"skill":2.6986122886681096,"terms":[{"steps":4,"step_cost":0.8}],`
-    + `"covariance":[[4.5,1.125],[1.125,0.5625]]}}`
-
-test "a save whose round has a beat from the pace before plays on" {
-  var keeper = json.decode_saved<Keeper>(saved_in_round)
-  expect speed_and_beat(keeper.next_round()) == (30, Beat.easy)
-  keeper.report(:success)
-  expect keeper.next_round().beat == :normal and keeper.pace().target == 0.9
-}

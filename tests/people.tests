@@ -139,6 +139,35 @@ pub fn added_miss(pace: Pace, begin: fn(Int, Pace) -> Session) -> F64 {
   (with_rhythm - pace.target).abs() - (without - pace.target).abs()
 }
 
+// How many of some people alike had each trouble, at one time.
+pub data Told { counts: Map<Text, Int> = Map() }
+
+pub fn Told.of(self, name: Text) -> Int { @counts.get(name) else 0 }
+
+pub fn Told.anything(self) -> Int { @counts.values().sum() }
+
+// The troubles that are told after each of these numbers of rounds, which are counted from the end
+// of `prepare`.
+pub fn told(
+  person: Person,
+  checks: [Int],
+  prepare: fn(edit Session),
+  people: Int = 100,
+) -> List<Told> {
+  var all = List.filled(checks.size, Told {})
+  for seed in 0..people {
+    var session = Session.new(person, seed), done = 0
+    prepare(edit session)
+    for at, rounds in checks {
+      _ = session.play(rounds - done)
+      done = rounds
+      if session.keeper.trouble() is some(name) { all[at].counts.increment(name) }
+    }
+  }
+
+  all
+}
+
 pub fn log_odds(chance: F64) -> F64 { (chance / (1.0 - chance)).ln() }
 
 // Each letter is a beat's first.

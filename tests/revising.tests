@@ -1,8 +1,7 @@
 // Revises a small keeper's settings, between rounds and while one is in play.
 
-import challenge { Keeper, Outcome, Pace, Setting }
+import challenge { Keeper, Pace, Setting }
 import json
-import random
 import ./fixtures {
   chances, expect_chances, noise, play, play_slowly, small_keeper, speed, speeds, timer,
   wider_speed,
@@ -94,38 +93,6 @@ test "a new setting, or one that had a single value, gets a new keeper's guess" 
   expected = chances(fresh, "timer", longer.values)
   for at, chance in chances(keeper, "timer", longer.values) {
     expect chance.is_near(expected[at], 1e-6)
-  }
-}
-
-// The release before revisions wrote this for the small keeper, after it had won the slow ones of
-// 60 rounds.
-const old_save = `{"settings":[{"name":"speed","values":[20,30,40,50],"level":1,"is_locked":false},`
-  + `{"name":"noise","values":[0,1,2],"level":2,"is_locked":false}],"stage":{"reported":"success"},`
-  + `"pacer":{"pace":{"target":0.75,"rhythm":["normal"],"swing":0.1},"beat":"normal","next_beat":0,`
-  + `"correction":-0.25000000000000017,"is_restarted":false},"model":{"skill":6.285761270785601,`
-  + `"terms":[{"steps":3,"step_cost":3.2930469187303135},{"steps":2,"step_cost":0.25}],`
-  + `"covariance":[[1.7706788509023512,0.4201397708145726,0.4870308702750425],`
-  + `[0.4201397708145726,0.34421989354225785,-0.015659314706316044],`
-  + `[0.4870308702750425,-0.015659314706316044,0.27268394900188286]]}}`
-
-test "a keeper that's never revised learns what it did before" {
-  var keeper = small_keeper()
-  _ = play_slowly(edit keeper, 60)
-  (before_evidence, _) = json.encode(keeper).cut_text(`,"evidence"`)
-  expect "{before_evidence}}" == json.encode(json.decode_saved<Keeper>(old_save))
-}
-
-test "an old save can be revised, and then saved and loaded" {
-  var keeper = json.decode_saved<Keeper>(old_save), rng = random.new(each(0..5))
-  keeper.revise([wider_speed, noise])
-  expect_chances(keeper, speed.values, [0.99694, 0.92363, 0.30995, 0.01641], 0.0001)
-
-  var restored = json.decode_saved<Keeper>(json.encode(keeper))
-  for _ in 0..100 {
-    expect restored.next_round() == keeper.next_round()
-    outcome: Outcome = if rng.chance(0.75) { :success } else { :failure }
-    restored.report(outcome)
-    keeper.report(outcome)
   }
 }
 

@@ -1,5 +1,6 @@
 import challenge { Bounds, Keeper, Outcome, Pace, Setting }
 import json { Json }
+import ./earlier_saves { first_layout }
 
 fn new_keeper() -> Keeper {
   Keeper.new(
@@ -50,27 +51,6 @@ test "a keeper can be a field of the caller's own save" {
   expect json.decode<Profile>(saved).keeper.settings == new_keeper().settings
 }
 
-const sample = `{"settings":[{"name":"speed","values":[20,25,30],"level":1,"is_locked":false}],`
-  + `"stage":{"reported":"failure"},`
-  + `"pacer":{"pace":{"target":0.75,"rhythm":["normal"],"swing":0.1},`
-  + `"beat":"normal","next_beat":0,"correction":0.04},`
-  + `"model":{"skill":1.1,"terms":[{"steps":2,"step_cost":1.2}],"covariance":[[3.8,2.2],[2.2,2.3]]}}`
-
-test "a save is written in the layout that it's read in" {
-  tally = `{"rounds":0,"chance":0}`
-  order = `{"easy":` + tally + `,"normal":` + tally + `,"hard":` + tally
-  expected = sample.replace(
-    "0.04}",
-    `0.04,"leeway":0,"order":` + order + `,"easy_credit":1.5,"hard_credit":1.5}}`,
-  )
-  expect json.encode(json.decode_saved<Keeper>(sample)) == expected
-}
-
-test "a save in the first release's layout carries on" {
-  var keeper = json.decode_saved<Keeper>(sample)
-  expect keeper.next_round().values["speed"] == 20
-}
-
 test "a save that would break a rule is refused" {
   (good, bad) = each(
     (`"level":1`, `"level":3`),
@@ -89,22 +69,22 @@ test "a save that would break a rule is refused" {
     ("2.3", "1e300"),
   )
 
-  expect json.decode_saved<Keeper>(sample.replace(good, bad)) fails json.Error { .. }
+  expect json.decode_saved<Keeper>(first_layout.replace(good, bad)) fails json.Error { .. }
 }
 
 test "a save whose model is for a setting with other steps is refused" {
   (good, bad) = each(("20,25,30", "20,25,30,40"), ("20,25,30", "20,25"), (`"steps":2`, `"steps":1`))
-  expect json.decode_saved<Keeper>(sample.replace(good, bad)) fails json.Error { .. }
+  expect json.decode_saved<Keeper>(first_layout.replace(good, bad)) fails json.Error { .. }
 }
 
 test "a save with a great many settings and no model for them is refused promptly" {
   extra = List.filled_by(300_000, at => `{"name":"` + at.zero_pad(6) + `","values":[0]},`).join("")
-  padded = sample.replace(`"settings":[`, `"settings":[` + extra)
+  padded = first_layout.replace(`"settings":[`, `"settings":[` + extra)
   expect json.decode_saved<Keeper>(padded) fails json.Error { .. }
 }
 
 test "a save keeps uneven steps, and is refused unless it has them all, in order" {
-  with_places = sample.replace("1.2}", `1.2,"places":[-1,0,2.5]}`)
+  with_places = first_layout.replace("1.2}", `1.2,"places":[-1,0,2.5]}`)
   keeper = json.decode_saved<Keeper>(with_places)
   expect keeper.chance_at(Map.of_pairs([("speed", 30)])).is_near(0.130, 0.001)
   expect json.decode_saved<Keeper>(json.encode(keeper)) == keeper
@@ -114,7 +94,7 @@ test "a save keeps uneven steps, and is refused unless it has them all, in order
 }
 
 test "a save keeps bounds, and is refused unless they fit its settings" {
-  bounded = sample.replace(`"pacer"`, `"limits":[{"easiest":1,"hardest":2}],"pacer"`)
+  bounded = first_layout.replace(`"pacer"`, `"limits":[{"easiest":1,"hardest":2}],"pacer"`)
   expect json.decode_saved<Keeper>(bounded).bounds("speed") == Bounds { easiest: 25, hardest: 30 }
 
   bad = each(
@@ -130,7 +110,7 @@ test "a save keeps bounds, and is refused unless they fit its settings" {
   expect json.decode_saved<Keeper>(edited) fails json.Error { .. }
 }
 
-const with_evidence = sample.replace(
+const with_evidence = first_layout.replace(
   "]]}}",
   `]]},"evidence":{"skill":1,"trials":[{"cost":9,"anchor":0.5,"upsets":2}],"covariance":[[3,1],[1,4]]}}`,
 )

@@ -1,32 +1,8 @@
 // Asks for the trouble of people whose true costs are known.
 
 import challenge { Bounds, Keeper, Pace, Setting }
-import json
 import random
-import ./people { Dial, Person, Played, Session, Start, beats, dial, names, ranges }
-
-// How many of some people alike had each trouble, at one time.
-data Told { counts: Map<Text, Int> = Map() }
-
-fn Told.of(self, name: Text) -> Int { @counts.get(name) else 0 }
-
-fn Told.anything(self) -> Int { @counts.values().sum() }
-
-// What's told after each of these numbers of rounds, which are counted from the end of `prepare`.
-fn told(person: Person, checks: [Int], prepare: fn(edit Session), people: Int = 100) -> List<Told> {
-  var all = List.filled(checks.size, Told {})
-  for seed in 0..people {
-    var session = Session.new(person, seed), done = 0
-    prepare(edit session)
-    for at, rounds in checks {
-      _ = session.play(rounds - done)
-      done = rounds
-      if session.keeper.trouble() is some(name) { all[at].counts.increment(name) }
-    }
-  }
-
-  all
-}
+import ./people { Dial, Person, Played, Session, Start, Told, beats, dial, names, ranges, told }
 
 fn told_plainly(person: Person, checks: [Int]) -> List<Told> {
   told(person, checks, _ => {})
@@ -168,7 +144,7 @@ test "locking the costliest setting during play doesn't make another the trouble
   for answers in all { expect answers.anything() - answers.of("a") <= 10 }
 }
 
-test "nor does bounding it to one value" {
+test "bounding the costliest setting to one value during play doesn't make another the trouble" {
   all = told(Person { skill: 7.5, dials: [dial(4, 2.5), dial(14, 0.45)] }, [300, 1000], session => {
     _ = session.play(3)
     session.keeper.set_bounds("a", Bounds { easiest: 2, hardest: 2 })
@@ -339,41 +315,4 @@ test "it makes no difference whether a setting began at a value by its declarati
       expect bounded.keeper.chance_at(values).is_near(declared.keeper.chance_at(values), 1e-6)
     }
   }
-}
-
-// The release before there was evidence wrote this, during a round whose pace had been changed. It
-// named b, though a was the costliest, and had been locked after 8 rounds.
-const old_save =
-  `{"settings":[{"name":"a","values":[0,1,2,3,4],"level":2,"is_locked":true},{"name":"b",`
-    + `"values":[0,1,2,3,4,5,6,7,8,9,10,11,12,13,14],"level":3,"is_locked":false},{"name":"c",`
-    + `"values":[0,1,2,3,4],"level":2,"is_locked":false}],"stage":"playing","limits":[{},`
-    + `{"hardest":13},{}],"has_jumped":true,"pacer":{"pace":{"target":0.7,"rhythm":["easy",`
-    + `"normal","hard"],"swing":0.1},"beat":"easy","next_beat":0,"correction":0,`
-    + `"is_restarted":true},"model":{"skill":5.679610268181468,"terms":[{"steps":4,`
-    + `"step_cost":0.4982006887537685},{"steps":14,"step_cost":0.6859386144382886},{"steps":4,`
-    + `"step_cost":0.6347915309720041}],"covariance":[[2.020268848913843,0.588760262300022,`
-    + `0.0996833028464967,0.1174883124571759],[0.588760262300022,0.29659062982140744,`
-    + `0.0021947813841595395,-0.003381727533672317],[0.0996833028464967,0.0021947813841595395,`
-    + `0.02585337091642809,0.00936586987670471],[0.1174883124571759,-0.003381727533672317,`
-    + `0.00936586987670471,0.03338836206271192]]}}`
-
-test "an earlier save keeps all but its trouble, which the rounds have to show again" {
-  keeper = json.decode_saved<Keeper>(old_save)
-  expect keeper.settings.map(setting => (setting.value(), setting.is_locked))
-    == [(2, true), (3, false), (2, false)]
-  expect keeper.bounds("b") == Bounds { hardest: 13 }
-  expect keeper.pace() == Pace { target: 0.7, rhythm: beats("enh") }
-  expect keeper.chance_at(Map()) == 0.7950778578124639 and keeper.trouble() is none
-
-  person = Person { skill: 7.5, dials: [dial(4, 2.5), dial(14, 0.45), dial(4, 0.2)] }
-  locked = told(person, [1, 1000], session => session.keeper = keeper, 30)
-  expect locked.all(answers => answers.anything() == 0)
-
-  clearer = Person { ..person, dials: [dial(4, 2.5), dial(14, 0.2), dial(4, 0.2)] }
-  unlocked = told(clearer, [1000], session => {
-    session.keeper = keeper
-    session.keeper.unlock("a")
-  })
-
-  expect unlocked[0].of("a") >= 70
 }
