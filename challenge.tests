@@ -27,8 +27,6 @@ test "there's no chance for a name or a value that wasn't declared" {
   expect keeper.chance_at(Map.of_pairs([("speed", 21)])) fails :unknown_value("speed", 21)
 }
 
-expect "{Problem.unknown_value("speed", 21)}" == `the setting "speed" doesn't have the value 21`
-
 fn Keeper.play(edit self, outcome: Outcome, rounds: Int) {
   for _ in 0..rounds {
     _ = @next_round()

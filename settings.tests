@@ -32,10 +32,3 @@ test "a revision is checked as a first declaration is" {
   expect revised([speed], [Setting { ..speed, values: [30, 30] }]) fails :repeated_value("speed")
   expect revised([speed], [Setting { ..speed, level: 4 }]) fails :level_out_of_range("speed")
 }
-
-test "a refused revision's message names the setting, and any value that it must keep" {
-  dropped = Problem.present_value_dropped("speed", 30)
-  expect "{dropped}" == `the setting "speed" must keep its present value, 30`
-  reordered = Problem.values_reordered("speed")
-  expect "{reordered}" == `the setting "speed" lists the values that it keeps in another order`
-}

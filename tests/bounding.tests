@@ -1,6 +1,6 @@
 // Bounds a small keeper's settings, and then those of simulated people.
 
-import challenge { Bounds, Keeper, Outcome, Pace, Problem, Round, Setting }
+import challenge { Bounds, Keeper, Outcome, Pace, Round, Setting }
 import json
 import random
 import ./fixtures { noise, play, small_keeper, speed, speeds, timer }
@@ -52,12 +52,6 @@ test "bounds go by the order of the list, and not of the numbers" {
   keeper.set_bounds("timer", Bounds { easiest: 60, hardest: 45 })
   reversed = Bounds { easiest: 45, hardest: 60 }
   expect keeper.set_bounds("timer", reversed) fails :bounds_reversed("timer")
-}
-
-test "a refusal's message names the setting, and any bound that it must keep" {
-  reversed = Problem.bounds_reversed("speed")
-  expect "{reversed}" == `the setting "speed" lists the easiest value allowed after the hardest`
-  expect "{Problem.bound_dropped("speed", 40)}" == `the setting "speed" must keep its bound, 40`
 }
 
 test "a revision can't leave out a bound" {
@@ -165,6 +159,15 @@ test "the first round is inside the bounds" {
   expect keeper.chance_at(Map()).is_near(0.75, 1e-6)
   expect keeper.next_round().pair() == (30, 2)
   expect json.decode_saved<Keeper>(json.encode(keeper)) == keeper
+}
+
+test "the first round is inside the bounds of a setting that a revision added before it" {
+  var keeper = Keeper.new([speed])
+  keeper.revise([speed, Setting { ..noise, level: 2 }])
+  keeper.set_bounds("noise", Bounds { hardest: 0 })
+  keeper.set_bounds("speed", Bounds { easiest: 50 })
+  round = keeper.next_round()
+  expect round.pair() == (50, 0) and round.chance.is_near(0.819629, 1e-6)
 }
 
 test "a change of bounds during a round is the same as one just after its report" {

@@ -5,11 +5,14 @@
 //     the last before revisions            before_bounds
 //     the one that added revisions         before_bounds
 //     the one that added bounds            during_jump, before_evidence
+//     the one that added evidence          with_every_part
 
 import challenge { Bounds, Keeper, Outcome, Pace, Round }
 import json
 import random
-import ./fixtures { expect_chances, noise, play, play_slowly, small_keeper, speed, wider_speed }
+import ./fixtures {
+  expect_chances, noise, play, play_slowly, small_keeper, speed, speeds, wider_speed,
+}
 import ./people { Person, beats, dial, told }
 
 // This is in the first release's layout, with round numbers so that saving.tests can edit it.
@@ -160,4 +163,50 @@ test "an earlier save keeps all but its trouble, which the rounds have to show a
   })
 
   expect unlocked[0].of("a") >= 70
+}
+
+// The release that added evidence wrote this for `keeper_with_every_part`.
+const with_every_part =
+  `{"settings":[{"name":"speed","values":[20,25,30,40,50,60],"level":2,"is_locked":false},`
+    + `{"name":"noise","values":[0,1,2],"level":2,"is_locked":false}],"stage":"playing",`
+    + `"limits":[{},{"hardest":1}],"earlier_room":{"open":[1,3.006485595287191]},`
+    + `"pacer":{"pace":{"target":0.6,"rhythm":["easy","normal","hard"],"swing":0.1},`
+    + `"beat":"normal","next_beat":0,"correction":-0.05749999999999999,"leeway":0,`
+    + `"order":{"easy":{"rounds":1,"chance":0.8866355552250011},"normal":{"rounds":0,"chance":0},`
+    + `"hard":{"rounds":0,"chance":0},"easy_credit":2.419735725935835,"hard_credit":3},`
+    + `"replaced":{"pace":{"target":0.75,"rhythm":["easy","normal","hard","normal"],"swing":0.1},`
+    + `"next_beat":2}},"model":{"skill":2.094445099272382,"terms":[{"steps":3,`
+    + `"step_cost":3.006485595287191,"places":[-1,-0.5,0,1,2,3]},{"steps":2,"step_cost":0.25,`
+    + `"places":[-2,-1,0]}],"covariance":[[0.34183907117019074,0.11829726719791975,`
+    + `-0.07053011253729324],[0.11829726719791975,0.36659951935195345,-0.022361267954704157],`
+    + `[-0.07053011253729324,-0.022361267954704157,0.27278675894374316]]},`
+    + `"evidence":{"skill":5.4997593769620865,"trials":[{"cost":38.406846544127745,"anchor":0.25,`
+    + `"upsets":0},{"cost":0.7753576226406198,"anchor":1,"upsets":1}],`
+    + `"covariance":[[2.1167304811442342,5.4971211755614835,-1.6697560314258357],`
+    + `[5.4971211755614835,51.99381880513134,-4.022835806637711],[-1.6697560314258357,`
+    + `-4.022835806637711,11.304264177937323]]}}`
+
+// It has uneven steps and evidence, and a round in play whose bounds and pace have both changed.
+fn keeper_with_every_part() -> Keeper {
+  var keeper = small_keeper(Pace { rhythm: beats("enhn") })
+  _ = play_slowly(edit keeper, 41)
+  keeper.revise([speeds([20, 25, 30, 40, 50, 60]), noise])
+  round = keeper.next_round()
+  expect round.beat == :normal and round.chance.is_near(0.890362, 1e-6)
+  expect round.values == Map.of_pairs([("speed", 30), ("noise", 2)])
+
+  keeper.set_bounds("noise", Bounds { hardest: 1 })
+  keeper.set_pace(Pace { target: 0.6, rhythm: beats("enh") })
+  keeper
+}
+
+test "a save with every part in use has the text that it had, and plays on as its keeper does" {
+  var keeper = each(keeper_with_every_part(), json.decode_saved<Keeper>(with_every_part))
+  expect json.encode(keeper) == with_every_part
+
+  rounds = play_slowly(edit keeper, 12)
+  expect rounds.map(round => round.values["speed"])
+    == [30, 30, 40, 40, 30, 40, 40, 30, 30, 40, 30, 30]
+  expect rounds.map(round => round.values["noise"]) == [2, 1, 1, 0, 0, 0, 0, 0, 1, 1, 1, 1]
+  expect keeper.chance_at(Map()).is_near(0.873961, 1e-6) and keeper.trouble() == "speed"
 }

@@ -96,6 +96,30 @@ test "a new setting, or one that had a single value, gets a new keeper's guess" 
   }
 }
 
+test "a lone setting isn't the trouble while it has a new one beside it" {
+  var keeper = Keeper.new([speed])
+  _ = play_slowly(edit keeper, 100)
+  expect keeper.trouble() == "speed"
+  keeper.revise([speed, noise])
+  expect keeper.trouble() is none
+  keeper.revise([speed])
+  expect keeper.trouble() == "speed"
+}
+
+test "a round outlasts all of its settings, and its outcome counts once they're back" {
+  var keeper = small_keeper()
+  _ = keeper.next_round()
+  keeper.revise([])
+  emptied = keeper.next_round()
+  expect emptied.values.is_empty() and emptied.chance.is_near(0.75, 1e-6)
+
+  keeper.report(:failure)
+  keeper.revise([speed, noise])
+  next = keeper.next_round()
+  expect next.values == Map.of_pairs([("speed", 20), ("noise", 0)])
+  expect next.chance.is_near(0.697529, 1e-6)
+}
+
 // This is README.md's way to retire a value.
 fn retire_30(edit keeper: Keeper) {
   var values: List<Int> = [20, 40, 50, 60]

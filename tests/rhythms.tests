@@ -1,7 +1,7 @@
 // Plays rhythms as simulated people. A rhythm should be felt where there's room for it, and should
 // neither lose the target nor come out backward.
 
-import challenge { Beat, Pace }
+import challenge { Beat, Keeper, Pace, Setting }
 import random
 import ./people {
   Person, Played, Session, Start, added_miss, any_dials, any_pace, beats, dial, in_fours, in_turn,
@@ -202,6 +202,23 @@ test "a lopsided rhythm isn't backward" {
   played = settled(person, Pace { rhythm: beats(rhythm), swing }, 100, 2600)
   expect_forward(played)
   expect 0.72 <= mean_chance(played) <= 0.78
+}
+
+test "a lopsided rhythm plays these very rounds, for a player with no luck" {
+  setting = Setting { name: "a", values: List.filled_by(20, level => level) }
+  var keeper = Keeper.new([setting], Pace { rhythm: beats("nnnneeeeh"), swing: 0.2 })
+  var values = List<Int>(), total_chance = 0.0
+  for number in 1..=900 {
+    round = keeper.next_round()
+    value = round.values["a"]
+    is_won = value <= 6 or (value < 13 and number % 4 != 0)
+    keeper.report(if is_won { :success } else { :failure })
+    values.push(value)
+    total_chance += round.chance
+  }
+
+  expect values.sum() == 9875 and total_chance.is_near(669.574662, 1e-6)
+  expect values.last_items(9) == [11; 9]
 }
 
 test "the usual rhythm keeps its swing" {
