@@ -2,6 +2,8 @@
 
 pub module
 
+part saving
+
 // A panic would stop the caller's game. This covers the modules that are imported here too.
 must only panic explicitly
 
@@ -390,75 +392,6 @@ pub fn Keeper.trouble(self) -> Text? {
   @settings[try (try @evidence).trouble(@model.have_moved())].name
 }
 
-internal data SavedKeeper {
-  settings: List<Setting>,
-  stage: Stage,
-  // These three are left out until bounds need them.
-  limits: List<Limits>? = none,
-  earlier_room: Room? = none,
-  has_jumped: Bool? = none,
-  pacer: Pacer,
-  model: SavedModel,
-  evidence: SavedEvidence? = none,
-}
-
-pub SavedKeeper is Json { is_saved = true }
-
-// A keeper can be saved as JSON, by itself or as a field of your own data. It's checked as it's
-// read.
-pub Keeper is StandIn {
-  fn stand_in(self) -> SavedKeeper {
-    SavedKeeper {
-      settings: copy @settings,
-      stage: @stage,
-      limits: if @limits.all(each => each == Limits {}) { none } else { copy @limits },
-      earlier_room: @earlier_room,
-      has_jumped: if @has_jumped { true } else { none },
-      pacer: copy @pacer,
-      model: @model.to_saved(),
-      evidence: if @evidence is some(shown) { shown.to_saved() } else { none },
-    }
-  }
-
-  rejection =
-    "must have valid settings and bounds, and a model that play with them could have led to"
-
-  fn from_stand_in(take saved: SavedKeeper) -> Keeper? {
-    settings.check(saved.settings) catch _ { return none }
-    limits = saved.limits else List.filled(saved.settings.size, Limits {})
-    if not bounding.all_fit(limits, saved.settings) { return none }
-    restored = try Model.from_saved(saved.model)
-    if restored.size() != saved.settings.size { return none }
-    for at, setting in saved.settings {
-      if not restored.has_steps(at, setting.values.size - 1) { return none }
-    }
-
-    var shown: Evidence? = none
-    if saved.evidence is some(written) {
-      checked = try Evidence.from_saved(written)
-      if checked.size() != saved.settings.size { return none }
-      shown = checked
-    }
-
-    Keeper {
-      settings: saved.settings,
-      stage: saved.stage,
-      limits,
-      earlier_room: saved.earlier_room,
-      has_jumped: saved.has_jumped else false,
-      pacer: saved.pacer,
-      model: restored,
-      evidence: shown,
-    }
-  }
-}
-
-// Whether a save would have all of the keeper's doubt and evidence, as it does unless rounding has
-// spoiled them.
-internal fn Keeper.is_stable(self) -> Bool {
-  @model.is_stable() and if @evidence is some(shown) { shown.to_saved() is not none } else { true }
-}
-
 // Harder settings are never given a better chance, whatever has been reported.
 pub proof fn harder_is_never_likelier(
   keeper: Keeper,
@@ -479,18 +412,4 @@ pub proof fn harder_is_never_likelier(
       and settings.levels_in(keeper.settings, harder) returns high {
     model.harder_is_never_likelier(keeper.model, low, high)
   }
-}
-
-// Saving and loading, as a program writes them. They're here so that saved/ has a copy of the
-// checks on a keeper, and `stet check` notices a change that would refuse an earlier save.
-internal fn save(keeper: Keeper) -> Text {
-  claim never panics
-
-  json.encode(keeper)
-}
-
-internal fn load(saved: [u8]) -> Keeper fails json.Error {
-  claim never panics
-
-  json.decode_saved<Keeper>(saved)
 }
