@@ -11,9 +11,10 @@ import json { Json }
 import ./bounding { Limits }
 import ./evidence { Evidence, SavedEvidence }
 import ./logistic { LogOdds }
-import ./model { Model, Revision, SavedModel, StepCost }
+import ./model { Model, SavedModel, StepCost }
 import ./pacing { Pacer, Strength }
 import ./problem
+import ./revising { Revision }
 import ./settings
 import ./steering
 
@@ -319,11 +320,11 @@ pub fn Keeper.revise(edit self, declared: [Setting]) fails Problem {
   if revised == @settings { return }
 
   @limits = bounding.revised(@limits, @settings, revised)
-  revisions = revised.map(setting => revision_of(setting, @settings))
+  revisions = revised.map(setting => Revision.of(setting, @settings))
   present = settings.levels(@settings)
   earlier = replace(edit @model, @model.revised(present, revisions))
   if @evidence is some(shown) {
-    @evidence = shown.revised(earlier.positions(present), stretches(revisions, earlier, @model))
+    @evidence = shown.revised(present, revisions, earlier, @model)
   }
 
   @settings = revised
@@ -339,40 +340,6 @@ internal spec fn Keeper.can_revise(self, declared: [Setting]) -> Bool {
 
 // The chance of success if no setting moved.
 internal spec fn Keeper.present_chance(self) -> F64 { @model.chance(settings.levels(@settings)) }
-
-// A setting that had one value has taught nothing, and one that's left with one mustn't count
-// toward the trouble, so both start afresh.
-fn revision_of(setting: Setting, before: [Setting]) -> Revision {
-  proved require settings.are_valid(before)
-
-  if settings.find(before, setting.name) is some(at)
-      and before[at].values.size > 1
-      and setting.values.size > 1 {
-    Revision { source: at, old_levels: before[at].levels_of(setting.values), level: setting.level }
-  } else {
-    Revision {
-      source: none,
-      old_levels: List.filled(setting.values.size, none),
-      level: setting.level,
-    }
-  }
-}
-
-// What the revisions did to each setting's range.
-fn stretches(revisions: [Revision], before: Model, after: Model) -> List<evidence.Revision> {
-  proved require every revision in revisions { before.can_take(revision) }
-  proved require after.has_levels(revisions.map(revision => revision.level))
-
-  claim result.size == revisions.size
-  claim every at, revision in revisions { result[at].source == revision.source }
-
-  positions = after.positions(revisions.map(revision => revision.level))
-  List.filled_by(revisions.size, at => {
-    source = revisions[at].source
-    stretch = if source is some(from) { after.span(at) / before.span(from) } else { 1.0 }
-    evidence.Revision { source, stretch, position: positions[at] }
-  })
-}
 
 // The person's chance of success, from 0 to 1, if the named settings had these values and the
 // others stayed as they are.

@@ -9,7 +9,8 @@
 import json { Json }
 import ./covariance { Covariance }
 import ./logistic
-import ./model { Outcome, Position }
+import ./model { Model, Outcome, Position }
+import ./revising { Revision }
 
 // The first guess at a range's cost, and the variances of that and of the first guess at the skill.
 const first_cost = 6.0
@@ -169,38 +170,71 @@ fn Evidence.costs_over(self, at: Size, cost: F64) -> Bool {
   @trials[at].cost - spare_deviations * @covariance.variance(at + 1).sqrt() > cost
 }
 
-// What a revision makes of a setting.
-pub data Revision {
-  // Its position in the list before, or none if it starts afresh.
-  source: Size?,
-  // How many times as much its range now covers.
-  stretch: F64,
-  position: Position,
-}
-
-// The same evidence, for the settings in `revisions`. `present` has the positions before them. A
-// setting that has been stretched until its cost is anyone's guess starts afresh, and so does one
-// that has shrunk to nothing.
-pub fn Evidence.revised(self, present: [Position], revisions: [Revision]) -> Evidence {
-  proved require present.size == @size()
-  proved require every revision in revisions {
-    if revision.source is some(at) { at < @size() }
-  }
+// The same evidence, for the settings in `revisions`. `present` has the levels before them. The
+// model from before and after them says how far each range was stretched.
+pub fn Evidence.revised(
+  self,
+  present: [Size],
+  revisions: [Revision],
+  before: Model,
+  after: Model,
+) -> Evidence {
+  proved require before.size() == @size() and before.has_levels(present)
+  proved require every revision in revisions { before.can_take(revision) }
+  proved require after.has_levels(revisions.map(revision => revision.level))
 
   claim result.size() == revisions.size
 
-  picks = revisions.map(revision => @pick(revision))
+  @stretched(before.positions(present), stretches(revisions, before, after))
+}
+
+// What a revision did to a setting's range.
+data Stretch {
+  // The setting's index before, or none if it starts afresh.
+  source: Size?,
+  // How many times as much the range now covers.
+  factor: F64,
+  // Where the present value is in the new range.
+  anchor: Position,
+}
+
+fn stretches(revisions: [Revision], before: Model, after: Model) -> List<Stretch> {
+  proved require every revision in revisions { before.can_take(revision) }
+  proved require after.has_levels(revisions.map(revision => revision.level))
+
+  claim result.size == revisions.size
+  claim every at, revision in revisions { result[at].source == revision.source }
+
+  positions = after.positions(revisions.map(revision => revision.level))
+  List.filled_by(revisions.size, at => {
+    source = revisions[at].source
+    factor = if source is some(from) { after.span(at) / before.span(from) } else { 1.0 }
+    Stretch { source, factor, anchor: positions[at] }
+  })
+}
+
+// A setting that has been stretched until its cost is anyone's guess starts afresh, and so does one
+// that has shrunk to nothing.
+fn Evidence.stretched(self, present: [Position], ranges: [Stretch]) -> Evidence {
+  proved require present.size == @size()
+  proved require every range in ranges {
+    if range.source is some(at) { at < @size() }
+  }
+
+  claim result.size() == ranges.size
+
+  picks = ranges.map(range => @pick(range))
   var revised = Evidence {
     skill: estimate(@log_odds(present)),
-    trials: revisions.map(revision => Trial { anchor: revision.position }),
+    trials: ranges.map(range => Trial { anchor: range.anchor }),
     covariance: @covariance.select(@gradient(present), picks),
   }
 
-  for at, revision in revisions {
+  for at, range in ranges {
     if picks[at] is some(row) {
-      revised.trials[at].cost = estimate(@trials[row - 1].cost * revision.stretch)
+      revised.trials[at].cost = estimate(@trials[row - 1].cost * range.factor)
       revised.trials[at].upsets = @trials[row - 1].upsets
-      revised.covariance.scale(at + 1, revision.stretch)
+      revised.covariance.scale(at + 1, range.factor)
     } else {
       revised.covariance.add_doubt(at + 1, 0.0, first_variance.sqrt())
     }
@@ -210,13 +244,13 @@ pub fn Evidence.revised(self, present: [Position], revisions: [Revision]) -> Evi
 }
 
 // The row of the covariance that a revised setting keeps, if any.
-fn Evidence.pick(self, revision: Revision) -> Size? {
-  proved require if revision.source is some(at) { at < @size() }
+fn Evidence.pick(self, range: Stretch) -> Size? {
+  proved require if range.source is some(at) { at < @size() }
 
   claim if result is some(row) { 1 <= row <= @size() }
 
-  row = (try revision.source) + 1
-  variance = @covariance.variance(row) * revision.stretch * revision.stretch
+  row = (try range.source) + 1
+  variance = @covariance.variance(row) * range.factor * range.factor
   if 1e-12 < variance <= max_variance { row } else { none }
 }
 

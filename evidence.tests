@@ -1,5 +1,4 @@
 import random
-import ./model { Model }
 
 // A model and its evidence, fed as a keeper feeds them.
 data Learner { model: Model, shown: Evidence }
@@ -75,10 +74,10 @@ test "the trouble clearly leads each other setting that has moved, and each has 
 }
 
 test "a revision scales a range's cost, unless that leaves nothing known of it" {
-  (stretch, cost, upsets) =
+  (factor, cost, upsets) =
     each((1.0, 5.0, 2), (3.0, 15.0, 2), (1e6, 6.0, 0), (0.0, 6.0, 0), (F64.nan(), 6.0, 0))
-  revision = Revision { source: 1, stretch, position: 0.25 }
-  revised = certain([2.0, 5.0], [2, 2]).revised([0.5, 1.0], [revision])
+  stretch = Stretch { source: 1, factor, anchor: 0.25 }
+  revised = certain([2.0, 5.0], [2, 2]).stretched([0.5, 1.0], [stretch])
   expect revised.trials == [Trial { cost, anchor: 0.25, upsets }]
   expect revised.log_odds([0.25]) == -6.0 and revised.to_saved() is not none
 }

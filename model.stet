@@ -15,6 +15,7 @@ part proofs/model
 import json { Json }
 import ./covariance { Covariance }
 import ./logistic { Chance, LogOdds }
+import ./revising { Revision }
 import ./spacing { Distance, AnyPlace, Places }
 
 pub type Outcome = success | failure
@@ -156,15 +157,6 @@ fn Model.doubt_all(edit self, start: [Size]) {
   for at, level in start {
     @doubt_cost(at, @terms[at].place(level), @terms[at].spread())
   }
-}
-
-// What a revision makes of a setting.
-pub data Revision {
-  // Its position before, or none if it starts afresh.
-  source: Size?,
-  // For each of its values, the level that it had before, if any.
-  old_levels: List<Size?>,
-  level: Size,
 }
 
 // The same knowledge of the person, for the settings in `revisions`. `present` has the levels
