@@ -9,6 +9,7 @@ must only panic explicitly
 
 import json { Json }
 import ./bounding { Limits }
+import ./earlier_saves
 import ./evidence { Evidence, SavedEvidence }
 import ./logistic { LogOdds }
 import ./model { Model, SavedModel, StepCost }
@@ -52,7 +53,7 @@ pub type Keeper {
   internal readonly has_jumped: Bool = false,
   internal readonly pacer: Pacer,
   internal readonly model: Model,
-  // It begins at the first report, wherever bounds or an earlier release have left the settings.
+  // It begins at the first report, since bounds may move the settings until then.
   internal readonly evidence: Evidence? = none,
 }
   claim settings.are_valid(@settings)
@@ -177,7 +178,7 @@ pub fn Keeper.report(edit self, outcome: Outcome) fails Problem {
 
   if @stage is not :playing { fail :no_round_in_play }
 
-  if @pacer.has_aim() {
+  if not earlier_saves.has_lost_aim(@pacer) {
     match @room() {
       :out_of_reach => @pacer.relax()
       :open(strength, largest_step) => @pacer.record(outcome, strength, largest_step)
@@ -187,9 +188,11 @@ pub fn Keeper.report(edit self, outcome: Outcome) fails Problem {
   levels = settings.levels(@settings)
   @earlier_room = none
 
-  // This has waited, since beginning a round mustn't change a prediction. An earlier release never
-  // cleared the mark, so its save may have learned enough to keep.
-  if @has_jumped and not @model.has_settled(levels) { @model.guess_again(levels, @pacer.target()) }
+  // This has waited, since beginning a round mustn't change a prediction.
+  if @has_jumped and not earlier_saves.has_settled_since_jump(@model, levels) {
+    @model.guess_again(levels, @pacer.target())
+  }
+
   @has_jumped = false
 
   @pacer.watch(@model.chance(levels))

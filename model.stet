@@ -36,10 +36,6 @@ const min_range_cost = 0.5
 const usual_step_spread = 1.5
 const usual_doubt = 4.0
 
-// With more variance than this in a round's log-odds, each outcome would swing the estimates
-// wildly.
-const wild_doubt = 16.0
-
 // A step that a revision has made shorter than this could be lost in rounding.
 const min_distance = 1e-3
 
@@ -129,13 +125,6 @@ pub fn Model.new(steps: [Size], start: [Size], log_odds: LogOdds) -> Model {
 
   model.doubt_all(start)
   model
-}
-
-// Whether the model has learned something, and is sure enough of these levels to go on learning.
-pub fn Model.has_settled(self, levels: [Size]) -> Bool {
-  proved require @has_levels(levels)
-
-  @terms.any(term => term.is_learned()) and @doubt(levels) <= wild_doubt
 }
 
 // Makes the first guess afresh, for play that began at other levels than it was made for.

@@ -199,13 +199,12 @@ pub fn Pacer.begin_round(edit self) {
 }
 
 // The pace that the latest round began under.
-fn Pacer.round_pace(self) -> read Pace {
+pub fn Pacer.round_pace(self) -> read Pace {
   if @replaced is some(earlier) { earlier.pace } else { @pace }
 }
 
-// An earlier release's save doesn't have the pace that was replaced during its round, and the new
-// one may not even have a chance for that round's beat.
-pub fn Pacer.has_aim(self) -> Bool { @round_pace().rhythm.has(@beat) }
+// Whether the latest round's beat is in its pace's rhythm. Another beat may have no chance there.
+pub spec fn Pacer.has_aim(self) -> Bool { @round_pace().rhythm.has(@beat) }
 
 // The latest round's target, in log-odds.
 pub fn Pacer.target(self) -> F64 { logistic.log_odds(@round_pace().target) }
