@@ -69,8 +69,8 @@ pub type Keeper {
   claim every method except [lock, unlock, revise] { settings.same_locks(old @settings, @settings) }
   claim every method except [set_bounds, revise] { @limits == old @limits }
   // Only a report changes what has been learned, and only a revision puts it in other terms.
-  claim every method except [report, revise] { identical(@model, old @model) }
-  claim every method except [report, revise] { identical(@evidence, old @evidence) }
+  claim every pub method except [report, revise] { identical(@model, old @model) }
+  claim every pub method except [report, revise] { identical(@evidence, old @evidence) }
   // Only a change of pace changes the rhythm, and only a new round moves it on.
   claim every method except [set_pace] { identical(@pacer.pace, old @pacer.pace) }
   claim every method except [next_round, set_pace] { @pacer.next_beat == old @pacer.next_beat }
@@ -178,6 +178,17 @@ pub fn Keeper.report(edit self, outcome: Outcome) fails Problem {
 
   if @stage is not :playing { fail :no_round_in_play }
 
+  levels = settings.levels(@settings)
+  @count_toward_target(outcome)
+  if @has_jumped { @guess_again(levels) }
+  @pacer.watch(@model.chance(levels))
+  @model.learn(levels, outcome)
+  @add_evidence(levels, outcome)
+  @stage = :reported(outcome)
+}
+
+// Counts the round in play under the pace and the bounds that it began with.
+fn Keeper.count_toward_target(edit self, outcome: Outcome) {
   if not earlier_saves.has_lost_aim(@pacer) {
     match @room() {
       :out_of_reach => @pacer.relax()
@@ -185,23 +196,25 @@ pub fn Keeper.report(edit self, outcome: Outcome) fails Problem {
     }
   }
 
-  levels = settings.levels(@settings)
   @earlier_room = none
+}
 
-  // This has waited, since beginning a round mustn't change a prediction.
-  if @has_jumped and not earlier_saves.has_settled_since_jump(@model, levels) {
-    @model.guess_again(levels, @pacer.target())
-  }
+// Makes the model's first guess afresh, at the levels that bounds moved the first round to. It
+// waits for that round's report, since beginning a round mustn't change a prediction.
+fn Keeper.guess_again(edit self, levels: [Size]) {
+  proved require @model.has_levels(levels)
 
   @has_jumped = false
+  if earlier_saves.has_settled_since_jump(@model, levels) { return }
+  @model.guess_again(levels, @pacer.target())
+}
 
-  @pacer.watch(@model.chance(levels))
-  @model.learn(levels, outcome)
+fn Keeper.add_evidence(edit self, levels: [Size], outcome: Outcome) {
+  proved require @model.has_levels(levels)
 
   positions = @model.positions(levels)
   if @evidence is none { @evidence = Evidence.new(positions) }
   if edit @evidence is some(shown) { shown.learn(levels, positions, outcome) }
-  @stage = :reported(outcome)
 }
 
 fn Keeper.room(self) -> Room {
