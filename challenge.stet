@@ -11,6 +11,7 @@ import json { Json }
 import ./bounding { Limits }
 import ./earlier_saves
 import ./evidence { Evidence, SavedEvidence }
+import ./fitting
 import ./logistic { LogOdds }
 import ./model { Model, SavedModel, StepCost }
 import ./pacing { Pacer, Strength }
@@ -21,7 +22,7 @@ import ./steering
 
 pub type Beat = pacing.Beat
 pub type Bounds = bounding.Bounds
-pub type Outcome = model.Outcome
+pub type Outcome = fitting.Outcome
 pub type Pace = pacing.Pace
 pub type Problem = problem.Problem
 pub type Setting = settings.Setting
@@ -172,7 +173,7 @@ pub fn Keeper.next_round(edit self) -> Round {
 // Ends the round, and learns from it. A second report is refused, since it would count twice, and
 // could hide a failure.
 pub fn Keeper.report(edit self, outcome: Outcome) fails Problem {
-  claim never panics except [model.diverged]
+  claim never panics except [fitting.diverged]
   claim succeeds == (old @stage is :playing)
   claim if succeeds { @stage == :reported(outcome) } else { identical(self, old self) }
 
@@ -309,7 +310,7 @@ pub fn Keeper.set_pace(edit self, take pace: Pace) fails Problem {
 // kept, by its name, stays at its present value and keeps its lock and its bounds. A round that's
 // in play goes on. Declaring the same names and values again changes nothing.
 pub fn Keeper.revise(edit self, declared: [Setting]) fails Problem {
-  claim never panics except [model.diverged]
+  claim never panics except [fitting.diverged]
   claim succeeds == (old self).can_revise(declared)
   claim if fails { identical(self, old self) }
   claim if succeeds { settings.was_revised(old @settings, declared, @settings) }

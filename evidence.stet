@@ -2,19 +2,26 @@
 //
 // The model can't say. It has to steer from the first round, so it begins with a narrow guess at
 // each cost, and for a setting that's hardly tried, that guess is most of what it ever believes. So
-// the same rounds are fitted again here, from a guess so wide that it settles nothing.
+// the same rounds are fitted again here. fitting.stet compares the two fits.
 //
 // A setting's position goes from 0 at its easiest value to 1 at its hardest.
 
 import json { Json }
 import ./covariance { Covariance }
+import ./fitting { Estimate, Lesson, Outcome, as_estimate, cost_row, max_saved, skill_row }
 import ./logistic
-import ./model { Model, Outcome, Position }
+import ./model { Model, Position }
 import ./revising { Revision }
 
 // The first guess at a range's cost, and the variances of that and of the first guess at the skill.
 const first_cost = 6.0
 const first_variance = 100.0
+
+// The most that a cost's variance may be, after a revision or in a save.
+const max_variance = 2.0 * first_variance
+
+// A range that a revision leaves with no more variance than this has shrunk to nothing.
+const min_variance = 1e-12
 
 // Standard deviations of the change in one round, in log-odds. They were tuned on simulated people.
 const skill_drift = 0.12
@@ -32,9 +39,6 @@ const upsets_needed = 2
 // The most that it's taken to cost until then. Without a limit, a setting that's too easy ever to
 // cause a loss would hide one that causes them all.
 const untried_cost = 20.0
-
-// This is far more than any play can reach. Proofs about floats need some range.
-type Estimate = F64 where -1e40 <= it <= 1e40
 
 type Upsets = Int where 0 <= it <= upsets_needed
 
@@ -62,7 +66,7 @@ fn Trial.note(edit self, level: Size, outcome: Outcome) {
   }
 }
 
-// The covariance is of the skill, and then each trial's cost.
+// There's a trial for each setting.
 pub type Evidence { skill: Estimate, trials: List<Trial>, covariance: Covariance }
   claim @covariance.size() == @trials.size + 1
 
@@ -80,8 +84,7 @@ pub fn Evidence.new(start: [Position]) -> Evidence {
 // The number of settings.
 pub fn Evidence.size(self) -> Size { @trials.size }
 
-// Learns from a round. The curve is averaged over the doubt, which is at first far too large for it
-// to be taken at its slope.
+// Learns from a round that was played at these levels.
 pub fn Evidence.learn(edit self, levels: [Size], positions: [Position], outcome: Outcome) {
   proved require levels.size == @size() and positions.size == @size()
 
@@ -89,24 +92,24 @@ pub fn Evidence.learn(edit self, levels: [Size], positions: [Position], outcome:
 
   gradient = @gradient(positions)
   doubt = @covariance.variance_along(gradient)
-  slope = 1.0 / (1.0 + 0.4 * doubt).sqrt()
-  predicted = logistic.chance(estimate(slope * @log_odds(positions)))
-  surprise = slope * if outcome is :success { 1.0 - predicted } else { -predicted }
+  slope = fitting.flattened_slope(doubt)
+  predicted = logistic.chance(as_estimate(slope * @log_odds(positions)))
+  lesson = Lesson.of(outcome, predicted, slope)
   blame = @covariance.times(gradient)
 
-  @skill = estimate(@skill + blame[0] * surprise)
+  @skill = as_estimate(@skill + blame[skill_row] * lesson.surprise)
   for at, edit trial in @trials {
-    trial.cost = estimate(trial.cost + blame[at + 1] * surprise)
+    trial.cost = as_estimate(trial.cost + blame[cost_row(at)] * lesson.surprise)
     trial.note(levels[at], outcome)
   }
 
-  @covariance.add_outer(blame, -slope * slope * predicted * (1.0 - predicted))
+  @covariance.add_outer(blame, -lesson.information)
 
   // As in the model, doubt stops growing once it's back to where it began.
-  if doubt < first_variance { @covariance.add_doubt(0, 0.0, skill_drift) }
+  if doubt < first_variance { @covariance.add_doubt(skill_row, 0.0, skill_drift) }
   for at, trial in @trials {
-    if @covariance.variance(at + 1) < first_variance {
-      @covariance.add_doubt(at + 1, positions[at] - trial.anchor, cost_drift)
+    if @covariance.variance(cost_row(at)) < first_variance {
+      @covariance.add_doubt(cost_row(at), positions[at] - trial.anchor, cost_drift)
     }
   }
 }
@@ -124,11 +127,9 @@ fn Evidence.gradient(self, positions: [Position]) -> List<F64> {
   proved require positions.size == @size()
 
   var gradient = List.filled(@size() + 1, 1.0)
-  for at, trial in @trials { gradient[at + 1] = trial.anchor - positions[at] }
+  for at, trial in @trials { gradient[cost_row(at)] = trial.anchor - positions[at] }
   gradient
 }
-
-fn estimate(value: F64) -> Estimate { Estimate.of(value) else model.diverged() }
 
 // The setting that has been shown to cost more than each other one that has moved. It takes another
 // to stand out from, unless there's only the one.
@@ -159,7 +160,7 @@ fn Evidence.is_clearly_cheaper(self, at: Size, than: Size) -> Bool {
   proved require at < @size(), than < @size()
 
   lead = @trials[than].cost - @trials[at].cost
-  deviation = @covariance.variance_of_difference(than + 1, at + 1).sqrt()
+  deviation = @covariance.variance_of_difference(cost_row(than), cost_row(at)).sqrt()
   is_tried = @trials[at].upsets == upsets_needed
   lead - spare_deviations * deviation > min_lead and (is_tried or @costs_over(than, untried_cost))
 }
@@ -167,7 +168,7 @@ fn Evidence.is_clearly_cheaper(self, at: Size, than: Size) -> Bool {
 fn Evidence.costs_over(self, at: Size, cost: F64) -> Bool {
   proved require at < @size()
 
-  @trials[at].cost - spare_deviations * @covariance.variance(at + 1).sqrt() > cost
+  @trials[at].cost - spare_deviations * @covariance.variance(cost_row(at)).sqrt() > cost
 }
 
 // The same evidence, for the settings in `revisions`. `present` has the levels before them. The
@@ -223,42 +224,36 @@ fn Evidence.stretched(self, present: [Position], ranges: [Stretch]) -> Evidence 
 
   claim result.size() == ranges.size
 
-  picks = ranges.map(range => @pick(range))
+  picks = ranges.map(range => @kept_source(range).map(from => Size(cost_row(from))))
   var revised = Evidence {
-    skill: estimate(@log_odds(present)),
+    skill: as_estimate(@log_odds(present)),
     trials: ranges.map(range => Trial { anchor: range.anchor }),
     covariance: @covariance.select(@gradient(present), picks),
   }
 
   for at, range in ranges {
-    if picks[at] is some(row) {
-      revised.trials[at].cost = estimate(@trials[row - 1].cost * range.factor)
-      revised.trials[at].upsets = @trials[row - 1].upsets
-      revised.covariance.scale(at + 1, range.factor)
+    if @kept_source(range) is some(from) {
+      revised.trials[at].cost = as_estimate(@trials[from].cost * range.factor)
+      revised.trials[at].upsets = @trials[from].upsets
+      revised.covariance.scale(cost_row(at), range.factor)
     } else {
-      revised.covariance.add_doubt(at + 1, 0.0, first_variance.sqrt())
+      revised.covariance.add_doubt(cost_row(at), 0.0, first_variance.sqrt())
     }
   }
 
   revised
 }
 
-// The row of the covariance that a revised setting keeps, if any.
-fn Evidence.pick(self, range: Stretch) -> Size? {
+// The index of the setting whose evidence this range keeps, if any.
+fn Evidence.kept_source(self, range: Stretch) -> Size? {
   proved require if range.source is some(at) { at < @size() }
 
-  claim if result is some(row) { 1 <= row <= @size() }
+  claim if result is some(from) { from < @size() }
 
-  row = (try range.source) + 1
-  variance = @covariance.variance(row) * range.factor * range.factor
-  if 1e-12 < variance <= max_variance { row } else { none }
+  from = try range.source
+  variance = @covariance.variance(cost_row(from)) * range.factor * range.factor
+  if min_variance < variance <= max_variance { from } else { none }
 }
-
-// The most that a cost's variance may be, after a revision or in a save.
-const max_variance = 2.0 * first_variance
-
-// Play never leads to a larger number than this, and one that's far larger would soon overflow.
-const max_saved = 1e12
 
 // Evidence as it's written, or as it's read and before it's checked.
 pub data SavedEvidence { skill: Estimate, trials: List<Trial>, covariance: List<List<F64>> }
@@ -284,9 +279,9 @@ pub fn Evidence.from_saved(take saved: SavedEvidence) -> Evidence? {
 
   checked = try Covariance.of(saved.covariance)
   if checked.size() != saved.trials.size + 1 { return none }
-  if checked.variance(0) > max_saved or saved.skill.abs() > max_saved { return none }
+  if checked.variance(skill_row) > max_saved or saved.skill.abs() > max_saved { return none }
   for at, trial in saved.trials {
-    if checked.variance(at + 1) > max_variance or trial.cost.abs() > max_saved { return none }
+    if checked.variance(cost_row(at)) > max_variance or trial.cost.abs() > max_saved { return none }
   }
 
   Evidence { skill: saved.skill, trials: saved.trials, covariance: checked }

@@ -5,20 +5,17 @@
 // A level counts steps from a setting's easiest value. A value's place is its level, until a
 // revision gives it another. Settings are known here only by position.
 //
-// An extended Kalman filter fits the skill and the costs, a round at a time, and keeps no history.
-// It blames a surprise on the estimates that it's least sure of. Some doubt is added back after
-// each round, most of it to the skill, which is how the model follows a person who improves or
-// tires.
+// It's one of two fits, which fitting.stet compares. Most of the doubt that's added back after a
+// round goes to the skill, which is how the model follows a person who improves or tires.
 
 part proofs/model
 
 import json { Json }
 import ./covariance { Covariance }
+import ./fitting { Estimate, Lesson, Outcome, as_estimate, cost_row, max_saved, skill_row }
 import ./logistic { Chance, LogOdds }
 import ./revising { Revision }
 import ./spacing { Distance, AnyPlace, Places }
-
-pub type Outcome = success | failure
 
 // Standard deviations, in log-odds: of the first guess at the skill, of the skill's change in one
 // round, and of the change in one round of a switch's cost. They were tuned on simulated people.
@@ -52,19 +49,16 @@ pub type StepCost = F64 where 0.0 <= it <= max_step_cost
 // A share of the way from a setting's easiest value to its hardest.
 pub type Position = F64 where 0.0 <= it <= 1.0
 
-// This is far more than any play can reach. Proofs about floats need some range.
-type Skill = F64 where -1e40 <= it <= 1e40
-
 // `steps` and `step_cost` are about the setting as it was first declared. A revision only changes
 // `places`, so what's known of the cost carries over.
 data Term { steps: Size, step_cost: StepCost, places: Places? = none } where steps >= 1
 
-// The covariance is of the skill, and then each term's cost.
-pub type Model { skill: Skill, terms: List<Term>, covariance: Covariance }
+// There's a term for each setting.
+pub type Model { skill: Estimate, terms: List<Term>, covariance: Covariance }
   claim @covariance.size() == @terms.size + 1
 
 // A model as it's written, or as it's read and before it's checked.
-pub data SavedModel { skill: Skill, terms: List<Term>, covariance: List<List<F64>> }
+pub data SavedModel { skill: Estimate, terms: List<Term>, covariance: List<List<F64>> }
 
 pub SavedModel is Json
 
@@ -88,9 +82,12 @@ pub fn Model.from_saved(take saved: SavedModel) -> Model? {
   claim if has_first_doubt(old saved) { result is not none }
 
   checked = try Covariance.of(saved.covariance)
-  if checked.size() != saved.terms.size + 1 or checked.variance(0) > 1e12 { return none }
+  if checked.size() != saved.terms.size + 1 or checked.variance(skill_row) > max_saved {
+    return none
+  }
+
   for at, term in saved.terms {
-    if checked.variance(at + 1) > 2.0 * term.first_variance() { return none }
+    if checked.variance(cost_row(at)) > 2.0 * term.first_variance() { return none }
   }
 
   Model { skill: saved.skill, terms: saved.terms, covariance: checked }
@@ -118,7 +115,7 @@ pub fn Model.new(steps: [Size], start: [Size], log_odds: LogOdds) -> Model {
 
   terms = steps.map(count => Term.new(count))
   var model = Model {
-    skill: as_skill(log_odds + difficulty(terms, start)),
+    skill: as_estimate(log_odds + difficulty(terms, start)),
     terms,
     covariance: Covariance.zero(steps.size + 1),
   }
@@ -133,7 +130,7 @@ pub fn Model.guess_again(edit self, start: [Size], log_odds: F64) {
 
   claim identical(@terms, old @terms)
 
-  @skill = as_skill(log_odds + difficulty(@terms, start))
+  @skill = as_estimate(log_odds + difficulty(@terms, start))
   @covariance = Covariance.zero(@size() + 1)
   @doubt_all(start)
 }
@@ -155,15 +152,15 @@ pub fn Model.revised(self, present: [Size], revisions: [Revision]) -> Model {
   proved require @has_levels(present)
   proved require every revision in revisions { @can_take(revision) }
 
-  claim never panics except [diverged]
+  claim never panics except [fitting.diverged]
   claim result.size() == revisions.size
   claim every at, revision in revisions { result.has_steps(at, revision.old_levels.size - 1) }
   claim result.has_levels(revisions.map(revision => revision.level))
   claim result.log_odds(revisions.map(revision => revision.level)) == @log_odds(present)
 
-  picks = revisions.map(revision => revision.source.map(at => Size(at + 1)))
+  picks = revisions.map(revision => revision.source.map(at => Size(cost_row(at))))
   var model = Model {
-    skill: as_skill(@log_odds(present)),
+    skill: as_estimate(@log_odds(present)),
     terms: revisions.map(revision => @revised_term(revision)),
     covariance: @covariance.select(@gradient(present), picks),
   }
@@ -335,7 +332,7 @@ pub fn Model.step_discount(self, at: Size, from: Size, to: Size) -> F64 {
   proved require @has_level(at, from), @has_level(at, to)
 
   distance = @terms[at].distance(from, to)
-  variance = @covariance.variance(at + 1)
+  variance = @covariance.variance(cost_row(at))
   trusted = if variance > 0.0 { max(usual_step_spread / variance.sqrt(), 1.0) } else { distance }
   @terms[at].step_cost * (distance - max(min(distance, trusted), min_distance))
 }
@@ -375,32 +372,27 @@ pub fn Model.learn(edit self, levels: [Size], outcome: Outcome) {
 
   doubt = @doubt(levels)
   slope = @slope(doubt)
-  predicted = logistic.chance(slope * @log_odds(levels))
-  surprise = slope * if outcome is :success { 1.0 - predicted } else { -predicted }
-  information = slope * slope * predicted * (1.0 - predicted)
-  damping = 1.0 + information * doubt
+  lesson = Lesson.of(outcome, logistic.chance(slope * @log_odds(levels)), slope)
+  damping = 1.0 + lesson.information * doubt
   blame = @covariance.times(@gradient(levels))
 
-  @skill = as_skill(@skill + blame[0] * surprise / damping)
+  @skill = as_estimate(@skill + blame[skill_row] * lesson.surprise / damping)
   for at, level in levels {
-    @change_cost(at, @terms[at].place(level), blame[at + 1] * surprise / damping)
+    @change_cost(at, @terms[at].place(level), blame[cost_row(at)] * lesson.surprise / damping)
   }
 
-  @covariance.add_outer(blame, -information / damping)
+  @covariance.add_outer(blame, -lesson.information / damping)
   @drift(levels)
 }
 
-// A step that stands for many can lead to a round that looks hopeless, but is very
-// doubtful. A win there would carry the estimate far past the truth, and a loss would teach
-// nothing. So the curve is flattened to this share of its slope, which is about the same as
-// averaging it over the extra doubt.
+// A step that stands for many can lead to a round that looks hopeless, but is very doubtful. A win
+// there would carry the estimate far past the truth, and a loss would teach nothing. So the curve
+// is flattened by the extra doubt.
 fn Model.slope(self, doubt: F64) -> F64 {
   claim 0.0 <= result <= 1.0
 
   if doubt > usual_doubt and @terms.any(term => term.has_long_step()) {
-    prove 0.0 <= 0.4 * (doubt - usual_doubt)
-    prove 1.0 <= (1.0 + 0.4 * (doubt - usual_doubt)).sqrt()
-    1.0 / (1.0 + 0.4 * (doubt - usual_doubt)).sqrt()
+    fitting.flattened_slope(doubt - usual_doubt)
   } else {
     1.0
   }
@@ -413,14 +405,9 @@ fn Model.change_cost(edit self, at: Size, place: F64, change: F64) {
 
   wanted = @terms[at].step_cost + change
   allowed = wanted.clamp(@terms[at].min_step_cost(), max_step_cost)
-  @terms[at].step_cost = StepCost.of(allowed) else diverged()
-  @skill = as_skill(@skill + (allowed - wanted) * place)
+  @terms[at].step_cost = StepCost.of(allowed) else fitting.diverged()
+  @skill = as_estimate(@skill + (allowed - wanted) * place)
 }
-
-fn as_skill(estimate: F64) -> Skill { Skill.of(estimate) else diverged() }
-
-// That the filter stays stable despite rounding is tested, and isn't proved.
-pub fn diverged() -> never { panic("the model's estimates have diverged") }
 
 // Doubt stops growing once it's back to where it began. Otherwise a long run of foregone rounds,
 // which teach nothing, would let the next surprise wipe out all that was learned.
@@ -430,20 +417,20 @@ fn Model.drift(edit self, levels: [Size]) {
   if @doubt(levels) < skill_spread.powi(2) { @doubt_skill(skill_drift) }
   for at, level in levels {
     term = @terms[at]
-    if @covariance.variance(at + 1) < term.first_variance() {
+    if @covariance.variance(cost_row(at)) < term.first_variance() {
       @doubt_cost(at, term.place(level), term.drift())
     }
   }
 }
 
-fn Model.doubt_skill(edit self, deviation: F64) { @covariance.add_doubt(0, 0.0, deviation) }
+fn Model.doubt_skill(edit self, deviation: F64) { @covariance.add_doubt(skill_row, 0.0, deviation) }
 
 // The skill varies along with the cost, so that there's no more doubt at `place` itself. A setting
 // that stays there then takes no blame for what happens.
 fn Model.doubt_cost(edit self, at: Size, place: F64, deviation: F64) {
   require at < @size()
 
-  @covariance.add_doubt(at + 1, place, deviation)
+  @covariance.add_doubt(cost_row(at), place, deviation)
 }
 
 // How the log-odds at these levels depend on the skill and on each cost.
@@ -451,7 +438,7 @@ fn Model.gradient(self, levels: [Size]) -> List<F64> {
   proved require @has_levels(levels)
 
   var gradient = List.filled(levels.size + 1, 1.0)
-  for at, term in @terms { gradient[at + 1] = -term.place(levels[at]) }
+  for at, term in @terms { gradient[cost_row(at)] = -term.place(levels[at]) }
   gradient
 }
 

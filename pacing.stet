@@ -1,8 +1,9 @@
 // Decides what chance of success each round should aim for.
 
 import json { Json }
+import ./fitting { Outcome }
 import ./logistic { Chance }
-import ./model { Outcome, StepCost }
+import ./model { StepCost }
 import ./ordering { Order }
 import ./problem { Problem }
 

@@ -8,7 +8,8 @@
 // uncertain.
 
 import ./bounding { Limits }
-import ./model { Model, Outcome, StepCost }
+import ./fitting { Outcome }
+import ./model { Model, StepCost }
 import ./settings { Direction, Setting }
 
 // These were tuned on simulated people.

@@ -37,7 +37,7 @@ proof fn sum_rises(low: F64, high: F64, cost: StepCost, easier: F64, harder: F64
   prove cost * easier <= cost * harder
 }
 
-proof fn difference_falls(skill: Skill, low: F64, high: F64) {
+proof fn difference_falls(skill: Estimate, low: F64, high: F64) {
   require -1e40 <= low <= high <= 1e40
 
   claim skill - high <= skill - low
@@ -47,8 +47,8 @@ spec fn has_first_doubt(saved: SavedModel) -> Bool {
   rows = saved.covariance
   covariance.is_positive_diagonal(rows)
     and rows.size == saved.terms.size + 1
-    and rows[0][0] == skill_spread * skill_spread
-    and every at, term in saved.terms { rows[at + 1][at + 1] == term.first_variance() }
+    and rows[skill_row][skill_row] == skill_spread * skill_spread
+    and every at, term in saved.terms { rows[cost_row(at)][cost_row(at)] == term.first_variance() }
 }
 
 proof fn no_difficulty_at_zero(count: Int, terms: [Term], levels: [Size]) {
