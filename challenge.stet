@@ -213,9 +213,9 @@ fn Keeper.guess_again(edit self, levels: [Size]) {
 fn Keeper.add_evidence(edit self, levels: [Size], outcome: Outcome) {
   proved require @model.has_levels(levels)
 
-  positions = @model.positions(levels)
-  if @evidence is none { @evidence = Evidence.new(positions) }
-  if edit @evidence is some(shown) { shown.learn(levels, positions, outcome) }
+  fractions = @model.fractions(levels)
+  if @evidence is none { @evidence = Evidence.new(fractions) }
+  if edit @evidence is some(shown) { shown.learn(levels, fractions, outcome) }
 }
 
 fn Keeper.room(self) -> Room {
@@ -262,7 +262,7 @@ pub fn Keeper.bounds(self, name: Str) -> Bounds fails Problem {
     if setting.name == name { succeeds and @limits[at].stand_for(result, setting) }
   }
 
-  at = settings.position(@settings, name)
+  at = settings.index_of(@settings, name)
   @limits[at].bounds(@settings[at])
 }
 
@@ -282,7 +282,7 @@ pub fn Keeper.set_bounds(edit self, name: Str, bounds: Bounds) fails Problem {
 
   claim identical(@settings, old @settings) and identical(@pacer, old @pacer)
 
-  at = settings.position(@settings, name)
+  at = settings.index_of(@settings, name)
   limits = Limits.of(bounds, @settings[at])
   if limits == @limits[at] { return }
 

@@ -4,13 +4,14 @@
 // each cost, and for a setting that's hardly tried, that guess is most of what it ever believes. So
 // the same rounds are fitted again here. fitting.stet compares the two fits.
 //
-// A setting's position goes from 0 at its easiest value to 1 at its hardest.
+// A setting's value is known here as a fraction of its range, from 0 at the easiest to 1 at the
+// hardest.
 
 import json { Json }
 import ./covariance { Covariance }
 import ./fitting { Estimate, Lesson, Outcome, as_estimate, cost_row, max_saved, skill_row }
 import ./logistic
-import ./model { Model, Position }
+import ./model { Model, Fraction }
 import ./revising { Revision }
 
 // The first guess at a range's cost, and the variances of that and of the first guess at the skill.
@@ -45,8 +46,8 @@ type Upsets = Int where 0 <= it <= upsets_needed
 // An upset is a win at a harder level than a loss. No round counts toward two.
 data Trial {
   cost: Estimate = first_cost,
-  // The position that the skill is measured at.
-  anchor: Position,
+  // Where in the range the skill is measured at.
+  anchor: Fraction,
   upsets: Upsets = 0,
   // These are since the last upset.
   easiest_loss: Size? = none,
@@ -70,8 +71,8 @@ fn Trial.note(edit self, level: Size, outcome: Outcome) {
 pub type Evidence { skill: Estimate, trials: List<Trial>, covariance: Covariance }
   claim @covariance.size() == @trials.size + 1
 
-// For play that begins at these positions.
-pub fn Evidence.new(start: [Position]) -> Evidence {
+// For play that begins at these fractions.
+pub fn Evidence.new(start: [Fraction]) -> Evidence {
   claim result.size() == start.size
 
   Evidence {
@@ -85,15 +86,15 @@ pub fn Evidence.new(start: [Position]) -> Evidence {
 pub fn Evidence.size(self) -> Size { @trials.size }
 
 // Learns from a round that was played at these levels.
-pub fn Evidence.learn(edit self, levels: [Size], positions: [Position], outcome: Outcome) {
-  proved require levels.size == @size() and positions.size == @size()
+pub fn Evidence.learn(edit self, levels: [Size], fractions: [Fraction], outcome: Outcome) {
+  proved require levels.size == @size() and fractions.size == @size()
 
   claim @size() == (old self).size()
 
-  gradient = @gradient(positions)
+  gradient = @gradient(fractions)
   doubt = @covariance.variance_along(gradient)
   slope = fitting.flattened_slope(doubt)
-  predicted = logistic.chance(as_estimate(slope * @log_odds(positions)))
+  predicted = logistic.chance(as_estimate(slope * @log_odds(fractions)))
   lesson = Lesson.of(outcome, predicted, slope)
   blame = @covariance.times(gradient)
 
@@ -109,25 +110,25 @@ pub fn Evidence.learn(edit self, levels: [Size], positions: [Position], outcome:
   if doubt < first_variance { @covariance.add_doubt(skill_row, 0.0, skill_drift) }
   for at, trial in @trials {
     if @covariance.variance(cost_row(at)) < first_variance {
-      @covariance.add_doubt(cost_row(at), positions[at] - trial.anchor, cost_drift)
+      @covariance.add_doubt(cost_row(at), fractions[at] - trial.anchor, cost_drift)
     }
   }
 }
 
-fn Evidence.log_odds(self, positions: [Position]) -> F64 {
-  proved require positions.size == @size()
+fn Evidence.log_odds(self, fractions: [Fraction]) -> F64 {
+  proved require fractions.size == @size()
 
   var total = @skill
-  for at, trial in @trials { total -= trial.cost * (positions[at] - trial.anchor) }
+  for at, trial in @trials { total -= trial.cost * (fractions[at] - trial.anchor) }
   total
 }
 
-// How the log-odds at these positions depend on the skill and on each cost.
-fn Evidence.gradient(self, positions: [Position]) -> List<F64> {
-  proved require positions.size == @size()
+// How the log-odds at these fractions depend on the skill and on each cost.
+fn Evidence.gradient(self, fractions: [Fraction]) -> List<F64> {
+  proved require fractions.size == @size()
 
   var gradient = List.filled(@size() + 1, 1.0)
-  for at, trial in @trials { gradient[cost_row(at)] = trial.anchor - positions[at] }
+  for at, trial in @trials { gradient[cost_row(at)] = trial.anchor - fractions[at] }
   gradient
 }
 
@@ -186,7 +187,7 @@ pub fn Evidence.revised(
 
   claim result.size() == revisions.size
 
-  @stretched(before.positions(present), stretches(revisions, before, after))
+  @stretched(before.fractions(present), stretches(revisions, before, after))
 }
 
 // What a revision did to a setting's range.
@@ -196,7 +197,7 @@ data Stretch {
   // How many times as much the range now covers.
   factor: F64,
   // Where the present value is in the new range.
-  anchor: Position,
+  anchor: Fraction,
 }
 
 fn stretches(revisions: [Revision], before: Model, after: Model) -> List<Stretch> {
@@ -206,17 +207,17 @@ fn stretches(revisions: [Revision], before: Model, after: Model) -> List<Stretch
   claim result.size == revisions.size
   claim every at, revision in revisions { result[at].source == revision.source }
 
-  positions = after.positions(revisions.map(revision => revision.level))
+  fractions = after.fractions(revisions.map(revision => revision.level))
   List.filled_by(revisions.size, at => {
     source = revisions[at].source
     factor = if source is some(from) { after.span(at) / before.span(from) } else { 1.0 }
-    Stretch { source, factor, anchor: positions[at] }
+    Stretch { source, factor, anchor: fractions[at] }
   })
 }
 
 // A setting that has been stretched until its cost is anyone's guess starts afresh, and so does one
 // that has shrunk to nothing.
-fn Evidence.stretched(self, present: [Position], ranges: [Stretch]) -> Evidence {
+fn Evidence.stretched(self, present: [Fraction], ranges: [Stretch]) -> Evidence {
   proved require present.size == @size()
   proved require every range in ranges {
     if range.source is some(at) { at < @size() }

@@ -5,12 +5,12 @@ data Learner { model: Model, shown: Evidence }
 
 fn Learner.new(steps: [Size], start: [Size]) -> Learner {
   first = Model.new(steps, start, 1.0)
-  Learner { shown: Evidence.new(first.positions(start)), model: first }
+  Learner { shown: Evidence.new(first.fractions(start)), model: first }
 }
 
 fn Learner.learn(edit self, levels: [Size], outcome: Outcome) {
   @model.learn(levels, outcome)
-  @shown.learn(levels, @model.positions(levels), outcome)
+  @shown.learn(levels, @model.fractions(levels), outcome)
 }
 
 fn Learner.trouble(self) -> Size? { @shown.trouble(@model.have_moved()) }

@@ -3,7 +3,7 @@
 //     log-odds of success = skill - the sum over the settings of (cost of a step * place)
 //
 // A level counts steps from a setting's easiest value. A value's place is its level, until a
-// revision gives it another. Settings are known here only by position.
+// revision gives it another. Settings are known here only by index.
 //
 // It's one of two fits, which fitting.stet compares. Most of the doubt that's added back after a
 // round goes to the skill, which is how the model follows a person who improves or tires.
@@ -46,8 +46,8 @@ const max_step_cost = 40.0
 // The log-odds that one step takes away. It's never negative, so harder never means likelier.
 pub type StepCost = F64 where 0.0 <= it <= max_step_cost
 
-// A share of the way from a setting's easiest value to its hardest.
-pub type Position = F64 where 0.0 <= it <= 1.0
+// A fraction of the way from a setting's easiest value to its hardest.
+pub type Fraction = F64 where 0.0 <= it <= 1.0
 
 // `steps` and `step_cost` are about the setting as it was first declared. A revision only changes
 // `places`, so what's known of the cost carries over.
@@ -250,10 +250,10 @@ fn Term.has_long_step(self) -> Bool {
 }
 
 // Revisions can leave a range with no length, which is all at 0.
-fn Term.position(self, level: Size) -> Position {
+fn Term.fraction(self, level: Size) -> Fraction {
   require level <= @last_level()
 
-  Position.of(@distance(0, level) / @span()) else 0.0
+  Fraction.of(@distance(0, level) / @span()) else 0.0
 }
 
 // A revision never raises this, or the next round would overrule what had been learned.
@@ -281,7 +281,7 @@ fn Term.drift(self) -> F64 {
 // The number of settings.
 pub fn Model.size(self) -> Size { @terms.size }
 
-// Whether the model was made for a setting of this many steps at this position.
+// Whether the model was made for a setting of this many steps at this index.
 pub fn Model.has_steps(self, at: Size, steps: Int) -> Bool {
   at < @size() and @terms[at].last_level() == max(steps, 1)
 }
@@ -348,12 +348,12 @@ pub fn Model.doubt(self, levels: [Size]) -> F64 {
 pub fn Model.have_moved(self) -> List<Bool> { @terms.map(term => term.is_learned()) }
 
 // How far each of these levels is along its setting's range.
-pub fn Model.positions(self, levels: [Size]) -> List<Position> {
+pub fn Model.fractions(self, levels: [Size]) -> List<Fraction> {
   proved require @has_levels(levels)
 
   claim result.size == levels.size
 
-  List.filled_by(levels.size, at => @terms[at].position(levels[at]))
+  List.filled_by(levels.size, at => @terms[at].fraction(levels[at]))
 }
 
 // The distance from a setting's easiest value to its hardest.

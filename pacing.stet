@@ -144,7 +144,7 @@ pub Replaced is Json
 // That takes many rounds, so the correction is kept from one pace to the next.
 pub type Pacer {
   pub readonly pace: Pace,
-  // The latest round's beat, and the position of the next one in the rhythm.
+  // The latest round's beat, and the index of the next one in the rhythm.
   pub readonly beat: Beat,
   pub readonly next_beat: Size,
   correction: Correction,

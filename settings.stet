@@ -6,7 +6,7 @@ pub data Setting {
   // From the easiest to the hardest, as in [20, 25, 30] or [60, 45, 20]. A step is from one value
   // to its neighbor.
   values: List<Int>,
-  // The position in `values` of the one in use, so 0 is the easiest.
+  // The index in `values` of the one in use, so 0 is the easiest.
   level: Size = 0,
   // A locked setting stays at its level.
   is_locked: Bool = false,
@@ -50,7 +50,7 @@ pub fn levels_in(settings: [Setting], chosen: Map<Text, Int>) -> List<Size> fail
     every at, setting in settings { result[at] == chosen_level(setting, chosen) }
   }
 
-  for name, _ in chosen { _ = position(settings, name) }
+  for name, _ in chosen { _ = index_of(settings, name) }
   settings.map(setting => setting.level_in(chosen))
 }
 
@@ -58,12 +58,12 @@ pub fn find(settings: [Setting], name: Str) -> Size? {
   settings.find_where(setting => setting.name == name)
 }
 
-pub fn position(settings: [Setting], name: Str) -> Size fails Problem {
+pub fn index_of(settings: [Setting], name: Str) -> Size fails Problem {
   find(settings, name) else fail :unknown_setting(name)
 }
 
 pub fn set_lock(edit settings: List<Setting>, name: Str, is_locked: Bool) fails Problem {
-  at = position(settings, name)
+  at = index_of(settings, name)
   settings[at].is_locked = is_locked
 }
 
