@@ -14,16 +14,17 @@ import ./evidence { Evidence, SavedEvidence }
 import ./fitting
 import ./logistic { LogOdds }
 import ./model { Model, SavedModel, StepCost }
-import ./pacing { Pacer, Strength }
+import ./pace { Strength }
+import ./pacing { Pacer }
 import ./problem
 import ./revising { Revision }
 import ./settings
 import ./steering
 
-pub type Beat = pacing.Beat
+pub type Beat = pace.Beat
 pub type Bounds = bounding.Bounds
 pub type Outcome = fitting.Outcome
-pub type Pace = pacing.Pace
+pub type Pace = pace.Pace
 pub type Problem = problem.Problem
 pub type Setting = settings.Setting
 

@@ -1,15 +1,8 @@
-test "a lopsided rhythm still averages out to the target" {
-  pace = Pace { target: 0.7, rhythm: [:easy, :easy, :easy, :hard], swing: 0.2 }
-  expect pace.chance_on(:easy).is_near(0.8, 1e-12) and pace.chance_on(:hard).is_near(0.4, 1e-12)
-}
-
 test "a pace that can't be played is refused" {
   expect Pacer.new(Pace { rhythm: [] }) fails :empty_rhythm
   swing = each(-0.1, 0.25, F64.nan(), F64.infinity())
   expect Pacer.new(Pace { rhythm: [:easy, :hard], swing }) fails :swing_out_of_range
 }
-
-test "only the beats in the rhythm have to fit" { expect Pace { target: 0.99 }.problem() is none }
 
 test "a streak builds up only a small correction" {
   var pacer = Pacer.new(Pace { target: 0.5 })
