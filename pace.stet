@@ -20,20 +20,25 @@ pub data Pace {
 }
 
 // The beats' chances average out to the target, even in a rhythm that's mostly hard or mostly easy.
-internal fn Pace.chance_on(self, beat: Beat) -> F64 {
+fn Pace.chance_on(self, beat: Beat) -> F64 {
   mean_ease = @rhythm.sum(each => F64(each.ease)) / F64(@rhythm.size)
   @target + @swing * (F64(beat.ease) - mean_ease)
 }
+
+// How far a beat's chance is above the target. It's negative for one that's below.
+internal fn Pace.lift_on(self, beat: Beat) -> F64 { @chance_on(beat) - @target }
 
 // How much of a swing is played, from none of it to all.
 pub type Strength = F64 where 0.0 <= it <= 1.0
 
 // At any one strength, the beats still average out to the target.
 internal fn Pace.faded_chance_on(self, beat: Beat, strength: Strength) -> F64 {
-  full = @chance_on(beat)
+  part_way(@target, @chance_on(beat), strength)
+}
 
-  // Rounding mustn't take it past the beat's own chance, which may be next to 0 or 1.
-  (@target + strength * (full - @target)).clamp(min(@target, full), max(@target, full))
+// Rounding mustn't take it past the end, which may be next to 0 or 1.
+fn part_way(from: F64, to: F64, share: F64) -> F64 {
+  (from + share * (to - from)).clamp(min(from, to), max(from, to))
 }
 
 // The wins beyond the target's share that a rhythm's easier beats ask for, each time through.
@@ -43,16 +48,7 @@ internal fn Pace.extra_wins(self) -> F64 {
   claim 0.0 <= result <= 1e18
 
   // A hard beat is never above the target.
-  @extra_wins_on(:easy) + @extra_wins_on(:normal)
-}
-
-fn Pace.extra_wins_on(self, beat: Beat) -> F64 {
-  proved require @is_playable()
-
-  claim 0.0 <= result <= 1e17
-
-  if not @rhythm.has(beat) { return 0.0 }
-  F64(@rhythm.count(each => each == beat)) * max(@chance_on(beat) - @target, 0.0)
+  max(@wins_ahead_on(:easy, @rhythm.size), 0.0) + max(@wins_ahead_on(:normal, @rhythm.size), 0.0)
 }
 
 // The wins beyond the target's share that the rhythm's first beats ask for, which the rest of it
@@ -65,13 +61,14 @@ internal fn Pace.wins_ahead(self, played: Size) -> F64 {
   @wins_ahead_on(:easy, played) + @wins_ahead_on(:normal, played) + @wins_ahead_on(:hard, played)
 }
 
+// The same, counting only the rounds that have this beat.
 fn Pace.wins_ahead_on(self, beat: Beat, played: Size) -> F64 {
   proved require @is_playable(), played <= @rhythm.size
 
   claim result.abs() <= 1e17
 
   if not @rhythm.has(beat) { return 0.0 }
-  F64(@rhythm[..played].count(each => each == beat)) * (@chance_on(beat) - @target)
+  F64(@rhythm[..played].count(each => each == beat)) * @lift_on(beat)
 }
 
 // With only two beats, settings that lag are still easier on the easier one, on average.

@@ -134,7 +134,7 @@ pub fn Pacer.strength(self, easiest: F64, hardest: F64) -> Strength {
   var rise = 0.0, fall = 0.0
   for beat in Beat.all {
     if not pace.rhythm.has(beat) { continue }
-    lift = pace.chance_on(beat) - pace.target
+    lift = pace.lift_on(beat)
     rise = max(rise, lift)
     fall = max(fall, -lift)
   }
@@ -158,9 +158,8 @@ pub fn Pacer.aim(self, strength: Strength, largest_step: StepCost) -> F64 {
   proved require @has_aim()
 
   pace = @round_pace()
-  lift = pace.chance_on(@beat) - pace.target
   strain = min(@correction.abs() / correction_limit(largest_step), 1.0)
-  share = if lift * @correction < 0.0 { 1.0 - strain * strain } else { 1.0 }
+  share = if pace.lift_on(@beat) * @correction < 0.0 { 1.0 - strain * strain } else { 1.0 }
   logistic.log_odds(pace.faded_chance_on(@beat, share * strength)) + @correction
 }
 
