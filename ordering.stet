@@ -6,6 +6,7 @@
 
 import json { Json }
 import ./logistic { Chance }
+import ./pace { Beat, Strength }
 
 // A rhythm has its whole swing at a credit of 1. What's over that keeps a little bad luck from
 // fading one that works. These were tuned on simulated people.
@@ -19,14 +20,13 @@ const regain = 0.75
 // No rhythm is this long. Proofs about floats need some range.
 const max_rounds = 1 << 50
 
-type Share = F64 where 0.0 <= it <= 1.0
 type Credit = F64 where 0.0 <= it <= max_credit
 type Rounds = Int where 0 <= it <= max_rounds
 
 // The rounds that a beat has had, this time through the rhythm, and their mean chance.
-pub data Tally { rounds: Rounds = 0, chance: Chance = 0.0 }
+data Tally { rounds: Rounds = 0, chance: Chance = 0.0 }
 
-pub fn Tally.add(edit self, chance: Chance) {
+fn Tally.add(edit self, chance: Chance) {
   @rounds = min(@rounds + 1, max_rounds)
   mean = @chance + (chance - @chance) / F64(@rounds)
   prove 1.0 <= F64(@rounds) <= 1e17
@@ -38,9 +38,9 @@ pub fn Tally.add(edit self, chance: Chance) {
 
 // Easy and hard beats each have their own credit, so that one's lead can't hide the other's fault.
 pub type Order {
-  pub easy: Tally = Tally {},
-  pub normal: Tally = Tally {},
-  pub hard: Tally = Tally {},
+  easy: Tally = Tally {},
+  normal: Tally = Tally {},
+  hard: Tally = Tally {},
   easy_credit: Credit = first_credit,
   hard_credit: Credit = first_credit,
 }
@@ -49,9 +49,18 @@ pub Order is Json
 
 pub fn Order.new() -> Order { Order {} }
 
-// What the rhythm may keep of this share of its swing.
-pub fn Order.fade(self, strength: Share) -> Share {
-  kept: Share = min(min(@easy_credit, @hard_credit), 1.0)
+// Counts a round that had this beat and this chance.
+pub fn Order.note(edit self, beat: Beat, chance: Chance) {
+  match beat {
+    :easy => @easy.add(chance)
+    :normal => @normal.add(chance)
+    :hard => @hard.add(chance)
+  }
+}
+
+// What the rhythm may keep of this strength.
+pub fn Order.fade(self, strength: Strength) -> Strength {
+  kept: Strength = min(min(@easy_credit, @hard_credit), 1.0)
   prove 0.0 <= strength * kept <= 1.0
   strength * kept
 }

@@ -1,7 +1,7 @@
 fn Order.play(edit self, easy: [Chance], normal: [Chance], hard: [Chance]) {
-  for chance in easy { @easy.add(chance) }
-  for chance in normal { @normal.add(chance) }
-  for chance in hard { @hard.add(chance) }
+  for chance in easy { @note(:easy, chance) }
+  for chance in normal { @note(:normal, chance) }
+  for chance in hard { @note(:hard, chance) }
   @review()
 }
 

@@ -165,13 +165,7 @@ pub fn Pacer.aim(self, strength: Strength, largest_step: StepCost) -> F64 {
 
 // Notes the chance that the round really had, which one step may have left far from its aim.
 pub fn Pacer.watch(edit self, chance: Chance) {
-  if not @round_pace().can_run_backward() { return }
-
-  match @beat {
-    :easy => @order.easy.add(chance)
-    :normal => @order.normal.add(chance)
-    :hard => @order.hard.add(chance)
-  }
+  if @round_pace().can_run_backward() { @order.note(@beat, chance) }
 }
 
 pub fn Pacer.record(edit self, outcome: Outcome, strength: Strength, largest_step: StepCost) {
