@@ -145,7 +145,7 @@ pub fn Keeper.next_round(edit self) -> Round {
   }
 
   if @stage is not :playing {
-    if @pacer.is_restarted() { @pacer.hand_over(@rhythm_strength()) }
+    if @pacer.has_replaced_pace() { @pacer.hand_over(@rhythm_strength()) }
     @pacer.begin_round()
   }
 
@@ -208,7 +208,7 @@ fn Keeper.guess_again(edit self, levels: [Size]) {
 
   @has_jumped = false
   if earlier_saves.has_settled_since_jump(@model, levels) { return }
-  @model.guess_again(levels, @pacer.target())
+  @model.guess_again(levels, @pacer.target_log_odds())
 }
 
 fn Keeper.add_evidence(edit self, levels: [Size], outcome: Outcome) {
@@ -304,7 +304,7 @@ pub fn Keeper.set_pace(edit self, take pace: Pace) fails Problem {
     identical(@pace(), old pace) and @pacer.next_beat == 0
   }
 
-  if pace != @pacer.pace { @pacer.restart(pace, @stage is not :not_started) }
+  if pace != @pacer.pace { @pacer.replace_pace(pace, @stage is not :not_started) }
 }
 
 // Replaces the settings with those declared, and keeps what has been learned. A setting that's

@@ -42,12 +42,12 @@ const max_correction = 1e19
 
 type Leeway = F64 where 0.0 <= it <= max_leeway
 
-// A pace that has been replaced, and how far its rhythm had got.
-type Replaced { pace: Pace, next_beat: Size }
+// A pace that has been replaced by another, and how far its rhythm had got.
+type ReplacedPace { pace: Pace, next_beat: Size }
   claim @pace.problem() is none
   claim @next_beat < @pace.rhythm.size
 
-pub Replaced is Json
+pub ReplacedPace is Json
 
 // The model alone can miss the target for good: it lags behind a person who keeps improving, and
 // the target may fall between two coarse steps. So the aim is corrected by the outcomes themselves.
@@ -62,12 +62,13 @@ pub type Pacer {
   leeway: Leeway = 0.0,
   // It's kept from one pace to the next, or a game that often restarts would never be faded.
   order: Order = Order.new(),
-  // The latest round's pace, if that has changed since the round began.
-  replaced: Replaced? = none,
+  // The latest round's pace, if that has been replaced since the round began.
+  replaced: ReplacedPace? = none,
 }
   claim @pace.problem() is none
   claim @next_beat < @pace.rhythm.size
 
+// Earlier releases saved `is_restarted`.
 pub Pacer is Json { removed = ["is_restarted"] }
 
 pub fn Pacer.new(take pace: Pace) -> Pacer fails Problem {
@@ -77,15 +78,18 @@ pub fn Pacer.new(take pace: Pace) -> Pacer fails Problem {
 
 // Starts the pace's rhythm at the next round. One that has begun keeps its beat, and counts toward
 // the target that it began with.
-pub fn Pacer.restart(edit self, take pace: Pace, has_begun: Bool) fails Problem {
+pub fn Pacer.replace_pace(edit self, take pace: Pace, has_begun: Bool) fails Problem {
   if pace.problem() is some(found) { fail found }
-  if has_begun and @replaced is none { @replaced = Replaced { pace: @pace, next_beat: @next_beat } }
+  if has_begun and @replaced is none {
+    @replaced = ReplacedPace { pace: @pace, next_beat: @next_beat }
+  }
+
   @pace = pace
   @next_beat = 0
 }
 
 // Whether the next round is the first of a new pace, which `hand_over` has to prepare for.
-pub fn Pacer.is_restarted(self) -> Bool { @replaced is not none }
+pub fn Pacer.has_replaced_pace(self) -> Bool { @replaced is not none }
 
 // Leaves the correction to make up for what the change of pace would cost. `strength` is the
 // earlier rhythm's.
@@ -117,11 +121,11 @@ pub fn Pacer.round_pace(self) -> read Pace {
 // Whether the latest round's beat is in its pace's rhythm. Another beat may have no chance there.
 pub spec fn Pacer.has_aim(self) -> Bool { @round_pace().rhythm.has(@beat) }
 
-// The latest round's target, in log-odds.
-pub fn Pacer.target(self) -> F64 { logistic.log_odds(@round_pace().target) }
+// The latest round's target.
+pub fn Pacer.target_log_odds(self) -> F64 { logistic.log_odds(@round_pace().target) }
 
 // The log-odds of success that the rhythm swings around.
-pub fn Pacer.center(self) -> F64 { @target() + @correction }
+pub fn Pacer.center(self) -> F64 { @target_log_odds() + @correction }
 
 // The most that the rhythm can swing, given the log-odds of success at the two ends of what can
 // move. A beat that fell short at one end would leave its opposites to pull the rate off the

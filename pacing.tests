@@ -58,7 +58,7 @@ test "nothing swings past an end, or with beats that are all alike" {
 test "a round counts toward the target that it began with" {
   var pacer = Pacer.new(Pace { target: 0.5 })
   pacer.begin_round()
-  pacer.restart(Pace { target: 0.9, rhythm: [:hard] }, true)
+  pacer.replace_pace(Pace { target: 0.9, rhythm: [:hard] }, true)
   pacer.record(:success, 0.0, 1.0)
   expect pacer.correction.is_near(-0.025, 1e-12)
 }
@@ -68,7 +68,7 @@ test "the wins that a rhythm was ahead by when it was cut short are left to the 
   strength = each(0.0, 0.5, 1.0)
   var pacer = Pacer.new(Pace { target: 0.5, rhythm: [:easy, :easy, :hard, :hard], swing: 0.2 })
   for _ in 0..played { pacer.begin_round() }
-  pacer.restart(Pace {}, true)
+  pacer.replace_pace(Pace {}, true)
   pacer.hand_over(strength)
   expect pacer.correction.is_near(-0.05 * strength * wins_ahead, 1e-12)
 }
@@ -76,8 +76,8 @@ test "the wins that a rhythm was ahead by when it was cut short are left to the 
 test "only a target that was played under gives the correction leeway" {
   (has_begun, leeway) = each((true, 2.1972), (false, 0.0))
   var pacer = Pacer.new(Pace { target: 0.5 })
-  pacer.restart(Pace { target: 0.01 }, has_begun)
-  pacer.restart(Pace { target: 0.9 }, has_begun)
+  pacer.replace_pace(Pace { target: 0.01 }, has_begun)
+  pacer.replace_pace(Pace { target: 0.9 }, has_begun)
   pacer.hand_over(0.0)
   expect pacer.leeway.is_near(leeway, 1e-4)
 }

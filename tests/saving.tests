@@ -72,6 +72,16 @@ test "a save that would break a rule is refused" {
   expect json.decode_saved<Keeper>(first_layout.replace(good, bad)) fails json.Error { .. }
 }
 
+test "the refusal of a save with a bad pacer names the fields at fault" {
+  (good, bad, expected) = each(
+    ("0.75", "1", `"pacer": breaks a rule on "pace"`),
+    (`"next_beat":0`, `"next_beat":1`, `"pacer": breaks a rule on "pace" and "next_beat"`),
+  )
+
+  edited = first_layout.replace(good, bad)
+  expect json.decode_saved<Keeper>(edited) fails refusal and "{refusal}" == expected
+}
+
 test "a save whose model is for a setting with other steps is refused" {
   (good, bad) = each(("20,25,30", "20,25,30,40"), ("20,25,30", "20,25"), (`"steps":2`, `"steps":1`))
   expect json.decode_saved<Keeper>(first_layout.replace(good, bad)) fails json.Error { .. }
