@@ -72,7 +72,7 @@ pub type Keeper {
   claim every method except [set_bounds, revise] { @limits == old @limits }
   // Only a report changes what has been learned, and only a revision puts it in other terms.
   claim every pub method except [report, revise] { identical(@model, old @model) }
-  claim every pub method except [report, revise] { identical(@evidence, old @evidence) }
+  claim every method except [report, revise] { identical(@evidence, old @evidence) }
   // Only a change of pace changes the rhythm, and only a new round moves it on.
   claim every method except [set_pace] { identical(@pacer.pace, old @pacer.pace) }
   claim every method except [next_round, set_pace] { @pacer.next_beat == old @pacer.next_beat }
@@ -185,7 +185,7 @@ pub fn Keeper.report(edit self, outcome: Outcome) fails Problem {
   if @has_jumped { @guess_again(levels) }
   @pacer.watch(@model.chance(levels))
   @model.learn(levels, outcome)
-  @add_evidence(levels, outcome)
+  evidence.add_round(edit @evidence, levels, @model.fractions(levels), outcome)
   @stage = :reported(outcome)
 }
 
@@ -209,14 +209,6 @@ fn Keeper.guess_again(edit self, levels: [Size]) {
   @has_jumped = false
   if earlier_saves.has_settled_since_jump(@model, levels) { return }
   @model.guess_again(levels, @pacer.target_log_odds())
-}
-
-fn Keeper.add_evidence(edit self, levels: [Size], outcome: Outcome) {
-  proved require @model.has_levels(levels)
-
-  fractions = @model.fractions(levels)
-  if @evidence is none { @evidence = Evidence.new(fractions) }
-  if edit @evidence is some(shown) { shown.learn(levels, fractions, outcome) }
 }
 
 fn Keeper.room(self) -> Room {

@@ -11,7 +11,7 @@ import json { Json }
 import ./covariance { Covariance }
 import ./fitting { Estimate, Lesson, Outcome, as_estimate, cost_row, max_saved, skill_row }
 import ./logistic
-import ./model { Model, Fraction }
+import ./model { Fraction, Model }
 import ./revising { Revision }
 
 // The first guess at a range's cost, and the variances of that and of the first guess at the skill.
@@ -46,7 +46,7 @@ type Upsets = Int where 0 <= it <= upsets_needed
 // An upset is a win at a harder level than a loss. No round counts toward two.
 data Trial {
   cost: Estimate = first_cost,
-  // Where in the range the skill is measured at.
+  // The skill is measured with the setting here.
   anchor: Fraction,
   upsets: Upsets = 0,
   // These are since the last upset.
@@ -72,7 +72,7 @@ pub type Evidence { skill: Estimate, trials: List<Trial>, covariance: Covariance
   claim @covariance.size() == @trials.size + 1
 
 // For play that begins at these fractions.
-pub fn Evidence.new(start: [Fraction]) -> Evidence {
+fn Evidence.new(start: [Fraction]) -> Evidence {
   claim result.size() == start.size
 
   Evidence {
@@ -85,8 +85,19 @@ pub fn Evidence.new(start: [Fraction]) -> Evidence {
 // The number of settings.
 pub fn Evidence.size(self) -> Size { @trials.size }
 
+// Adds a round to the evidence, which begins with that round if there's none yet.
+pub fn add_round(edit found: Evidence?, levels: [Size], fractions: [Fraction], outcome: Outcome) {
+  proved require levels.size == fractions.size
+  proved require if found is some(shown) { shown.size() == levels.size }
+
+  claim found is some(shown) and shown.size() == levels.size
+
+  if found is none { found = Evidence.new(fractions) }
+  if edit found is some(shown) { shown.learn(levels, fractions, outcome) }
+}
+
 // Learns from a round that was played at these levels.
-pub fn Evidence.learn(edit self, levels: [Size], fractions: [Fraction], outcome: Outcome) {
+fn Evidence.learn(edit self, levels: [Size], fractions: [Fraction], outcome: Outcome) {
   proved require levels.size == @size() and fractions.size == @size()
 
   claim @size() == (old self).size()
