@@ -203,6 +203,13 @@ test "a clear weakness is found" {
   expect told_plainly(person, [300])[0].of("b") >= fewest
 }
 
+// This is a limit that README.md gives, and not a promise. Its 67 and 23 are of people with other
+// luck.
+test "a rightly named trouble can go back to none for a steady person" {
+  person = Person { skill: 11.0, dials: [dial(9, 1.4), dial(9, 0.9), dial(9, 0.2)] }
+  expect told_plainly(person, [300, 3300]).map(answers => answers.of("a")) == [65, 27]
+}
+
 // This is README.md's example. The seconds stay near their hardest, and never cause a loss.
 test "a setting that causes every loss is the trouble" {
   var keeper = Keeper.new(
