@@ -1,5 +1,5 @@
-// The checks that are here only for saves that earlier releases wrote. Neither is ever true of a
-// keeper that began in this release.
+// The checks that a report makes only for saves that earlier releases wrote. For a keeper that
+// began in this release, it never finds either of them true.
 //
 // Nothing else about those saves takes code. A field that one lacks gets its default, and the
 // pacer's `is_restarted` is skipped. tests/earlier_saves.tests has the saves themselves.
